@@ -1,0 +1,58 @@
+// Works out what the writer meant by a typed line.
+import unicode
+
+pub type Reply =
+  | line(Text)  // Words for the entry.
+  | turn
+  | stop
+  | help
+  | erase
+  | unknown_command
+  | blank
+  | not_utf8
+
+pub fn read(typed: [u8]) -> Reply {
+  raw = typed.utf8() else return :not_utf8
+  printable = without_control_keys(raw)
+  text = unicode.trim(printable)
+  if text.is_empty() { return :blank }
+
+  match text.lower_ascii() {
+    "/turn" => :turn
+    "/stop" | "/quit" => :stop
+    "/help" => :help
+    "/undo" | "/erase" | "/delete" => :erase
+    else => if looks_like_command(text) { :unknown_command } else { :line(text) }
+  }
+}
+
+// A mistyped command mustn't go into the entry, since it could never be taken out.
+fn looks_like_command(text: Str) -> Bool {
+  text.strip_prefix("/") is some(name) and name.bytes.all(byte => byte.is_letter() or byte == '?')
+}
+
+// How much of an escape sequence has been read. An arrow key sends one, such as ESC [ D.
+type Escape = outside | begun | parameters
+
+// Printed again, an arrow key or a backspace would rub out the writer's words on the screen.
+fn without_control_keys(text: Str) -> Text {
+  var printable = "", escape = Escape.outside
+  for char in text.chars {
+    if char == '\u{1b}' {
+      escape = :begun
+    } else if escape is :begun and char is '[' | 'O' {
+      escape = :parameters
+    } else if escape is :parameters and char is '0'..='~' {
+      if char is '@'..='~' { escape = :outside }
+    } else {
+      escape = :outside
+      if not char.is_unsafe_to_print() {
+        printable.push_char(char)
+      } else if char.is_space() {
+        printable.push(' ')
+      }
+    }
+  }
+
+  printable
+}

@@ -1,0 +1,17 @@
+expect read("  Café,  then rain. ") == :line("Café,  then rain.")
+expect read("/ was the only key that worked") == :line("/ was the only key that worked")
+expect read(" /Turn ") == :turn
+expect read("/undo") == :erase
+expect read("/trun") == :unknown_command
+expect read(" \t\u{a0}") == :blank
+expect read([0xff]) == :not_utf8
+
+test "arrow keys and other controls are left out, and the words are kept" {
+  expect read("rain\u{1b}[D\u{1b}[1;5C\u{1b}OA on\tglass\u{8}") == :line("rain on glass")
+}
+
+test "a line is never empty or unsafe to print" (typed: Text) {
+  if read(typed) is :line(line) {
+    expect not line.is_empty() and not line.char_list().any(char => char.is_unsafe_to_print())
+  }
+}

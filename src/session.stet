@@ -1,0 +1,60 @@
+// One sitting: what the guide asks next, and what each reply does.
+import ./circle { Circle }
+import ./replies { Reply }
+
+// What the guide may say about a reply, before its next prompt.
+pub table Notice | text: Str {
+  help           | "Answer each question in one line. /turn starts the way back, /stop ends early."
+  no_erasing     | "Nothing is erased here. Let it stand, and write on from it."
+  no_command     | "That isn't a command, so it hasn't gone into your entry. /help lists them."
+  take_time      | "Take your time. A few words are enough."
+  unreadable     | "That line wasn't readable as UTF-8. Please type it again."
+  too_soon       | "Write one sentence first, so that there's something to come back to."
+  already_back   | "You're already on the way back."
+  turning        | "Here the circle turns."
+}
+
+pub type Session { pub readonly circle: Circle, is_stopped: Bool = false }
+
+pub fn Session.new() -> Session { Session { circle: Circle.new() } }
+
+pub fn Session.is_over(self) -> Bool { @is_stopped or @circle.is_closed() }
+
+pub fn Session.question(self) -> Text {
+  if @circle.awaited() is some(at) { return "Come back to line {at + 1}. What's there now?" }
+  if @circle.lines.is_empty() { "Write one sentence about your day." } else { "And beyond that?" }
+}
+
+pub fn Session.hear(edit self, reply: Reply) -> Notice? {
+  require not @is_over()
+
+  // The writer's line goes on the end of the entry. Nothing else is added, and nothing is lost.
+  claim if reply is :line(line) {
+    @circle.lines == old @circle.lines + [line]
+  } else {
+    @circle.lines == old @circle.lines
+  }
+
+  // The turning point never moves, so no line changes its partner.
+  claim if (old @circle).has_turned() { @circle.outward_count == old @circle.outward_count }
+
+  match reply {
+    :line(line) => @circle.add(line)
+    :turn => return @turn()
+    :stop => @is_stopped = true
+    :help => return :help
+    :erase => return :no_erasing
+    :unknown_command => return :no_command
+    :blank => return :take_time
+    :not_utf8 => return :unreadable
+  }
+
+  none
+}
+
+fn Session.turn(edit self) -> Notice {
+  if @circle.lines.is_empty() { return :too_soon }
+  if @circle.has_turned() { return :already_back }
+  @circle.turn()
+  :turning
+}
