@@ -1,0 +1,135 @@
+// Splits a line into words, and reduces a word to a stem that its other forms share.
+import unicode
+
+pub data Word {
+  start: Size,  // Where the word is in its line, in bytes.
+  end: Size,
+  plain: Text,  // The word in lower case, with straight apostrophes.
+  is_capitalized: Bool,
+  is_joined: Bool,  // Only spaces come between it and the word before.
+}
+
+pub fn split(line: Str) -> List<Word> {
+  var found = List<Word>(), start: Size? = none, previous = ' '
+  for (at, char) in unicode.char_indices(line) {
+    if is_word_char(char) {
+      if start is none { start = at }
+    } else if start is some(from) and not is_link(previous, char, line[at + char.utf8_size()..]) {
+      found.push(word_at(line, from, at, found.last()))
+      start = none
+    }
+
+    previous = char
+  }
+
+  if start is some(from) { found.push(word_at(line, from, line.size, found.last())) }
+  found
+}
+
+fn is_word_char(char: Char) -> Bool {
+  unicode.is_letter(char) or unicode.is_digit(char) or unicode.category(char).label.starts_with("M")
+}
+
+// Tests for punctuation inside a word, as in "don't", "half-moon" and "6:15".
+fn is_link(before: Char, char: Char, rest: Str) -> Bool {
+  after = first_char(rest) else return false
+  match char {
+    '\'' | '’' | '-' => is_word_char(after)
+    '.' | ',' | ':' => before.is_digit() and after.is_digit()
+    else => false
+  }
+}
+
+fn first_char(text: Str) -> Char? {
+  var rest = text
+  rest.next_char()
+}
+
+const titles: List<Text> = ["dr", "mr", "mrs", "ms", "st"]
+
+fn word_at(line: Str, start: Size, end: Size, previous: read Word?) -> Word {
+  text = line[start..end]
+  var is_joined = false
+  if previous is some(before) {
+    gap = unicode.trim(line[before.end..start])
+    is_joined = gap.is_empty()
+      or (gap == "." and titles.has(before.plain))
+      or ((gap == "'" or gap == "’")
+        and before.plain.ends_with("s")
+        and start > before.end + gap.size)
+  }
+
+  Word {
+    start,
+    end,
+    plain: unicode.lower(unicode.nfkc(text)).replace("’", "'"),
+    is_capitalized: first_char(text) is some(first) and unicode.is_upper(first),
+    is_joined,
+  }
+}
+
+// Each line has words that name the same subject, though no ending turns one into another.
+const families = """
+  father dad daddy papa
+  mother mum mom mummy mommy mama
+  grandmother grandma granny gran nana
+  grandfather grandpa grandad granddad
+  child children kid
+  wife wives
+  man men
+  woman women
+  foot feet
+  tooth teeth
+  knife knives
+  leaf leaves
+  death die died dying dead funeral
+  illness ill sick sickness
+  loss lose lost
+  grief grieve
+  fight fought argue argument quarrel
+  marriage marry wedding
+  pregnancy pregnant
+  anger angry
+  fear afraid scared frightened
+  sadness sad
+  loneliness lonely
+  cry cried
+  job work
+  """
+
+const family_heads: Map<Text, Text> = heads_of(families)
+
+fn heads_of(lines: Str) -> Map<Text, Text> {
+  var heads = Map<Text, Text>()
+  for line in lines.lines() {
+    for member in line.words() {
+      heads[without_ending(member)] = without_ending(line.cut(' ').0)
+    }
+  }
+
+  heads
+}
+
+// Returns a stem for each part of a plain word. They're loose on purpose, since it's better to take
+// "care" for "car" than to miss "Dad's" after "my father" was declined.
+pub fn stems(plain: Str) -> List<Text> {
+  plain.split('-').map(part => {
+    stem = without_ending(part)
+    family_heads.get(stem) else stem
+  })
+}
+
+fn without_ending(plain: Str) -> Text {
+  var stem = plain.trim_suffix("'s")
+  for ending in ["s", "ing", "ed", "e", "i", "y"] {
+    if stem.strip_suffix(ending) is some(rest) and rest.size >= 3 { stem = rest }
+  }
+
+  // "Running" has a doubled letter that "run" lacks.
+  size = stem.size
+  if size > 3 and stem[size - 1].is_letter() and stem[size - 1] == stem[size - 2] {
+    stem = stem[..size - 1]
+  }
+
+  stem
+}

@@ -1,0 +1,36 @@
+fn texts(line: Str) -> List<Text> { split(line).map(word => line[word.start..word.end]) }
+
+expect texts("Zoë’s half-moon, at 6:15--'late'.") == ["Zoë’s", "half-moon", "at", "6:15", "late"]
+expect texts("cafe\u{301} 🌧 …") == ["cafe\u{301}"]
+expect split("DON’T")[0].plain == "don't"
+
+expect split("Dr. Rao came, my parents' dog too").map(word => word.is_joined)
+  == [false, true, true, false, true, true, true]
+
+test "the forms of a word share a stem" {
+  forms = each(
+    "father fathers father's dad dad's dads",
+    "glass glasses",
+    "bus buses",
+    "worry worries worried worrying",
+    "run runs running",
+    "divorce divorced",
+    "diagnosis diagnosed",
+    "die dies died dying death deaths funeral",
+    "meeting meetings",
+    "cry cries cried crying",
+  )
+  for form in forms.words() { expect stems(form) == stems(forms.cut(' ').0) }
+}
+
+expect stems("ex-husband").has(stems("husbands")[0])
+expect stems("father") != stems("mother")
+
+test "words are in order, and never overlap" (line: Text) {
+  var end = 0
+  for word in split(line) {
+    expect end <= word.start < word.end <= line.size
+    expect line.is_boundary(word.start) and line.is_boundary(word.end)
+    end = word.end
+  }
+}
