@@ -1,0 +1,122 @@
+// Finds the phrases of a line that could be asked about, and picks the most distinctive.
+import ./grammar { Role }
+import ./vocabulary { Kind }
+import ./words { Word }
+
+pub data Phrase {
+  start: Size,  // Where the phrase is in its line, in bytes.
+  end: Size,
+  kind: Kind,
+  score: Int,
+}
+
+// The most nouns and adjectives in a row that are quoted. A longer run is cut from the front.
+const longest_run = 4
+
+// How many words back a "not" is taken to reach.
+const negation_reach = 4
+
+// Returns the stems of the words in a text that could name a subject.
+pub fn stems_in(text: Str) -> List<Text> {
+  split = words.split(text)
+  var stems = List<Text>()
+  for at, role in grammar.roles(split) {
+    plain = split[at].plain[..]
+    if role is :naming or not grammar.is_small(plain) { stems.append(words.stems(plain)) }
+  }
+
+  stems
+}
+
+// Returns the best phrase of a line. Words whose stems are `familiar` count for little, so that the
+// guide follows what's new. Of two equal phrases, the later wins, as a sentence leans on its end.
+pub fn most_distinctive(line: Str, familiar: Set<Text>) -> Phrase? {
+  candidates(line, familiar).max_by(phrase => (phrase.score, phrase.start))
+}
+
+type Sentence { words: List<Word>, roles: List<Role> }
+
+fn candidates(line: Str, familiar: Set<Text>) -> List<Phrase> {
+  split = words.split(line)
+  sentence = Sentence { roles: grammar.roles(split), words: split }
+  var found = List<Phrase>()
+  for at, role in sentence.roles {
+    if role is :verb {
+      found.push(sentence.action(at))
+    } else if role is :naming and not sentence.continues_with(at + 1, :naming) {
+      found.push(sentence.image(at, familiar))
+    }
+  }
+
+  found
+}
+
+// Tests whether the word at `at` has this role, and follows on from the one before.
+fn Sentence.continues_with(self, at: Int, role: Role) -> Bool {
+  at < @words.size and @words[at].is_joined and @roles[at] == role
+}
+
+fn Sentence.follows(self, at: Int, role: Role) -> Bool {
+  @words[at].is_joined and @roles[at - 1] == role
+}
+
+// Returns where the run of nouns and adjectives that ends at `last` begins, with its determiner.
+fn Sentence.run_start(self, last: Int) -> Int {
+  var first = last
+  while last - first + 1 < longest_run and @follows(first, :naming) { first -= 1 }
+  if @follows(first, :determiner) { first - 1 } else { first }
+}
+
+// Returns the phrase that ends with the noun at `last`, such as "the smell of wet wool".
+fn Sentence.image(self, last: Int, familiar: Set<Text>) -> Phrase {
+  var first = @run_start(last), head = last
+  if @follows(first, :preposition)
+      and @words[first - 1].plain == "of"
+      and @follows(first - 1, :naming) {
+    head = first - 2
+    first = @run_start(head)
+  }
+
+  var score = if @roles[first] is :determiner { 2 } else { 1 }
+  for at in first..=last {
+    word = @words[at]
+    if @roles[at] is :naming and not words.stems(word.plain).all(stem => familiar.has(stem)) {
+      score += vocabulary.rarity(word.plain) + if grammar.is_name(word) { 1 } else { 0 }
+    }
+  }
+
+  kind = vocabulary.kind_of(@words[head].plain)
+    else if grammar.is_name(@words[head]) { Kind.name } else { Kind.thing }
+  @phrase(first, last, kind, score)
+}
+
+// Returns a verb with its subject, such as "I cried". It's chosen when a line has little else.
+fn Sentence.action(self, verb: Int) -> Phrase {
+  var first = verb
+  for role in [Role.adverb, Role.modal, Role.subject] {
+    if @follows(first, role) { first -= 1 }
+  }
+
+  @phrase(first, verb, :action, if @words[verb].plain.size >= 5 { 2 } else { 0 })
+}
+
+fn Sentence.phrase(self, first: Int, last: Int, kind: Kind, score: Int) -> Phrase {
+  // To quote "happy" from "I was not happy" would be exact, and untrue.
+  negation = @negation_before(first)
+  Phrase {
+    start: @words[negation else first].start,
+    end: @words[last].end,
+    kind: if negation is none or kind is :feeling { kind } else { :action },
+    score,
+  }
+}
+
+fn Sentence.negation_before(self, first: Int) -> Int? {
+  for at in reverse max(first - negation_reach, 0)..first {
+    plain = @words[at].plain[..]
+    if not @words[at + 1].is_joined or ["and", "but", "because"].has(plain) { return none }
+    if grammar.is_negative(plain) { return at }
+  }
+
+  none
+}

@@ -1,0 +1,49 @@
+fn best(line: Str, earlier: Str = "") -> Text? {
+  phrase = try most_distinctive(line, Set.of(stems_in(earlier)))
+  line[phrase.start..phrase.end]
+}
+
+fn kind(line: Str) -> Kind? { most_distinctive(line, Set())?.kind }
+
+test "the particular wins over the ordinary" {
+  expect best("After work I found a cracked blue teapot in the car.") == "a cracked blue teapot"
+  expect best("The whole day had the smell of wet wool.") == "the smell of wet wool"
+  expect best("I wore my father’s watch to the meeting.") == "my father’s watch"
+  expect best("Had lunch with Dr. Okafor today") == "Dr. Okafor"
+}
+
+test "a new image wins over one that has been seen" {
+  line = "The copper kettle stood by a fern."
+  expect best(line) == "The copper kettle"
+  expect best(line, earlier: "I polished copper kettles") == "a fern"
+}
+
+test "a phrase keeps the word that denies it" {
+  expect best("I was not very happy") == "not very happy"
+  expect best("I didn't call my sister.") == "didn't call my sister"
+  expect best("I have no regrets") == "no regrets"
+  expect best("I did not, but the heron did") == "the heron"
+}
+
+test "a line with no image gives a verb, or nothing" {
+  expect best("And then I cried.") == "I cried"
+  expect best("It is what it is.") is none
+  expect best("… 🌧") is none
+}
+
+test "a phrase has the kind of its main word" {
+  expect kind("I saw my little sister") == :person
+  expect kind("the smell of the harbour") == :sensation
+  expect kind("my sister's kitchen") == :place
+  expect kind("I rang Priya") == :name
+}
+
+expect stems_in("It was Dad's, and the lilies were too") == ["father", "lil"]
+
+test "every phrase is a part of its line" (pieces: List<Text>, picks: List<u8>) {
+  stock = ["the", "of", "not", "kettle", "I", "ran", "never", "Dr.", ","]
+  line = (picks.map(pick => "{stock[Int(pick) % stock.size]}") + pieces).join(" ")
+  for phrase in candidates(line, Set()) {
+    expect line.slice(phrase.start, phrase.end) is some(text) and not text.is_empty()
+  }
+}
