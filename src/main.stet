@@ -15,7 +15,7 @@ fn converse(edit sitting: Session) {
   Console.print("Writing in a Circle\n\nTen quiet minutes, and nothing can be erased.")
   Console.print(Notice.help.text)
   while not sitting.is_over() {
-    Console.print("\n{sitting.question()}")
+    Console.print("\n{sitting.prompt().text()}")
     typed = input.read_line() else return
     if sitting.hear(replies.read(typed)) is some(notice) { Console.print("\n{notice.text}") }
   }

@@ -1,5 +1,6 @@
 // One sitting: what the guide asks next, and what each reply does.
 import ./circle { Circle }
+import ./guide { Prompt }
 import ./replies { Reply }
 
 // What the guide may say about a reply, before its next prompt.
@@ -14,15 +15,21 @@ pub table Notice | text: Str {
   turning        | "Here the circle turns."
 }
 
-pub type Session { pub readonly circle: Circle, is_stopped: Bool = false }
+pub type Session {
+  pub readonly circle: Circle,
+  asked: Set<Text> = Set(),  // The wordings of the prompts that have been answered.
+  is_stopped: Bool = false,
+}
 
 pub fn Session.new() -> Session { Session { circle: Circle.new() } }
 
 pub fn Session.is_over(self) -> Bool { @is_stopped or @circle.is_closed() }
 
-pub fn Session.question(self) -> Text {
-  if @circle.awaited() is some(at) { return "Come back to line {at + 1}. What's there now?" }
-  if @circle.lines.is_empty() { "Write one sentence about your day." } else { "And beyond that?" }
+pub fn Session.prompt(self) -> Prompt {
+  require not @is_over()
+  claim result.is_from(@circle.lines)
+
+  guide.next_prompt(@circle, @asked)
 }
 
 pub fn Session.hear(edit self, reply: Reply) -> Notice? {
@@ -39,7 +46,10 @@ pub fn Session.hear(edit self, reply: Reply) -> Notice? {
   claim if (old @circle).has_turned() { @circle.outward_count == old @circle.outward_count }
 
   match reply {
-    :line(line) => @circle.add(line)
+    :line(line) => {
+      @asked.add(@prompt().wording)
+      @circle.add(line)
+    }
     :turn => return @turn()
     :stop => @is_stopped = true
     :help => return :help

@@ -1,0 +1,86 @@
+// The guide's questions. Each _ is a place for a quote, and a question has no quotation marks of
+// its own, so whatever the writer sees inside them is theirs.
+import ./vocabulary { Kind }
+
+// How far out a question leads: to what was beside an image, to its past, or to the wider world.
+pub type Reach = near | middle | far
+
+pub const opening = "Write one sentence about your day."
+
+pub fn outward(kind: Kind, reach: Reach) -> List<Text> {
+  match (kind, reach) {
+    (:thing, :near) => [
+      "Stay with _. What else could you see from there?",
+      "Start from _, and let your eye wander. Where does it land?",
+      "What could you hear, or smell, around _?",
+    ]
+    (:thing, :middle) => [
+      "Where have you met something like _ before?",
+      "Who comes to mind with _, and what are they doing?",
+      "Follow _ to another year. Where are you standing?",
+    ]
+    (:thing, :far) => [
+      "Who else, a long way from you, knows about _?",
+      "What will have become of _ in twenty years?",
+      "What larger thing does _ belong to?",
+    ]
+    (:person, :near) => ["Picture _. What are their hands doing?", "What small object goes with _?"]
+    (:person, :middle) => [
+      "Where do you picture _ when you aren't there?",
+      "What have you kept, or picked up, from _?",
+    ]
+    (:person, :far) => [
+      "Imagine _ before you ever met. What's around them?",
+      "What might _ be hoping for, and not saying?",
+    ]
+    (:name, :near) => ["What's the first thing you see when you say _?"]
+    (:name, :middle | :far) => [
+      "What's your earliest memory of _?",
+      "What would you show a stranger, to explain _?",
+    ]
+    (:place, :near) => [
+      "Stand at the edge of _. What's just beyond it?",
+      "What's the smallest thing you remember about _?",
+    ]
+    (:place, :middle) => [
+      "What other place is hiding inside _?",
+      "Who belongs in _, and what are they doing?",
+    ]
+    (:place, :far) => ["What goes on in _ when nobody is there?", "What was there, long before _?"]
+    (:sensation, :near) => ["Follow _ as far as it carries. What's there?"]
+    (:sensation, :middle | :far) => [
+      "Close your eyes on _. Where does it take you?",
+      "Who else would recognize _, and from where?",
+    ]
+    (:feeling, :near) => [
+      "You wrote _. What was in front of you just then?",
+      "If _ were weather, what would be outside the window?",
+    ]
+    (:feeling, :middle | :far) => [
+      "You wrote _. Where were you, another time that was true?",
+      "You wrote _. Whose face have you seen that on?",
+    ]
+    (:time, :near) => ["Choose one minute out of _. What's in it?"]
+    (:time, :middle | :far) => [
+      "You wrote _. What was going on elsewhere, just then?",
+      "What would _ have held, when you were small?",
+    ]
+    (:action, :near) => [
+      "You wrote _. What was around you at that moment?",
+      "You wrote _. What came just before?",
+    ]
+    (:action, :middle | :far) => [
+      "You wrote _. What older story does that belong to?",
+      "You wrote _. Who else does that touch?",
+    ]
+  }
+}
+
+// For a line that has nothing to quote.
+pub const open_outward: List<Text> = [
+  "Look up. What's the first thing your eye rests on?",
+  "What's one sound that you heard today?",
+  "Name a place you passed today. What was going on there?",
+  "What have your hands held since you woke?",
+  "What's the sky doing?",
+]
