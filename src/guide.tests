@@ -28,6 +28,34 @@ test "a wording isn't repeated while there's another" {
   expect next_prompt(circle, Set.of([first.wording])).wording != first.wording
 }
 
+fn quoted_after(lines: [Str]) -> List<Text> {
+  next_prompt(circle_of(lines), Set()).quotes.map(quote => quote.text)
+}
+
+test "the way back revisits each image in reverse, beside one that has appeared since" {
+  lines = ["a teapot", "my sister", "the harbour", "/turn", "a gull", "her scarf"]
+  expect quoted_after(lines[..4]) == ["the harbour"]
+  expect quoted_after(lines[..5]) == ["my sister", "a gull"]
+  expect quoted_after(lines) == ["a teapot", "the harbour"]
+}
+
+test "the kind of the later image shapes the question" {
+  lines: List<Str> = ["a teapot", "a fern", "a gull", "/turn"]
+  expect wordings.returning(:person).has(next_prompt(circle_of(lines + ["my aunt"]), Set()).wording)
+  expect wordings.returning_echo.has(
+    next_prompt(circle_of(lines + ["the dead fern"]), Set()).wording
+  )
+}
+
+test "an image isn't set beside itself" {
+  expect quoted_after(["a teapot", "a fern", "a gull", "/turn", "A fern"]) == ["a fern", "a gull"]
+}
+
+test "a line with nothing to quote still gets a prompt for its partner" {
+  expect quoted_after(["So it is.", "a gull", "/turn", "a wing"]) == ["a gull"]
+  expect wordings.open_returning.has(question_after(["So it is.", "/turn"]))
+}
+
 fn expect_slots(choices: [Text], count: Int) {
   expect not choices.is_empty()
   for wording in choices {
@@ -37,5 +65,7 @@ fn expect_slots(choices: [Text], count: Int) {
 
 test "every wording has a place for each of its quotes" {
   expect_slots(wordings.outward(each(Kind.all), each(Reach.all)), 1)
-  expect_slots(wordings.open_outward, 0)
+  expect_slots(wordings.open_outward + wordings.open_returning, 0)
+  expect_slots(wordings.returning_alone + wordings.returning_freely, 1)
+  expect_slots(wordings.returning(each(Kind.all)) + wordings.returning_echo + wordings.closing, 2)
 }

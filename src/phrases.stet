@@ -16,16 +16,22 @@ const longest_run = 4
 // How many words back a "not" is taken to reach.
 const negation_reach = 4
 
-// Returns the stems of the words in a text that could name a subject.
-pub fn stems_in(text: Str) -> List<Text> {
+// Returns the words of a text that could name a subject, which leaves out "the" and its like.
+fn meaningful_words(text: Str) -> List<Text> {
   split = words.split(text)
-  var stems = List<Text>()
+  var meaningful = List<Text>()
   for at, role in grammar.roles(split) {
     plain = split[at].plain[..]
-    if role is :naming or not grammar.is_small(plain) { stems.append(words.stems(plain)) }
+    if role is :naming or not grammar.is_small(plain) { meaningful.push(plain) }
   }
 
-  stems
+  meaningful
+}
+
+pub fn words_in(text: Str) -> Set<Text> { Set.of(meaningful_words(text)) }
+
+pub fn stems_in(text: Str) -> List<Text> {
+  meaningful_words(text).flat_map(plain => words.stems(plain))
 }
 
 // Returns the best phrase of a line. Words whose stems are `familiar` count for little, so that the

@@ -19,6 +19,11 @@ pub fn Quote.in_marks(self) -> Text {
   "“{@text}”"
 }
 
+// This goes by the words themselves and not their loose stems, as the guide will say that it's so.
+pub fn Quote.shares_a_word_with(self, text: Str) -> Bool {
+  phrases.words_in(@text).has_any(phrases.words_in(text))
+}
+
 // Returns the image of a line, which is its most distinctive phrase. It depends only on that line
 // and those before it, so the way back meets the same images as the way out.
 pub fn image_of(lines: [Text], line: Size) -> Quote? {

@@ -84,3 +84,70 @@ pub const open_outward: List<Text> = [
   "What have your hands held since you woke?",
   "What's the sky doing?",
 ]
+
+// For the turning point itself, or an image after which nothing can be quoted.
+pub const returning_alone: List<Text> = [
+  "Stay a moment with _. What's on the other side of it?",
+  "Turn _ over. What haven't you said about it?",
+  "Look once more at _. What do you notice only now?",
+]
+
+// The first quote is the earlier image. The second has appeared since, and is of this kind.
+pub fn returning(later: Kind) -> List<Text> {
+  match later {
+    :thing | :name => [
+      "Come back to _, bringing _ with you. What looks different?",
+      "Here is _ again. Set _ beside it. What do they share?",
+      "You wrote _ before you'd thought of _. What would you add now?",
+    ]
+    :person => [
+      "Come back to _, with _ beside you. What do they notice?",
+      "Here is _ again. What would you tell _ about it?",
+    ]
+    :place => [
+      "Here is _ again. How does it look from _?",
+      "Carry _ into _. What happens to it there?",
+    ]
+    :sensation => [
+      "Come back to _, with _ still in the air. What has shifted?",
+      "Here is _ again. Let _ reach it. What's there now?",
+    ]
+    :feeling => [
+      "Here is _ again. You've since written _. Where was that hiding?",
+      "Come back to _, now that you've said _. What does it need?",
+    ]
+    :time => [
+      "Here is _ again. How does it look from _?",
+      "Come back to _, by way of _. What has lasted?",
+    ]
+    :action => [
+      "Come back to _. You've since written _. What does that change?",
+      "Here is _ again, and after it came _. What joins them?",
+    ]
+  }
+}
+
+// For an image whose words came up again in a later one.
+pub const returning_echo: List<Text> = [
+  "You wrote _, and later _. What changed between the two?",
+  "First _, and then _. What keeps drawing you there?",
+]
+
+// For the first line, and the furthest image that it led to.
+pub const closing: List<Text> = [
+  "You began with _, and went as far as _. How would you say your first sentence now?",
+  "One last stroke. Here is _, after _. What's true of today now?",
+  "You're back at _, by way of _. What's the sentence that closes the day?",
+]
+
+// For a line that has nothing to quote. These don't point at that line, only at a later image.
+pub const returning_freely: List<Text> = [
+  "This step is a free one. What would you carry home from _?",
+  "Walk on a little with _. What comes into view?",
+]
+
+pub const open_returning: List<Text> = [
+  "This step is a free one. What's here with you now?",
+  "What would you like to keep?",
+  "Write any few words that you'd be glad to find again.",
+]
