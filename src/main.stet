@@ -12,12 +12,15 @@ Options is cli.Cli
 
 fn converse(edit sitting: Session) {
   var input = io.stdin()
+  began = Clock.monotonic()
   Console.print("Writing in a Circle\n\nTen quiet minutes, and nothing can be erased.")
-  Console.print(Notice.help.text)
+  Console.print(Notice.help.text())
   while not sitting.is_over() {
     Console.print("\n{sitting.prompt().text()}")
     typed = input.read_line() else return
-    if sitting.hear(replies.read(typed)) is some(notice) { Console.print("\n{notice.text}") }
+    if sitting.hear(replies.read(typed), Clock.monotonic() - began) is some(notice) {
+      Console.print("\n{notice.text()}")
+    }
   }
 }
 

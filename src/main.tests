@@ -1,5 +1,6 @@
 // These tests run the real main on a simulated machine.
-import server/scenarios { run_command }
+import tasks
+import server/scenarios { becomes_true, run_command, start_command }
 
 fn with_tool(scene: fn()) { scenarios.run(main, autostart: false, scene) }
 
@@ -34,5 +35,22 @@ test "there are no options but --help" with scenarios {
   with_tool(() => {
     expect run_command("--help").stdout.contains("usage")
     expect run_command("file").exit_code == 2
+  })
+}
+
+test "a slow writer is turned at half time, and is never cut off" with scenarios {
+  with_tool(() => {
+    process = start_command("")
+    process.type_text("a teapot\n")
+    expect becomes_true(1s, () => process.stdout().contains("“a teapot”"))
+
+    _ = tasks.sleep(5m)
+    process.type_text("a fern\n")
+    expect becomes_true(1s, () => process.stdout().contains("Half of the ten minutes has gone."))
+
+    _ = tasks.sleep(20m)
+    process.type_text("a frond\ntwo cups\n")
+    expect process.wait_for_exit(1s) == 0
+    expect entry_in(process.stdout()) == ["╭ a teapot", "│ ╭ a fern", "│ ╰ a frond", "╰ two cups"]
   })
 }

@@ -2,17 +2,30 @@
 import ./circle { Circle }
 import ./guide { Prompt }
 import ./replies { Reply }
+import ./turning
 
 // What the guide may say about a reply, before its next prompt.
-pub table Notice | text: Str {
-  help           | "Answer each question in one line. /turn starts the way back, /stop ends early."
-  no_erasing     | "Nothing is erased here. Let it stand, and write on from it."
-  no_command     | "That isn't a command, so it hasn't gone into your entry. /help lists them."
-  take_time      | "Take your time. A few words are enough."
-  unreadable     | "That line wasn't readable as UTF-8. Please type it again."
-  too_soon       | "Write one sentence first, so that there's something to come back to."
-  already_back   | "You're already on the way back."
-  turning        | "Here the circle turns."
+pub type Notice =
+  | help
+  | no_erasing
+  | no_command
+  | take_time
+  | unreadable
+  | too_soon
+  | already_back
+  | turning(turning.Reason)
+
+pub fn Notice.text(self) -> Str {
+  match self {
+    :help => "Answer each question in one line. /turn starts the way back, /stop ends early."
+    :no_erasing => "Nothing is erased here. Let it stand, and write on from it."
+    :no_command => "That isn't a command, so it hasn't gone into your entry. /help lists them."
+    :take_time => "Take your time. A few words are enough."
+    :unreadable => "That line wasn't readable as UTF-8. Please type it again."
+    :too_soon => "Write one sentence first, so that there's something to come back to."
+    :already_back => "You're already on the way back."
+    :turning(reason) => reason.text
+  }
 }
 
 pub type Session {
@@ -32,7 +45,8 @@ pub fn Session.prompt(self) -> Prompt {
   guide.next_prompt(@circle, @asked)
 }
 
-pub fn Session.hear(edit self, reply: Reply) -> Notice? {
+// `elapsed` is the time since the sitting began.
+pub fn Session.hear(edit self, reply: Reply, elapsed: Duration) -> Notice? {
   require not @is_over()
 
   // The writer's line goes on the end of the entry. Nothing else is added, and nothing is lost.
@@ -46,10 +60,7 @@ pub fn Session.hear(edit self, reply: Reply) -> Notice? {
   claim if (old @circle).has_turned() { @circle.outward_count == old @circle.outward_count }
 
   match reply {
-    :line(line) => {
-      @asked.add(@prompt().wording)
-      @circle.add(line)
-    }
+    :line(line) => return @write(line, elapsed)
     :turn => return @turn()
     :stop => @is_stopped = true
     :help => return :help
@@ -62,9 +73,19 @@ pub fn Session.hear(edit self, reply: Reply) -> Notice? {
   none
 }
 
+fn Session.write(edit self, line: Str, elapsed: Duration) -> Notice? {
+  @asked.add(@prompt().wording)
+  @circle.add(line)
+  if @circle.has_turned() { return none }
+
+  reason = try turning.reason(@circle.lines, elapsed)
+  @circle.turn()
+  :turning(reason)
+}
+
 fn Session.turn(edit self) -> Notice {
   if @circle.lines.is_empty() { return :too_soon }
   if @circle.has_turned() { return :already_back }
   @circle.turn()
-  :turning
+  :turning(:asked)
 }
