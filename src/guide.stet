@@ -2,13 +2,10 @@
 import unicode
 import ./circle { Circle }
 import ./quotes { Quote }
+import ./subjects { Declined }
 import ./wordings { Reach }
 
 pub data Prompt { wording: Text, quotes: List<Quote> = [] }
-
-pub spec fn Prompt.is_from(self, lines: [Text]) -> Bool {
-  every quote in @quotes { quote.is_from(lines) }
-}
 
 // Returns the wording with each _ filled by the next quote.
 pub fn Prompt.text(self) -> Text {
@@ -21,24 +18,44 @@ pub fn Prompt.text(self) -> Text {
   text
 }
 
-// `asked` has the wordings that were used before, which are only repeated when there's no other.
-pub fn next_prompt(circle: Circle, asked: Set<Text>) -> Prompt {
-  require not circle.is_closed()
-  claim result.is_from(circle.lines)
-
-  if circle.lines.is_empty() { return Prompt { wording: wordings.opening } }
-  if circle.awaited() is some(line) { return lead_back(circle, line, asked) }
-  lead_out(circle, asked)
+// The quote is the writer's own words, from a line that has nothing declined in it.
+pub spec fn may_say(quote: Quote, circle: Circle, declined: Declined) -> Bool {
+  quote.is_from(circle.lines) and not declined.rules_out(circle.lines, quote.line)
 }
 
-fn lead_out(circle: Circle, asked: Set<Text>) -> Prompt {
-  claim result.is_from(circle.lines)
+// What a prompt will quote, and the wordings that would suit.
+data Plan { choices: List<Text>, quotes: List<Quote> = [] }
+
+// `asked` has the wordings that were used before, which are only repeated when there's no other.
+pub fn next_prompt(circle: Circle, declined: Declined, asked: Set<Text>) -> Prompt {
+  require not circle.is_closed()
+  claim every quote in result.quotes { may_say(quote, circle, declined) }
+
+  plan = if circle.awaited() is some(line) {
+    lead_back(circle, line, declined)
+  } else {
+    lead_out(circle, declined)
+  }
+
+  choices = in_turn(plan.choices, circle)
+    .filter(wording => not declined.wordings.has(wording) and not declined.is_named_in(wording))
+  wording = choices.first_where(choice => not asked.has(choice))
+    else choices.first()
+    else wordings.last_resort(plan.quotes.size)
+  Prompt { wording, quotes: plan.quotes }
+}
+
+fn lead_out(circle: Circle, declined: Declined) -> Plan {
+  claim every quote in result.quotes { may_say(quote, circle, declined) }
+
+  if circle.lines.is_empty() {
+    return Plan { choices: [wordings.opening] + wordings.open_outward }
+  }
 
   latest = circle.lines.size - 1
-  image = quotes.image_of(circle.lines, latest)
-    else return Prompt { wording: choose(wordings.open_outward, circle, asked) }
-  choices = wordings.outward(image.kind, reach_from(latest))
-  Prompt { wording: choose(choices, circle, asked), quotes: [image] }
+  image = declined.allowed_image(circle.lines, latest)
+    else return Plan { choices: wordings.open_outward }
+  Plan { choices: wordings.outward(image.kind, reach_from(latest)), quotes: [image] }
 }
 
 table reach_from(line: Int) -> Reach {
@@ -48,15 +65,15 @@ table reach_from(line: Int) -> Reach {
 }
 
 // Asks for the partner of an outward line.
-fn lead_back(circle: Circle, line: Size, asked: Set<Text>) -> Prompt {
-  claim result.is_from(circle.lines)
+fn lead_back(circle: Circle, line: Size, declined: Declined) -> Plan {
+  claim every quote in result.quotes { may_say(quote, circle, declined) }
 
   // If the line has an image, the prompt starts from it, and it never reaches back past that line.
-  claim if quotes.image_of(circle.lines, line) is some(own) { result.quotes.first() == own }
+  claim if declined.allowed_image(circle.lines, line) is some(own) { result.quotes.first() == own }
   claim every quote in result.quotes { quote.line >= line }
 
-  image = quotes.image_of(circle.lines, line)
-  match (image, image_since(circle, line, image)) {
+  image = declined.allowed_image(circle.lines, line)
+  match (image, image_since(circle, line, image, declined)) {
     (some(earlier), some(later)) => {
       choices = if line == 0 {
         wordings.closing
@@ -66,28 +83,22 @@ fn lead_back(circle: Circle, line: Size, asked: Set<Text>) -> Prompt {
         wordings.returning(later.kind)
       }
 
-      Prompt { wording: choose(choices, circle, asked), quotes: [earlier, later] }
+      Plan { choices, quotes: [earlier, later] }
     }
-    (some(earlier), none) => Prompt {
-      wording: choose(wordings.returning_alone, circle, asked),
-      quotes: [earlier],
-    }
-    (none, some(later)) => Prompt {
-      wording: choose(wordings.returning_freely, circle, asked),
-      quotes: [later],
-    }
-    (none, none) => Prompt { wording: choose(wordings.open_returning, circle, asked) }
+    (some(earlier), none) => Plan { choices: wordings.returning_alone, quotes: [earlier] }
+    (none, some(later)) => Plan { choices: wordings.returning_freely, quotes: [later] }
+    (none, none) => Plan { choices: wordings.open_returning }
   }
 }
 
 // Returns an image that has appeared since this line, to see the line's own `image` by. That's the
 // newest one, except that the first line is set against the turning point.
-fn image_since(circle: Circle, line: Size, image: Quote?) -> Quote? {
-  claim if result is some(later) { later.line > line and later.is_from(circle.lines) }
+fn image_since(circle: Circle, line: Size, image: Quote?, declined: Declined) -> Quote? {
+  claim if result is some(later) { later.line > line and may_say(later, circle, declined) }
 
   end = if line == 0 { circle.outward().size } else { circle.lines.size }
   for at in reverse line + 1..end {
-    later = quotes.image_of(circle.lines, at) else continue
+    later = declined.allowed_image(circle.lines, at) else continue
     if not (image is some(earlier) and unicode.equals_no_case(earlier.text, later.text)) {
       return later
     }
@@ -97,8 +108,8 @@ fn image_since(circle: Circle, line: Size, image: Quote?) -> Quote? {
 }
 
 // The first line decides where to start among the choices, so that each day has its own questions.
-fn choose(choices: [Text], circle: Circle, asked: Set<Text>) -> Text {
-  start = circle.lines[0].bytes.sum(byte => Int(byte)) % choices.size
-  in_turn = choices[start..].list() + choices[..start].list()
-  in_turn.first_where(wording => not asked.has(wording)) else in_turn[0]
+fn in_turn(choices: [Text], circle: Circle) -> List<Text> {
+  first_line = circle.lines.first() else return choices.list()
+  start = first_line.bytes.sum(byte => Int(byte)) % choices.size
+  choices[start..].list() + choices[..start].list()
 }

@@ -1,3 +1,4 @@
+import ./phrases
 import ./vocabulary { Kind }
 
 fn circle_of(lines: [Str]) -> Circle {
@@ -9,7 +10,9 @@ fn circle_of(lines: [Str]) -> Circle {
   circle
 }
 
-fn question_after(lines: [Str]) -> Text { next_prompt(circle_of(lines), Set()).text() }
+fn question_after(lines: [Str]) -> Text {
+  next_prompt(circle_of(lines), Declined.new(), Set()).text()
+}
 
 expect question_after([]) == "Write one sentence about your day."
 
@@ -24,12 +27,12 @@ test "a line with nothing to quote gets an open question" {
 
 test "a wording isn't repeated while there's another" {
   circle = circle_of(["a teapot"])
-  first = next_prompt(circle, Set())
-  expect next_prompt(circle, Set.of([first.wording])).wording != first.wording
+  first = next_prompt(circle, Declined.new(), Set())
+  expect next_prompt(circle, Declined.new(), Set.of([first.wording])).wording != first.wording
 }
 
 fn quoted_after(lines: [Str]) -> List<Text> {
-  next_prompt(circle_of(lines), Set()).quotes.map(quote => quote.text)
+  next_prompt(circle_of(lines), Declined.new(), Set()).quotes.map(quote => quote.text)
 }
 
 test "the way back revisits each image in reverse, beside one that has appeared since" {
@@ -41,9 +44,10 @@ test "the way back revisits each image in reverse, beside one that has appeared 
 
 test "the kind of the later image shapes the question" {
   lines: List<Str> = ["a teapot", "a fern", "a gull", "/turn"]
-  expect wordings.returning(:person).has(next_prompt(circle_of(lines + ["my aunt"]), Set()).wording)
+  expect wordings.returning(:person)
+    .has(next_prompt(circle_of(lines + ["my aunt"]), Declined.new(), Set()).wording)
   expect wordings.returning_echo.has(
-    next_prompt(circle_of(lines + ["the dead fern"]), Set()).wording
+    next_prompt(circle_of(lines + ["the dead fern"]), Declined.new(), Set()).wording
   )
 }
 
@@ -68,4 +72,10 @@ test "every wording has a place for each of its quotes" {
   expect_slots(wordings.open_outward + wordings.open_returning, 0)
   expect_slots(wordings.returning_alone + wordings.returning_freely, 1)
   expect_slots(wordings.returning(each(Kind.all)) + wordings.returning_echo + wordings.closing, 2)
+}
+
+test "the last resorts have their places too, and name no subject" {
+  count = each(0..3)
+  expect_slots([wordings.last_resort(count)], count)
+  expect phrases.stems_in(wordings.last_resort(count)).is_empty()
 }

@@ -2,7 +2,8 @@
 import unicode
 
 pub type Reply =
-  | line(Text)  // Words for the entry.
+  | line(Text)           // Words for the entry.
+  | pass(subject: Text)  // Declines the question, and any subject that it names.
   | turn
   | stop
   | help
@@ -16,6 +17,9 @@ pub fn read(typed: [u8]) -> Reply {
   printable = without_control_keys(raw)
   text = unicode.trim(printable)
   if text.is_empty() { return :blank }
+
+  (first_word, rest) = text.cut(' ')
+  if first_word.equals_no_case_ascii("/pass") { return :pass(rest else "") }
 
   match text.lower_ascii() {
     "/turn" => :turn

@@ -1,6 +1,8 @@
 expect read("  Café,  then rain. ") == :line("Café,  then rain.")
 expect read("/ was the only key that worked") == :line("/ was the only key that worked")
 expect read(" /Turn ") == :turn
+expect read("/pass") == :pass("")
+expect read("/Pass my father") == :pass("my father")
 expect read("/undo") == :erase
 expect read("/trun") == :unknown_command
 expect read(" \t\u{a0}") == :blank

@@ -2,6 +2,7 @@
 import ./circle { Circle }
 import ./guide { Prompt }
 import ./replies { Reply }
+import ./subjects { Declined }
 import ./turning
 
 // What the guide may say about a reply, before its next prompt.
@@ -13,36 +14,44 @@ pub type Notice =
   | unreadable
   | too_soon
   | already_back
+  | declined
   | turning(turning.Reason)
 
 pub fn Notice.text(self) -> Str {
   match self {
-    :help => "Answer each question in one line. /turn starts the way back, /stop ends early."
+    :help => """
+      Answer each question in one line.
+        /pass  leaves a subject alone for good, as does /pass SUBJECT
+        /turn  starts the way back now
+        /stop  ends early, and prints what you have
+      """
     :no_erasing => "Nothing is erased here. Let it stand, and write on from it."
     :no_command => "That isn't a command, so it hasn't gone into your entry. /help lists them."
     :take_time => "Take your time. A few words are enough."
     :unreadable => "That line wasn't readable as UTF-8. Please type it again."
     :too_soon => "Write one sentence first, so that there's something to come back to."
     :already_back => "You're already on the way back."
+    :declined => "Of course. I won't come back to that."
     :turning(reason) => reason.text
   }
 }
 
 pub type Session {
   pub readonly circle: Circle,
+  pub readonly declined: Declined,
   asked: Set<Text> = Set(),  // The wordings of the prompts that have been answered.
   is_stopped: Bool = false,
 }
 
-pub fn Session.new() -> Session { Session { circle: Circle.new() } }
+pub fn Session.new() -> Session { Session { circle: Circle.new(), declined: Declined.new() } }
 
 pub fn Session.is_over(self) -> Bool { @is_stopped or @circle.is_closed() }
 
 pub fn Session.prompt(self) -> Prompt {
   require not @is_over()
-  claim result.is_from(@circle.lines)
+  claim every quote in result.quotes { guide.may_say(quote, @circle, @declined) }
 
-  guide.next_prompt(@circle, @asked)
+  guide.next_prompt(@circle, @declined, @asked)
 }
 
 // `elapsed` is the time since the sitting began.
@@ -59,8 +68,19 @@ pub fn Session.hear(edit self, reply: Reply, elapsed: Duration) -> Notice? {
   // The turning point never moves, so no line changes its partner.
   claim if (old @circle).has_turned() { @circle.outward_count == old @circle.outward_count }
 
+  // A pass declines all that the prompt quoted, and nothing is ever taken off that list.
+  claim if reply is :pass(subject) {
+    @declined.has_subject(subject) and has_declined(self, (old self).prompt())
+  }
+
+  claim @declined.includes(old @declined)
+
   match reply {
     :line(line) => return @write(line, elapsed)
+    :pass(subject) => {
+      @decline(subject)
+      return :declined
+    }
     :turn => return @turn()
     :stop => @is_stopped = true
     :help => return :help
@@ -81,6 +101,20 @@ fn Session.write(edit self, line: Str, elapsed: Duration) -> Notice? {
   reason = try turning.reason(@circle.lines, elapsed)
   @circle.turn()
   :turning(reason)
+}
+
+spec fn has_declined(sitting: Session, prompt: Prompt) -> Bool {
+  every quote in prompt.quotes {
+    sitting.declined.lines.has(quote.line) and sitting.declined.has_subject(quote.text)
+  }
+}
+
+// If the prompt had two quotes, there's no telling which one was meant, so both are declined.
+fn Session.decline(edit self, subject: Str) {
+  prompt = @prompt()
+  @declined.add_wording(prompt.wording)
+  @declined.add_subject(subject)
+  for quote in prompt.quotes { @declined.add_quote(quote) }
 }
 
 fn Session.turn(edit self) -> Notice {

@@ -151,3 +151,10 @@ pub const open_returning: List<Text> = [
   "What would you like to keep?",
   "Write any few words that you'd be glad to find again.",
 ]
+
+// For when every other choice was passed, or has a declined word. These name nothing at all.
+pub table last_resort(quote_count: Int) -> Str {
+  0    => "What else is there?"
+  1    => "_. And what else?"
+  else => "_, and then _. What now?"
+}

@@ -1,0 +1,45 @@
+// Returns the sitting after these lines were typed.
+fn after(typed: [Str]) -> Session {
+  var sitting = Session.new()
+  for line in typed { _ = sitting.hear(replies.read(line), 0s) }
+  sitting
+}
+
+fn quoted_after(typed: [Str]) -> List<Text> {
+  after(typed).prompt().quotes.map(quote => quote.text)
+}
+
+test "a passed image isn't asked about again, and nor is the rest of its line" {
+  typed = ["The lilies at my father's funeral", "/pass", "a gull", "/turn", "a wing"]
+  expect quoted_after(typed[..1]) == ["my father's funeral"]
+  expect quoted_after(typed[..2]).is_empty()
+  expect quoted_after(typed) == ["a gull"]
+}
+
+test "a declined subject is known in other words, in earlier lines and later ones" {
+  typed = ["Dad's boots by the porch", "my father", "/pass", "Fathers and rusty bicycles", "/turn"]
+  expect quoted_after(typed[..4]).is_empty()
+  expect quoted_after(typed + ["So it is.", "So it was."]).is_empty()
+}
+
+test "a pass on the way back declines both quotes, and the line still gets its partner" {
+  typed = ["a teapot", "a fern", "a gull", "/turn", "a wing", "/pass", "bread", "salt"]
+  expect quoted_after(typed[..5]) == ["a fern", "a wing"]
+  expect quoted_after(typed[..6]) == ["a gull"]
+  expect after(typed).circle.is_closed()
+}
+
+test "a subject can be declined by name, before it comes up" {
+  expect quoted_after(["/pass money", "I counted the money in a jam jar"]).is_empty()
+}
+
+test "the guide's own words avoid a declined subject" {
+  var sitting = after(["/pass the sky and my hands"])
+  for _ in 0..10 {
+    expect not sitting.prompt().text().contains("sky")
+      and not sitting.prompt().text().contains("hands")
+    _ = sitting.hear(:pass(""), 0s)
+  }
+
+  expect sitting.prompt().text() == "What else is there?"
+}

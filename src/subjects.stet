@@ -1,0 +1,62 @@
+// What the writer has declined. It only ever grows.
+import ./phrases
+import ./quotes { Quote }
+
+pub type Declined {
+  pub readonly lines: Set<Int> = Set(),  // The positions of lines that mustn't be quoted.
+  pub readonly stems: Set<Text> = Set(),
+  pub readonly wordings: Set<Text> = Set(),  // The questions that were passed.
+}
+
+pub fn Declined.new() -> Declined { Declined {} }
+
+pub fn Declined.is_named_in(self, text: Str) -> Bool {
+  phrases.stems_in(text).any(stem => @stems.has(stem))
+}
+
+// The rest of a line is usually about the same subject, so one declined word rules out all of it.
+pub fn Declined.rules_out(self, lines: [Text], line: Size) -> Bool {
+  claim result
+    == (@lines.has(line) or any stem in phrases.stems_in(lines[line]) { @stems.has(stem) })
+
+  @lines.has(line) or @is_named_in(lines[line])
+}
+
+// Returns the image of a line, unless that would bring up a declined subject.
+pub fn Declined.allowed_image(self, lines: [Text], line: Size) -> Quote? {
+  claim if result is some(quote) {
+    quote.line == line and quote.is_from(lines) and not @rules_out(lines, line)
+  }
+
+  claim if not @rules_out(lines, line) { result == quotes.image_of(lines, line) }
+
+  if @rules_out(lines, line) { none } else { quotes.image_of(lines, line) }
+}
+
+pub spec fn Declined.includes(self, earlier: Declined) -> Bool {
+  (every line in earlier.lines { @lines.has(line) })
+    and every stem in earlier.stems { @stems.has(stem) }
+}
+
+pub spec fn Declined.has_subject(self, subject: Str) -> Bool {
+  every stem in phrases.stems_in(subject) { @stems.has(stem) }
+}
+
+pub fn Declined.add_subject(edit self, subject: Str) {
+  claim @includes(old self) and @has_subject(subject)
+
+  @stems.extend(phrases.stems_in(subject))
+}
+
+pub fn Declined.add_quote(edit self, quote: Quote) {
+  claim @includes(old self) and @has_subject(quote.text) and @lines.has(quote.line)
+
+  @add_subject(quote.text)
+  @lines.add(quote.line)
+}
+
+pub fn Declined.add_wording(edit self, wording: Str) {
+  claim @includes(old self)
+
+  @wordings.add(wording)
+}
