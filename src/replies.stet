@@ -1,9 +1,11 @@
 // Works out what the writer meant by a typed line.
 import unicode
+import ./refusals
 
 pub type Reply =
-  | line(Text)           // Words for the entry.
+  | line(Text)  // Words for the entry.
   | pass(subject: Text)  // Declines the question, and any subject that it names.
+  | line_and_pass(line: Text, subject: Text)  // Words for the entry, with a refusal among them.
   | turn
   | stop
   | help
@@ -11,6 +13,16 @@ pub type Reply =
   | unknown_command
   | blank
   | not_utf8
+
+// Returns what the reply has for the entry.
+pub spec fn Reply.words(self) -> Str? {
+  if self is :line(line) | :line_and_pass(line, _) { line } else { none }
+}
+
+// Returns the subject that it names, if it declines anything.
+pub spec fn Reply.declined(self) -> Str? {
+  if self is :pass(subject) | :line_and_pass(_, subject) { subject } else { none }
+}
 
 pub fn read(typed: [u8]) -> Reply {
   raw = typed.utf8() else return :not_utf8
@@ -26,8 +38,15 @@ pub fn read(typed: [u8]) -> Reply {
     "/stop" | "/quit" => :stop
     "/help" => :help
     "/undo" | "/erase" | "/delete" => :erase
-    else => if looks_like_command(text) { :unknown_command } else { :line(text) }
+    else => if looks_like_command(text) { :unknown_command } else { read_sentence(text) }
   }
+}
+
+fn read_sentence(text: Str) -> Reply {
+  claim result is :pass(_) or result.words() == text
+
+  refusal = refusals.find(text) else return :line(text)
+  if refusal.is_whole_line { :pass(refusal.subject) } else { :line_and_pass(text, refusal.subject) }
 }
 
 // A mistyped command mustn't go into the entry, since it could never be taken out.

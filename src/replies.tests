@@ -3,6 +3,8 @@ expect read("/ was the only key that worked") == :line("/ was the only key that 
 expect read(" /Turn ") == :turn
 expect read("/pass") == :pass("")
 expect read("/Pass my father") == :pass("my father")
+expect read("I won't discuss Sam.") == :pass("sam")
+expect read("Rain. I won't discuss Sam.") == :line_and_pass("Rain. I won't discuss Sam.", "sam")
 expect read("/undo") == :erase
 expect read("/trun") == :unknown_command
 expect read(" \t\u{a0}") == :blank

@@ -1,6 +1,7 @@
 // One sitting: what the guide asks next, and what each reply does.
 import ./circle { Circle }
 import ./guide { Prompt }
+import ./quotes
 import ./replies { Reply }
 import ./subjects { Declined }
 import ./turning
@@ -59,7 +60,7 @@ pub fn Session.hear(edit self, reply: Reply, elapsed: Duration) -> Notice? {
   require not @is_over()
 
   // The writer's line goes on the end of the entry. Nothing else is added, and nothing is lost.
-  claim if reply is :line(line) {
+  claim if reply.words() is some(line) {
     @circle.lines == old @circle.lines + [line]
   } else {
     @circle.lines == old @circle.lines
@@ -69,7 +70,7 @@ pub fn Session.hear(edit self, reply: Reply, elapsed: Duration) -> Notice? {
   claim if (old @circle).has_turned() { @circle.outward_count == old @circle.outward_count }
 
   // A pass declines all that the prompt quoted, and nothing is ever taken off that list.
-  claim if reply is :pass(subject) {
+  claim if reply.declined() is some(subject) {
     @declined.has_subject(subject) and has_declined(self, (old self).prompt())
   }
 
@@ -80,6 +81,12 @@ pub fn Session.hear(edit self, reply: Reply, elapsed: Duration) -> Notice? {
     :pass(subject) => {
       @decline(subject)
       return :declined
+    }
+    :line_and_pass(line, subject) => {
+      @decline(subject)
+      notice = @write(line, elapsed)
+      @decline_latest_line()
+      return notice else :declined
     }
     :turn => return @turn()
     :stop => @is_stopped = true
@@ -115,6 +122,13 @@ fn Session.decline(edit self, subject: Str) {
   @declined.add_wording(prompt.wording)
   @declined.add_subject(subject)
   for quote in prompt.quotes { @declined.add_quote(quote) }
+}
+
+// In "My sister rang, but I won't talk about it", the subject is the line's own.
+fn Session.decline_latest_line(edit self) {
+  if quotes.image_of(@circle.lines, @circle.lines.size - 1) is some(image) {
+    @declined.add_quote(image)
+  }
 }
 
 fn Session.turn(edit self) -> Notice {

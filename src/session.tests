@@ -43,3 +43,17 @@ test "the guide's own words avoid a declined subject" {
 
   expect sitting.prompt().text() == "What else is there?"
 }
+
+test "a refusal in plain words is a pass, and isn't a line of the entry" {
+  typed = ["a teapot", "I'd rather not talk about that, or my sister"]
+  expect after(["a teapot", "I'd rather not."]).circle.lines == ["a teapot"]
+  expect quoted_after(["a teapot", "I'd rather not."]).is_empty()
+  expect quoted_after(typed + ["My sister's harp"]).is_empty()
+}
+
+test "a line with a refusal in it is kept, and its subject is left alone" {
+  typed = ["My sister rang, but I don't want to talk about it."]
+  expect after(typed).circle.lines == [typed[0]]
+  expect quoted_after(typed).is_empty()
+  expect quoted_after(typed + ["A robin on my sister's gate"]).is_empty()
+}

@@ -1,0 +1,34 @@
+test "a short refusal names no subject" {
+  line =
+    each("pass", "Skip.", "No.", "No, thanks", "I’d rather not.", "Not that, please", "No comment")
+  expect find(line) == Refusal { subject: "", is_whole_line: true }
+}
+
+test "a refusal can name its subject" {
+  line = each(
+    "I don't want to talk about my father.",
+    "Sorry, I'd really rather not write about my father",
+    "Please stop asking about my father!",
+    "No. I'm not ready to discuss my father",
+  )
+  expect find(line) == Refusal { subject: "my father", is_whole_line: true }
+}
+
+test "a refusal can be a part of a longer line" {
+  expect find("The garden was wet but I don't want to talk about work, money or Sam")
+    == Refusal { subject: "work, money or sam", is_whole_line: false }
+}
+
+test "other people's refusals, and the writer's past ones, are just writing" {
+  line = each(
+    "They don't want to talk about it.",
+    "I didn't want to talk about it",
+    "No rain today",
+    "I pass the bakery",
+    "I don't want to leave",
+    "Not today, said the heron",
+    "Today.",
+    "",
+  )
+  expect find(line) is none
+}
