@@ -5,10 +5,11 @@ import ./quotes { Quote }
 import ./subjects { Declined }
 import ./wordings { Reach }
 
-pub data Prompt { wording: Text, quotes: List<Quote> = [] }
+// Something that the guide says: a prompt, or a part of its remark.
+pub data Saying { wording: Text, quotes: List<Quote> = [] }
 
 // Returns the wording with each _ filled by the next quote.
-pub fn Prompt.text(self) -> Text {
+pub fn Saying.text(self) -> Text {
   var text = ""
   for at, piece in @wording.split('_').list() {
     if at > 0 { text.add(@quotes[at - 1].in_marks()) }
@@ -27,7 +28,7 @@ pub spec fn may_say(quote: Quote, circle: Circle, declined: Declined) -> Bool {
 data Plan { choices: List<Text>, quotes: List<Quote> = [] }
 
 // `asked` has the wordings that were used before, which are only repeated when there's no other.
-pub fn next_prompt(circle: Circle, declined: Declined, asked: Set<Text>) -> Prompt {
+pub fn next_prompt(circle: Circle, declined: Declined, asked: Set<Text>) -> Saying {
   require not circle.is_closed()
   claim every quote in result.quotes { may_say(quote, circle, declined) }
 
@@ -42,7 +43,7 @@ pub fn next_prompt(circle: Circle, declined: Declined, asked: Set<Text>) -> Prom
   wording = choices.first_where(choice => not asked.has(choice))
     else choices.first()
     else wordings.last_resort(plan.quotes.size)
-  Prompt { wording, quotes: plan.quotes }
+  Saying { wording, quotes: plan.quotes }
 }
 
 fn lead_out(circle: Circle, declined: Declined) -> Plan {

@@ -2,6 +2,7 @@
 import cli
 import io
 import ./entry
+import ./remark
 import ./replies
 import ./session { Notice, Session }
 
@@ -24,15 +25,28 @@ fn converse(edit sitting: Session) {
   }
 }
 
+// The remark is set apart below a rule, so that it can't be taken for the writer's words.
+fn page(sitting: Session) -> Text {
+  said = remark.on(sitting.circle, sitting.declined)
+  """
+
+    {entry.rows(sitting.circle).join("\n")}
+
+    {"─".repeat(40)}
+    What changed
+      {said.changed.text()}
+    Where the circle remains open
+      {said.open.text()}
+    """
+}
+
 fn main() -> u8 {
   _ = cli.read<Options>("circle") catch e { return cli.report(e) }
   var sitting = Session.new(), exit_code: u8 = 0
 
   // Whatever ends the sitting, the writer gets what they've written.
   converse(edit sitting) catch e { exit_code = io.report(1, "circle: {e}") }
-  if not sitting.circle.lines.is_empty() {
-    Console.print("\n{entry.rows(sitting.circle).join("\n")}")
-  }
+  if not sitting.circle.lines.is_empty() { Console.print(page(sitting)) }
 
   exit_code
 }

@@ -1,6 +1,6 @@
 // One sitting: what the guide asks next, and what each reply does.
 import ./circle { Circle }
-import ./guide { Prompt }
+import ./guide { Saying }
 import ./quotes
 import ./replies { Reply }
 import ./subjects { Declined }
@@ -48,7 +48,7 @@ pub fn Session.new() -> Session { Session { circle: Circle.new(), declined: Decl
 
 pub fn Session.is_over(self) -> Bool { @is_stopped or @circle.is_closed() }
 
-pub fn Session.prompt(self) -> Prompt {
+pub fn Session.prompt(self) -> Saying {
   require not @is_over()
   claim every quote in result.quotes { guide.may_say(quote, @circle, @declined) }
 
@@ -110,7 +110,7 @@ fn Session.write(edit self, line: Str, elapsed: Duration) -> Notice? {
   :turning(reason)
 }
 
-spec fn has_declined(sitting: Session, prompt: Prompt) -> Bool {
+spec fn has_declined(sitting: Session, prompt: Saying) -> Bool {
   every quote in prompt.quotes {
     sitting.declined.lines.has(quote.line) and sitting.declined.has_subject(quote.text)
   }
