@@ -34,13 +34,13 @@ const adverbs = set_of("""
   again ago ahead almost alone already also always anymore anyway anywhere apart away back down
   else enough even ever everywhere far here instead just later maybe much never not now often once
   out perhaps quite rather so somehow sometimes somewhere soon still then there today together
-  tomorrow tonight too twice up very well yesterday yet forever downstairs upstairs
+  tomorrow tonight too twice up very well yesterday yet forever less downstairs upstairs
   """)
 
 const small_words = set_of("""
   all although am and anyone anything are aren't as be because been being both but did do does
   either everything few had hadn't has hasn't have haven't having he's herself him himself how i'm
-  i've im if is isn't it it's itself least less let's many me mine more most myself neither none
+  i've im if is isn't it it's itself least let's many me mine more most myself neither none
   nor nothing oh ok okay one ones or others ours ourselves she's since something such than that
   that's them themselves there's they're they've this though to unless us was wasn't we're we've
   were weren't what what's whatever when whenever where whether which while whom whose why yes
@@ -83,9 +83,19 @@ fn fixed_role(plain: Str) -> Role? {
 // Tests for a word that can't be a subject of conversation, such as "the" or "because".
 pub fn is_small(plain: Str) -> Bool { fixed_role(plain) is not none }
 
-pub fn is_negative(plain: Str) -> Bool {
-  plain.ends_with("n't") or ["not", "never", "cannot", "hardly", "without"].has(plain)
-}
+const negatives = set_of("""
+  not no never cannot hardly barely without nothing nobody none neither nor dont didnt cant wasnt
+  """)
+
+const links = set_of("""
+  am is are was were been i'm it's he's she's we're they're feel feels felt seem seems seemed look
+  looks looked
+  """)
+
+// Tests for a verb that joins a subject to its description, as in "work was slow".
+pub fn is_link(plain: Str) -> Bool { links.has(plain) }
+
+pub fn is_negative(plain: Str) -> Bool { plain.ends_with("n't") or negatives.has(plain) }
 
 pub fn is_name(word: Word) -> Bool { word.is_capitalized and word.is_joined }
 

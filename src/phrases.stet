@@ -70,7 +70,8 @@ fn Sentence.follows(self, at: Int, role: Role) -> Bool {
 fn Sentence.run_start(self, last: Int) -> Int {
   var first = last
   while last - first + 1 < longest_run and @follows(first, :naming) { first -= 1 }
-  if @follows(first, :determiner) { first - 1 } else { first }
+  is_counted = @words[first].is_joined and ["one", "this"].has(@words[first - 1].plain)
+  if is_counted or @follows(first, :determiner) { first - 1 } else { first }
 }
 
 // Returns the phrase that ends with the noun at `last`, such as "the smell of wet wool".
@@ -93,17 +94,38 @@ fn Sentence.image(self, last: Int, familiar: Set<Text>) -> Phrase {
 
   kind = vocabulary.kind_of(@words[head].plain)
     else if grammar.is_name(@words[head]) { Kind.name } else { Kind.thing }
+  if kind is :thing | :feeling and @statement_start(first) is some(start) {
+    return @phrase(start, last, if kind is :feeling { kind } else { :action }, score)
+  }
+
   @phrase(first, last, kind, score)
+}
+
+// A bare description isn't a thing to be asked about. If one begins at `first`, this returns the
+// start of its statement, so that "stressful" is quoted as "work was stressful".
+fn Sentence.statement_start(self, first: Int) -> Int? {
+  if @roles[first] is not :naming { return none }
+  var at = first
+  while @follows(at, :adverb) { at -= 1 }
+  if not @words[at].is_joined or not grammar.is_link(@words[at - 1].plain) { return none }
+
+  link = at - 1
+  if @follows(link, :naming) { @run_start(link - 1) } else { @with_subject(link) }
+}
+
+fn Sentence.with_subject(self, verb: Int) -> Int {
+  follows_it = @words[verb].is_joined and ["it", "there"].has(@words[verb - 1].plain)
+  if follows_it or @follows(verb, :subject) { verb - 1 } else { verb }
 }
 
 // Returns a verb with its subject, such as "I cried". It's chosen when a line has little else.
 fn Sentence.action(self, verb: Int) -> Phrase {
   var first = verb
-  for role in [Role.adverb, Role.modal, Role.subject] {
+  for role in [Role.adverb, Role.modal] {
     if @follows(first, role) { first -= 1 }
   }
 
-  @phrase(first, verb, :action, if @words[verb].plain.size >= 5 { 2 } else { 0 })
+  @phrase(@with_subject(first), verb, :action, if @words[verb].plain.size >= 5 { 2 } else { 0 })
 }
 
 fn Sentence.phrase(self, first: Int, last: Int, kind: Kind, score: Int) -> Phrase {

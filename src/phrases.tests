@@ -19,14 +19,22 @@ test "a new image wins over one that has been seen" {
 }
 
 test "a phrase keeps the word that denies it" {
-  expect best("I was not very happy") == "not very happy"
+  expect best("I was not very happy") == "I was not very happy"
   expect best("I didn't call my sister.") == "didn't call my sister"
+  expect best("Nothing much happened today.") == "Nothing much happened"
   expect best("I have no regrets") == "no regrets"
   expect best("I did not, but the heron did") == "the heron"
 }
 
+test "a bare description is quoted with its statement" {
+  expect best("Today was long and work was stressful.") == "work was stressful"
+  expect best("He looks less smug now") == "He looks less smug"
+  expect kind("I feel so tired") == :feeling
+}
+
 test "a line with no image gives a verb, or nothing" {
   expect best("And then I cried.") == "I cried"
+  expect best("It snowed.") == "It snowed"
   expect best("It is what it is.") is none
   expect best("… 🌧") is none
 }
@@ -36,12 +44,13 @@ test "a phrase has the kind of its main word" {
   expect kind("the smell of the harbour") == :sensation
   expect kind("my sister's kitchen") == :place
   expect kind("I rang Priya") == :name
+  expect kind("I watched TV") == :thing
 }
 
 expect stems_in("It was Dad's, and the lilies were too") == ["father", "lil"]
 
 test "every phrase is a part of its line" (pieces: List<Text>, picks: List<u8>) {
-  stock = ["the", "of", "not", "kettle", "I", "ran", "never", "Dr.", ","]
+  stock = ["the", "of", "not", "kettle", "I", "ran", "never", "Dr.", ",", "was", "one", "it"]
   line = (picks.map(pick => "{stock[Int(pick) % stock.size]}") + pieces).join(" ")
   for phrase in candidates(line, Set()) {
     expect line.slice(phrase.start, phrase.end) is some(text) and not text.is_empty()

@@ -4,9 +4,9 @@ import unicode
 pub data Word {
   start: Size,  // Where the word is in its line, in bytes.
   end: Size,
-  plain: Text,  // The word in lower case, with straight apostrophes.
-  is_capitalized: Bool,
-  is_joined: Bool,  // Only spaces come between it and the word before.
+  plain: Text,           // The word in lower case, with straight apostrophes.
+  is_capitalized: Bool,  // As a name is. A word that's all in capitals isn't.
+  is_joined: Bool,       // Only spaces come between it and the word before.
 }
 
 pub fn split(line: Str) -> List<Word> {
@@ -63,7 +63,9 @@ fn word_at(line: Str, start: Size, end: Size, previous: read Word?) -> Word {
     start,
     end,
     plain: unicode.lower(unicode.nfkc(text)).replace("’", "'"),
-    is_capitalized: first_char(text) is some(first) and unicode.is_upper(first),
+    is_capitalized: first_char(text) is some(first)
+      and unicode.is_upper(first)
+      and text != unicode.upper(text),
     is_joined,
   }
 }
