@@ -34,6 +34,19 @@ pub fn stems_in(text: Str) -> List<Text> {
   meaningful_words(text).flat_map(plain => words.stems(plain))
 }
 
+// Returns the words of a line that may stand for people: "boss", or any noun with a capital.
+pub fn people_in(line: Str) -> List<Text> {
+  split = words.split(line)
+  var people = List<Text>()
+  for at, role in grammar.roles(split) {
+    word = split[at]
+    is_person = vocabulary.kind_of(word.plain.trim_suffix("'s")) is some(:person)
+    if role is :naming and (is_person or word.is_capitalized) { people.push(word.plain) }
+  }
+
+  people
+}
+
 // Returns the best phrase of a line. Words whose stems are `familiar` count for little, so that the
 // guide follows what's new. Of two equal phrases, the later wins, as a sentence leans on its end.
 pub fn most_distinctive(line: Str, familiar: Set<Text>) -> Phrase? {

@@ -121,13 +121,13 @@ fn Session.decline(edit self, subject: Str) {
   prompt = @prompt()
   @declined.add_wording(prompt.wording)
   @declined.add_subject(subject)
-  for quote in prompt.quotes { @declined.add_quote(quote) }
+  for quote in prompt.quotes { @declined.add_quote(quote, @circle.lines) }
 }
 
 // In "My sister rang, but I won't talk about it", the subject is the line's own.
 fn Session.decline_latest_line(edit self) {
   if quotes.image_of(@circle.lines, @circle.lines.size - 1) is some(image) {
-    @declined.add_quote(image)
+    @declined.add_quote(image, @circle.lines)
   }
 }
 

@@ -57,3 +57,10 @@ test "a line with a refusal in it is kept, and its subject is left alone" {
   expect quoted_after(typed).is_empty()
   expect quoted_after(typed + ["A robin on my sister's gate"]).is_empty()
 }
+
+test "the people in a declined line are declined with it" {
+  typed = ["Sarah and my boss shouted through the budget meeting", "I'd rather not talk about them"]
+  expect quoted_after(typed[..1]) == ["the budget meeting"]
+  expect quoted_after(typed + [each("My boss has a yacht", "I saw Sarah's yacht")]).is_empty()
+  expect quoted_after(typed + ["I saw a yacht"]) == ["a yacht"]
+}

@@ -48,10 +48,13 @@ pub fn Declined.add_subject(edit self, subject: Str) {
   @stems.extend(phrases.stems_in(subject))
 }
 
-pub fn Declined.add_quote(edit self, quote: Quote) {
+// The people in the quote's line go with it. A writer who declines "the budget meeting" may well
+// mean the boss who was there.
+pub fn Declined.add_quote(edit self, quote: Quote, lines: [Text]) {
   claim @includes(old self) and @has_subject(quote.text) and @lines.has(quote.line)
 
   @add_subject(quote.text)
+  @add_subject(phrases.people_in(lines[quote.line]).join(", "))
   @lines.add(quote.line)
 }
 
