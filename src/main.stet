@@ -1,6 +1,7 @@
 // Writing in a Circle: reads the writer's lines, and prints the guide's prompts and the entry.
 import cli
 import io
+import sockets
 import ./entry
 import ./remark
 import ./replies
@@ -11,16 +12,26 @@ data Options {}
 
 Options is cli.Cli
 
+// After `circle >> journal.txt`, the writer still has to see the guide, and the file should get
+// only the page.
+fn say(text: Str) {
+  if Terminal.is_terminal(:input) and not Terminal.is_terminal(:output) {
+    io.print_error(text)
+  } else {
+    Console.print(text)
+  }
+}
+
 fn converse(edit sitting: Session) {
   var input = io.stdin()
   began = Clock.monotonic()
-  Console.print("Writing in a Circle\n\nTen quiet minutes, and nothing can be erased.")
-  Console.print(Notice.help.text())
+  say("Writing in a Circle\n\nTen quiet minutes, and nothing can be erased.")
+  say(Notice.help.text())
   while not sitting.is_over() {
-    Console.print("\n{sitting.prompt().text()}")
+    say("\n{sitting.prompt().text()}")
     typed = input.read_line() else return
     if sitting.hear(replies.read(typed), Clock.monotonic() - began) is some(notice) {
-      Console.print("\n{notice.text()}")
+      say("\n{notice.text()}")
     }
   }
 }
@@ -40,13 +51,20 @@ fn page(sitting: Session) -> Text {
     """
 }
 
+// Whatever ends the sitting, the writer gets what they've written.
+fn run() -> u8 {
+  var sitting = Session.new(), exit_code: u8 = 0
+  converse(edit sitting) catch e {
+    if e.reason is not :canceled { exit_code = io.report(1, "circle: {e}") }
+  }
+
+  if not sitting.circle.lines.is_empty() { Console.print(page(sitting)) }
+  exit_code
+}
+
 fn main() -> u8 {
   _ = cli.read<Options>("circle") catch e { return cli.report(e) }
-  var sitting = Session.new(), exit_code: u8 = 0
-
-  // Whatever ends the sitting, the writer gets what they've written.
-  converse(edit sitting) catch e { exit_code = io.report(1, "circle: {e}") }
-  if not sitting.circle.lines.is_empty() { Console.print(page(sitting)) }
-
+  (exit_code, received) = sockets.until_signal([:int, :term, :hup], 5s, run)
+  if received is some(signal) { Signals.exit_with_signal(signal) }
   exit_code
 }

@@ -54,3 +54,37 @@ test "a slow writer is turned at half time, and is never cut off" with scenarios
     expect entry_in(process.stdout()) == ["╭ a teapot", "│ ╭ a fern", "│ ╰ a frond", "╰ two cups"]
   })
 }
+
+test "Ctrl-C prints what has been written" with scenarios {
+  with_tool(() => {
+    process = start_command("", has_terminal: true)
+    process.type_text("a teapot\r")
+    expect becomes_true(1s, () => process.stdout().contains("“a teapot”"))
+
+    process.signal(:int)
+    expect process.wait_for_exit(1s) == 130
+    expect entry_in(process.stdout()) == ["╭ a teapot"]
+    expect process.stdout().contains("This entry is unfinished")
+  })
+}
+
+test "when the output goes to a file, the prompts stay on the terminal" with scenarios {
+  with_tool(() => {
+    process = start_command("", has_piped_output: true, has_terminal: true)
+    process.type_text("a teapot\r/turn\ra teapot\r")
+    expect process.wait_for_exit(1s) == 0
+    expect process.terminal_output().contains("Write one sentence about your day.")
+    expect process.stdout() == """
+
+      ╭ a teapot
+      ╰ a teapot
+
+      ────────────────────────────────────────
+      What changed
+        “a teapot” went out, and came back the same.
+      Where the circle remains open
+        Between your last line and your first, where the brush lifts.
+
+      """
+  })
+}
