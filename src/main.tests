@@ -1,6 +1,6 @@
 // These tests run the real main on a simulated machine.
 import tasks
-import server/scenarios { becomes_true, run_command, start_command }
+import server/scenarios { HostProcess, becomes_true, run_command, start_command }
 
 fn with_tool(scene: fn()) { scenarios.run(main, autostart: false, scene) }
 
@@ -86,5 +86,98 @@ test "when the output goes to a file, the prompts stay on the terminal" with sce
         Between your last line and your first, where the brush lifts.
 
       """
+  })
+}
+
+// The model's writer has these lines. Each names one subject, which can be spotted in a prompt by
+// any of its telltale words.
+table Line | text: Str                       | telltales: Str {
+  teapot   | "I dropped the Blue  Teapot."   | "teapot"
+  teapots  | "Whose teapots were those?"     | "teapot"
+  father   | "I wore my father’s watch"      | "father dad"
+  dad      | "But Dad laughed, “never mind”" | "father dad"
+  sky      | "a sky like hammered tin"       | "tin"
+  sad      | "I was not happy"               | "happy"
+  empty    | "So it is."                     | ""
+  marks    | "╰ _ \{x} 雨"                   | "雨"
+}
+
+type Move = write(Line) | pass | refuse | refuse_father | turn | undo | blank
+
+fn quotes_in(said: Str) -> List<Str> {
+  said.split_text("“")[1..].map(piece => piece.cut_text("”").0)
+}
+
+// Types a line, and returns all that the program prints in answer.
+fn exchange(process: HostProcess, line: Str) -> Text {
+  seen = process.stdout().size
+  process.type_text("{line}\n")
+  _ = tasks.sleep(100ms)
+  process.stdout()[seen..]
+}
+
+// The model knows the five rules in NOTES.md, and reads only what a writer would see.
+test "any sitting keeps the five rules" (moves: List<Move>) with scenarios {
+  set_time_limit(120s)
+  with_tool(() => {
+    process = start_command("")
+    _ = tasks.sleep(100ms)
+    var written = List<Line>(), outward_count: Int? = none, banned = List<Text>()
+    var prompt = "", page = ""
+
+    // Twelve more lines close any circle.
+    for move in moves + List.filled(12, Move.write(:sky)) {
+      if move is :pass | :refuse | :refuse_father {
+        for quote in quotes_in(prompt) {
+          banned.push(quote.lower_ascii())
+          for line in written {
+            if line.text.contains(quote) {
+              banned.append(line.telltales.words().map(word => "{word}"))
+            }
+          }
+        }
+      }
+
+      if move is :refuse_father { banned.extend(["father", "dad"]) }
+      if move is :write(line) { written.push(line) }
+      said = exchange(process, match move {
+        :write(line) => line.text
+        :pass => "/pass"
+        :refuse => "I'd rather not."
+        :refuse_father => "Please don't ask about my father"
+        :turn => "/turn"
+        :undo => "/undo"
+        :blank => ""
+      })
+
+      if said.contains("Here the circle turns.") { outward_count = written.size }
+      (before_rule, remark_text) = said.cut_text("────")
+      prompt = remark_text else said
+      for quote in quotes_in(prompt) {
+        expect written.any(line => line.text.contains(quote))
+        expect not banned.any(word => quote.lower_ascii().contains(word))
+      }
+
+      if remark_text is not none {
+        page = before_rule
+        break
+      }
+    }
+
+    count = outward_count else panic("the circle never turned")
+    expect process.wait_for_exit(1s) == 0 and written.size == 2 * count
+
+    var expected = "\n"
+    for at, line in written {
+      margin = if at < count {
+        "│ ".repeat(at) + "╭"
+      } else {
+        "│ ".repeat(written.size - 1 - at) + "╰"
+      }
+
+      expected.add("{margin} {line.text}\n")
+    }
+
+    expect page == expected + "\n"
   })
 }

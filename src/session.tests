@@ -1,3 +1,5 @@
+import ./remark
+
 // Returns the sitting after these lines were typed.
 fn after(typed: [Str]) -> Session {
   var sitting = Session.new()
@@ -63,4 +65,16 @@ test "the people in a declined line are declined with it" {
   expect quoted_after(typed[..1]) == ["the budget meeting"]
   expect quoted_after(typed + [each("My boss has a yacht", "I saw Sarah's yacht")]).is_empty()
   expect quoted_after(typed + ["I saw a yacht"]) == ["a yacht"]
+}
+
+test "no typing makes the guide panic" (typed: List<Text>) {
+  var sitting = Session.new()
+  for line in typed {
+    if sitting.is_over() { break }
+    expect not sitting.prompt().text().is_empty()
+    _ = sitting.hear(replies.read(line), 0s)
+  }
+
+  said = remark.on(sitting.circle, sitting.declined)
+  expect not said.changed.text().is_empty() and not said.open.text().is_empty()
 }
