@@ -31,14 +31,13 @@ pub fn read(typed: [u8]) -> Reply {
   if text.is_empty() { return :blank }
 
   (first_word, rest) = text.cut(' ')
-  if first_word.equals_no_case_ascii("/pass") { return :pass(rest else "") }
-
-  match text.lower_ascii() {
+  match first_word.lower_ascii() {
+    "/pass" => :pass(rest else "")
     "/turn" => :turn
     "/stop" | "/quit" => :stop
     "/help" => :help
     "/undo" | "/erase" | "/delete" => :erase
-    else => if looks_like_command(text) { :unknown_command } else { read_sentence(text) }
+    else => if looks_like_command(first_word) { :unknown_command } else { read_sentence(text) }
   }
 }
 
@@ -50,8 +49,10 @@ fn read_sentence(text: Str) -> Reply {
 }
 
 // A mistyped command mustn't go into the entry, since it could never be taken out.
-fn looks_like_command(text: Str) -> Bool {
-  text.strip_prefix("/") is some(name) and name.bytes.all(byte => byte.is_letter() or byte == '?')
+fn looks_like_command(word: Str) -> Bool {
+  word.strip_prefix("/") is some(name)
+    and not name.is_empty()
+    and name.bytes.all(byte => byte.is_letter() or byte == '?')
 }
 
 // How much of an escape sequence has been read. An arrow key sends one, such as ESC [ D.

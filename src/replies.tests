@@ -6,6 +6,8 @@ expect read("/Pass my father") == :pass("my father")
 expect read("I won't discuss Sam.") == :pass("sam")
 expect read("Rain. I won't discuss Sam.") == :line_and_pass("Rain. I won't discuss Sam.", "sam")
 expect read("/undo") == :erase
+expect read("/undo that line") == :erase
+expect read("/pas my father") == :unknown_command
 expect read("/trun") == :unknown_command
 expect read(" \t\u{a0}") == :blank
 expect read([0xff]) == :not_utf8
