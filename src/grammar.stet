@@ -80,8 +80,11 @@ fn fixed_role(plain: Str) -> Role? {
   if small_words.has(plain) { :other_small } else { none }
 }
 
-// Tests for a word that can't be a subject of conversation, such as "the" or "because".
-pub fn is_small(plain: Str) -> Bool { fixed_role(plain) is not none }
+// Tests for a word that can't be a subject of conversation, such as "the" or "because". Will
+// and May can be.
+pub fn is_small(plain: Str) -> Bool {
+  fixed_role(plain) is not none and not ["will", "may"].has(plain)
+}
 
 const negatives = set_of("""
   not no never cannot hardly barely without nothing nobody none neither nor dont didnt cant wasnt

@@ -33,6 +33,7 @@ test "a pass on the way back declines both quotes, and the line still gets its p
 
 test "a subject can be declined by name, before it comes up" {
   expect quoted_after(["/pass money", "I counted the money in a jam jar"]).is_empty()
+  expect quoted_after(["/pass Will", "I borrowed Will's guitar"]).is_empty()
 }
 
 test "the guide's own words avoid a declined subject" {
