@@ -32,6 +32,13 @@ pub fn next_prompt(circle: Circle, declined: Declined, asked: Set<Text>) -> Sayi
   require not circle.is_closed()
   claim every quote in result.quotes { may_say(quote, circle, declined) }
 
+  // It asks about the latest line on the way out, and about the line that's due a partner on the
+  // way back, whenever that line has an image that's allowed.
+  claim if not circle.lines.is_empty() {
+    due = circle.awaited() else circle.lines.size - 1
+    if declined.allowed_image(circle.lines, due) is some(image) { result.quotes.first() == image }
+  }
+
   plan = if circle.awaited() is some(line) {
     lead_back(circle, line, declined)
   } else {
