@@ -1,0 +1,23 @@
+#!/usr/bin/env python3
+# Nothing limits a line's length or the number of passes, so this tries far more than anyone types.
+import os
+import subprocess
+
+
+def entry_for(typed):
+    done = subprocess.run([os.environ["PROGRAM"]], input="\n".join(typed), text=True,
+                          encoding="utf-8", capture_output=True, check=True, timeout=120)
+    rows = [row for row in done.stdout.split("\n") if row.startswith(("╭", "│", "╰"))]
+    return [row.lstrip("╭│╰ ") for row in rows]
+
+
+# No two lines share an image, so the circle goes as far out as it can.
+lines = [" ".join(f"I saw the frond{n} of fern{n}x{i}, not a gull." for i in range(2500))
+         for n in range(12)]
+assert entry_for(lines) == lines
+
+lines = ["x" * 500_000, "so " * 100_000 + "tired"]
+assert entry_for([lines[0], "/turn", lines[1]]) == lines
+
+passes = [f"/pass subject{n}" for n in range(10_000)]
+assert entry_for(["a teapot", *passes, "/turn", "a cup"]) == ["a teapot", "a cup"]
