@@ -138,7 +138,9 @@ fn Sentence.action(self, verb: Int) -> Phrase {
     if @follows(first, role) { first -= 1 }
   }
 
-  @phrase(@with_subject(first), verb, :action, if @words[verb].plain.size >= 5 { 2 } else { 0 })
+  plain = @words[verb].plain[..]
+  score = if plain.size >= 5 and not grammar.is_link(plain) { 2 } else { 0 }
+  @phrase(@with_subject(first), verb, :action, score)
 }
 
 fn Sentence.phrase(self, first: Int, last: Int, kind: Kind, score: Int) -> Phrase {

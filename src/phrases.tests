@@ -29,6 +29,7 @@ test "a phrase keeps the word that denies it" {
 test "a bare description is quoted with its statement" {
   expect best("Today was long and work was stressful.") == "work was stressful"
   expect best("He looks less smug now") == "He looks less smug"
+  expect best("He looks less smug now", earlier: "a smug pigeon") == "He looks less smug"
   expect kind("I feel so tired") == :feeling
 }
 
