@@ -12,7 +12,7 @@ def entry_for(typed):
 
 
 # No two lines share an image, so the circle goes as far out as it can.
-lines = [" ".join(f"I saw the frond{n} of fern{n}x{i}, not a gull." for i in range(2500))
+lines = [" ".join(f"I saw the frond{n} of fern{n}x{i}, not a gull{n}." for i in range(2500))
          for n in range(12)]
 assert entry_for(lines) == lines
 
