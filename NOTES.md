@@ -16,3 +16,19 @@
 3. When the guide quotes me, those are words that I wrote, just as I wrote them.
 4. Once I've declined a subject, the guide never brings it up again.
 5. My entry holds only my own words.
+
+## Other rules that a writer would notice
+- From the third line on, the circle turns at a line that shows a shift (such as "I realise" or an
+  opening "But"), or that repeats a word of the first image. It also turns at the sixth line, and at
+  any line after the first once five minutes have passed. The clock never ends a sitting.
+- The same lines get the same questions. The first line decides among the wordings.
+- A quote takes in a "not" or a "never" that comes up to four words before it.
+- A pass declines everything that the prompt quoted, and the people in those lines. The question
+  that was passed isn't asked again, apart from a bare "What else?" when nothing else is left.
+- Declined lines stay in the entry, but neither a prompt nor the remark quotes them.
+- A line that's only a refusal, even "No", isn't part of the entry. One that says more is kept, and
+  also counts as a pass on the prompt, on its own image, and on whatever follows the refusal.
+- A blank line, a line that isn't UTF-8, and a line that starts with a /word aren't part of the
+  entry. The guide says so, and asks again.
+- Spaces around a line, and control keys such as arrows, are dropped. A tab becomes a space.
+- An entry that ends early is printed with its brackets open, and the remark calls it unfinished.
