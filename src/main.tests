@@ -11,6 +11,12 @@ fn transcript(lines: [Str]) -> Text {
   result.stdout
 }
 
+// Returns all that the program prints after its first prompt.
+fn after_opening(lines: [Str]) -> Text {
+  printed = transcript(lines)
+  printed.cut_text("Write one sentence about your day.\n\n").1 else panic("there was no opening")
+}
+
 fn entry_in(printed: Str) -> List<Str> {
   printed.lines().filter(row => ["╭", "│", "╰"].any(mark => row.starts_with(mark)))
 }
@@ -84,6 +90,131 @@ test "when the output goes to a file, the prompts stay on the terminal" with sce
         “a teapot” went out, and came back the same.
       Where the circle remains open
         Between your last line and your first, where the brush lifts.
+
+      """
+  })
+}
+
+test "a first line that reads as a refusal is in the entry" with scenarios {
+  with_tool(() => {
+    printed = after_opening(["I don't want to go into the office tomorrow.", "/stop"])
+    expect printed == """
+      Of course. I won't come back to that.
+
+      Name a place you passed today. What was going on there?
+
+      ╭ I don't want to go into the office tomorrow.
+
+      ────────────────────────────────────────
+      What changed
+        It's too soon to tell.
+      Where the circle remains open
+        This entry is unfinished, with 1 line still to come back to.
+
+      """
+  })
+}
+
+test "a line that reads as a refusal can close the circle" with scenarios {
+  with_tool(() => {
+    printed = after_opening([
+      "I found a blue teapot.",
+      "/turn",
+      "I can't go into the kitchen without thinking of her.",
+    ])
+    expect printed == """
+      What could you hear, or smell, around “a blue teapot”?
+
+      Here the circle turns.
+
+      Look once more at “a blue teapot”. What do you notice only now?
+
+      Of course. I won't come back to that.
+
+      ╭ I found a blue teapot.
+      ╰ I can't go into the kitchen without thinking of her.
+
+      ────────────────────────────────────────
+      What changed
+        You wrote 1 line on the way back, and only you can say.
+      Where the circle remains open
+        Between your last line and your first, where the brush lifts.
+
+      """
+  })
+}
+
+test "a refusal that names someone is kept, and declines them" with scenarios {
+  with_tool(() => {
+    printed = after_opening([
+      "I found a blue teapot.",
+      "I can't talk about Mum without crying.",
+      "My mother's apron is on the hook.",
+      "/stop",
+    ])
+    expect printed == """
+      What could you hear, or smell, around “a blue teapot”?
+
+      Of course. I won't come back to that.
+
+      Name a place you passed today. What was going on there?
+
+      What have your hands held since you woke?
+
+      ╭ I found a blue teapot.
+      │ ╭ I can't talk about Mum without crying.
+      │ │ ╭ My mother's apron is on the hook.
+
+      ────────────────────────────────────────
+      What changed
+        It's too soon to tell.
+      Where the circle remains open
+        This entry is unfinished, with 3 lines still to come back to.
+
+      """
+  })
+}
+
+test "bare refusals and /pass stay out of the entry" with scenarios {
+  with_tool(() => {
+    printed = after_opening([
+      "I found a blue teapot.",
+      "I'd rather not, thanks.",
+      "No",
+      "I don't want to talk about it.",
+      "/pass my father",
+      "Dad's boots are by the door.",
+      "/stop",
+    ])
+    expect printed == """
+      What could you hear, or smell, around “a blue teapot”?
+
+      Of course. I won't come back to that.
+
+      What's one sound that you heard today?
+
+      Of course. I won't come back to that.
+
+      Name a place you passed today. What was going on there?
+
+      Of course. I won't come back to that.
+
+      What have your hands held since you woke?
+
+      Of course. I won't come back to that.
+
+      What's the sky doing?
+
+      Look up. What's the first thing your eye rests on?
+
+      ╭ I found a blue teapot.
+      │ ╭ Dad's boots are by the door.
+
+      ────────────────────────────────────────
+      What changed
+        It's too soon to tell.
+      Where the circle remains open
+        This entry is unfinished, with 2 lines still to come back to.
 
       """
   })
