@@ -42,7 +42,8 @@ pub fn read(typed: [u8]) -> Reply {
 }
 
 fn read_sentence(text: Str) -> Reply {
-  claim result is :pass(_) or result.words() == text
+  // A sentence is kept whole, unless it's a refusal that has no subject.
+  claim result == :pass("") or result.words() == text
 
   refusal = refusals.find(text) else return :line(text)
   if refusal.is_whole_line { :pass(refusal.subject) } else { :line_and_pass(text, refusal.subject) }

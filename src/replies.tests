@@ -21,3 +21,35 @@ test "a line is never empty or unsafe to print" (typed: Text) {
     expect not line.is_empty() and not line.char_list().any(char => char.is_unsafe_to_print())
   }
 }
+
+fn each_refusal() -> Text {
+  unwilling = each("I don't want to", "I can’t", "Sorry, I'd really rather not", "Please don't")
+  "{unwilling} {each("talk about", "go into", "mention")}"
+}
+
+test "a refusal that names nothing is only a pass" {
+  before = each("", "No. ", "Well, ", "Right now ")
+  after = each(".", " right now", " any more", " today, thank you.", ", okay?", ". Skip it.")
+  expect read("{before}{each_refusal()} {each("it", "any of that", "them")}{after}") == :pass("")
+}
+
+// Some of these have no noun, and some have only words that a bare refusal could have too.
+test "a refusal with anything more in it is kept whole, wherever that stands" {
+  more = each(
+    "Mum",
+    "the well",
+    "the past",
+    "tomorrow",
+    "1998",
+    "雨",
+    "the talk",
+    "the moment",
+    "what he did to me",
+    "it without her",
+    "it's him again",
+    "I'm okay",
+  )
+  refusal = each_refusal()
+  line = each("{refusal} {more}.", "{more}, but {refusal} it", "{refusal} it. {more}")
+  expect read(line) is :line_and_pass(kept, _) and kept == line
+}
