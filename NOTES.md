@@ -16,6 +16,8 @@
 3. When the guide quotes me, those are words that I wrote, just as I wrote them.
 4. Once I've declined a subject, the guide never brings it up again.
 5. My entry holds only my own words.
+6. A sentence of mine that says more than a bare refusal is in my entry, whole, whatever the guide
+   makes of it.
 
 ## Other rules that a writer would notice
 - From the third line on, the circle turns at a line that shows a shift (such as "I realise" or an
@@ -26,8 +28,10 @@
 - A pass declines everything that the prompt quoted, and the people in those lines. The question
   that was passed isn't asked again, apart from a bare "What else?" when nothing else is left.
 - Declined lines stay in the entry, but neither a prompt nor the remark quotes them.
-- A line that's only a refusal, even "No", isn't part of the entry. One that says more is kept, and
-  also counts as a pass on the prompt, on its own image, and on whatever follows the refusal.
+- A refusal is still bare with a pronoun for its subject ("it", "her", "any of that"), or with a
+  courtesy such as "right now" or "thank you". If the guide doesn't know a word, it keeps the line.
+- A refusal that's kept also counts as a pass on the prompt, on its own image, and on whatever
+  follows the refusal.
 - A blank line, a line that isn't UTF-8, and a line that starts with a /word aren't part of the
   entry. The guide says so, and asks again.
 - Spaces around a line, and control keys such as arrows, are dropped. A tab becomes a space.

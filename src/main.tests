@@ -222,18 +222,19 @@ test "bare refusals and /pass stay out of the entry" with scenarios {
 
 // The model's writer has these lines. Each names one subject, which can be spotted in a prompt by
 // any of its telltale words.
-table Line | text: Str                       | telltales: Str {
-  teapot   | "I dropped the Blue  Teapot."   | "teapot"
-  teapots  | "Whose teapots were those?"     | "teapot"
-  father   | "I wore my father’s watch"      | "father dad"
-  dad      | "But Dad laughed, “never mind”" | "father dad"
-  sky      | "a sky like hammered tin"       | "tin"
-  sad      | "I was not happy"               | "happy"
-  empty    | "So it is."                     | ""
-  marks    | "╰ _ \{x} 雨"                   | "雨"
+table Line | text: Str                          | telltales: Str {
+  teapot   | "I dropped the Blue  Teapot."      | "teapot"
+  teapots  | "Whose teapots were those?"        | "teapot"
+  father   | "I wore my father’s watch"         | "father dad"
+  dad      | "But Dad laughed, “never mind”"    | "father dad"
+  refusal  | "Please don't ask about my father" | "father dad"
+  sky      | "a sky like hammered tin"          | "tin"
+  sad      | "I was not happy"                  | "happy"
+  empty    | "So it is."                        | ""
+  marks    | "╰ _ \{x} 雨"                      | "雨"
 }
 
-type Move = write(Line) | pass | refuse | refuse_father | turn | undo | blank
+type Move = write(Line) | pass | refuse | turn | undo | blank
 
 fn quotes_in(said: Str) -> List<Str> {
   said.split_text("“")[1..].map(piece => piece.cut_text("”").0)
@@ -247,8 +248,8 @@ fn exchange(process: HostProcess, line: Str) -> Text {
   process.stdout()[seen..]
 }
 
-// The model knows the five rules in NOTES.md, and reads only what a writer would see.
-test "any sitting keeps the five rules" (moves: List<Move>) with scenarios {
+// The model knows the rules that must always hold, and reads only what a writer would see.
+test "any sitting keeps the rules in NOTES.md" (moves: List<Move>) with scenarios {
   set_time_limit(120s)
   with_tool(() => {
     process = start_command("")
@@ -258,7 +259,7 @@ test "any sitting keeps the five rules" (moves: List<Move>) with scenarios {
 
     // Twelve more lines close any circle.
     for move in moves + List.filled(12, Move.write(:sky)) {
-      if move is :pass | :refuse | :refuse_father {
+      if move is :pass | :refuse | :write(:refusal) {
         for quote in quotes_in(prompt) {
           banned.push(quote.lower_ascii())
           for line in written {
@@ -269,13 +270,12 @@ test "any sitting keeps the five rules" (moves: List<Move>) with scenarios {
         }
       }
 
-      if move is :refuse_father { banned.extend(["father", "dad"]) }
+      if move is :write(:refusal) { banned.extend(["father", "dad"]) }
       if move is :write(line) { written.push(line) }
       said = exchange(process, match move {
         :write(line) => line.text
         :pass => "/pass"
         :refuse => "I'd rather not."
-        :refuse_father => "Please don't ask about my father"
         :turn => "/turn"
         :undo => "/undo"
         :blank => ""

@@ -2,10 +2,9 @@
 import ./grammar { set_of }
 import ./words
 
-pub data Refusal {
-  subject: Text,        // What it names, which may be nothing.
-  is_whole_line: Bool,  // The line says nothing else.
-}
+pub type Refusal =
+  | bare  // The line names nothing of its own, as in "I don't want to talk about it".
+  | telling(subject: Text)  // The line says more than that.
 
 // Words that can lead up to a refusal, or stand beside one, without adding to it.
 const fillers = set_of("""
@@ -51,23 +50,58 @@ const short_refusals = [
   "ask me something else",
 ]
 
+// A refusal that has only these for its subject points back at the prompt.
+const pointers = set_of("it that this these those them her him anything any all of")
+
+// Words that can stand around a bare refusal, even in a clause of their own.
+const padding = set_of("oh no well ok okay and but so just now today tonight yet again anymore")
+
+// These say how or when the writer refuses. They name nothing, wherever they stand.
+const asides: List<Text> = [
+  "not right now", "right now", "not yet", "for now", "at the moment", "any more", "at all",
+  "that question", "this question", "that subject", "this subject", "with you", "thank you",
+  "thanks", "sorry", "honestly", "actually", "if that's ok", "if that's okay", "if you don't mind",
+]
+
+const refusal_phrases: List<Text> =
+  unwilling.flat_map(start => discussing.map(verb => "{start} {verb}")) + asides
+
 pub fn find(line: Str) -> Refusal? {
-  said =
-    clauses(line).map(clause => without_fillers(clause)).filter(clause => not clause.is_empty())
+  split = clauses(line)
+  said = split.map(clause => without_fillers(clause)).filter(clause => not clause.is_empty())
   if said.is_empty() {
-    is_no = words.split(line).any(word => word.plain == "no")
-    return if is_no { Refusal { subject: "", is_whole_line: true } } else { none }
+    return if split.any(clause => clause.has("no")) { :bare } else { none }
   }
 
-  if said.all(clause => short_refusals.has(clause)) {
-    return Refusal { subject: "", is_whole_line: true }
-  }
+  if said.all(clause => short_refusals.has(clause)) { return :bare }
+
+  first = try said.find_where(clause => subject_of(clause) is not none)
+  if not split.any(clause => says_more(clause)) { return :bare }
 
   // The subject runs to the end of the line, since it may be a list.
-  first = try said.find_where(clause => subject_of(clause) is not none)
-  subject = said[first..].map(clause => "{subject_of(clause) else clause}").join(", ")
-  is_whole_line = said.all(clause => subject_of(clause) is not none or short_refusals.has(clause))
-  Refusal { subject, is_whole_line }
+  :telling(said[first..].map(clause => "{subject_of(clause) else clause}").join(", "))
+}
+
+// Tests for a clause that adds something to its line's refusal. Any word that isn't known to be
+// empty counts, since it's far worse to lose a sentence than to keep a refusal.
+fn says_more(clause: [Text]) -> Bool {
+  said = without_fillers(clause)
+  if said.is_empty() or short_refusals.has(said) { return false }
+
+  if subject_of(said) is none {
+    return not own_words(without_emphasis(clause)).all(word => padding.has(word))
+  }
+
+  // In "talk about today", unlike "talk about it today", the day is the subject.
+  ["today", "tonight"].any(day => said.contains("about {day}"))
+    or not own_words(said).all(word => pointers.has(word) or padding.has(word))
+}
+
+// Returns the words of a clause, without those that only serve to refuse.
+fn own_words(clause: Str) -> List<Text> {
+  var text = " {clause} "
+  for phrase in refusal_phrases { text = text.replace(" {phrase} ", " ") }
+  text.words().map(word => "{word}")
 }
 
 // Splits a line at its punctuation, and where a new thought starts, as at "but" or "and I".
@@ -88,7 +122,11 @@ fn clauses(line: Str) -> List<List<Text>> {
 fn without_fillers(clause: [Text]) -> Text {
   if clause == ["no", "comment"] { return "no comment" }
   start = clause.find_where(word => not fillers.has(word)) else return ""
-  clause[start..].filter(word => word != "really" and word != "please").join(" ")
+  without_emphasis(clause[start..])
+}
+
+fn without_emphasis(clause: [Text]) -> Text {
+  clause.filter(word => word != "really" and word != "please").join(" ")
 }
 
 // If the clause is a refusal, returns what follows its "talk about".

@@ -1,7 +1,7 @@
 test "a short refusal names no subject" {
   line =
     each("pass", "Skip.", "No.", "No, thanks", "I’d rather not.", "Not that, please", "No comment")
-  expect find(line) == Refusal { subject: "", is_whole_line: true }
+  expect find(line) == :bare
 }
 
 test "a refusal can name its subject" {
@@ -11,12 +11,14 @@ test "a refusal can name its subject" {
     "Please stop asking about my father!",
     "No. I'm not ready to discuss my father",
   )
-  expect find(line) == Refusal { subject: "my father", is_whole_line: true }
+  expect find(line) == :telling("my father")
 }
+
+expect find("I don't want to talk about today") == :telling("today")
 
 test "a refusal can be a part of a longer line" {
   expect find("The garden was wet but I don't want to talk about work, money or Sam")
-    == Refusal { subject: "work, money or sam", is_whole_line: false }
+    == :telling("work, money or sam")
 }
 
 test "other people's refusals, and the writer's past ones, are just writing" {

@@ -45,8 +45,11 @@ fn read_sentence(text: Str) -> Reply {
   // A sentence is kept whole, unless it's a refusal that has no subject.
   claim result == :pass("") or result.words() == text
 
-  refusal = refusals.find(text) else return :line(text)
-  if refusal.is_whole_line { :pass(refusal.subject) } else { :line_and_pass(text, refusal.subject) }
+  match refusals.find(text) {
+    none => :line(text)
+    some(:bare) => :pass("")
+    some(:telling(subject)) => :line_and_pass(text, subject)
+  }
 }
 
 // A mistyped command mustn't go into the entry, since it could never be taken out.

@@ -3,7 +3,7 @@ expect read("/ was the only key that worked") == :line("/ was the only key that 
 expect read(" /Turn ") == :turn
 expect read("/pass") == :pass("")
 expect read("/Pass my father") == :pass("my father")
-expect read("I won't discuss Sam.") == :pass("sam")
+expect read("I won't discuss Sam.") == :line_and_pass("I won't discuss Sam.", "sam")
 expect read("Rain. I won't discuss Sam.") == :line_and_pass("Rain. I won't discuss Sam.", "sam")
 expect read("/undo") == :erase
 expect read("/undo that line") == :erase
@@ -28,7 +28,7 @@ fn each_refusal() -> Text {
 }
 
 test "a refusal that names nothing is only a pass" {
-  before = each("", "No. ", "Well, ", "Right now ")
+  before = each("", "No. ", "Well, ", "Right now, ")
   after = each(".", " right now", " any more", " today, thank you.", ", okay?", ". Skip it.")
   expect read("{before}{each_refusal()} {each("it", "any of that", "them")}{after}") == :pass("")
 }

@@ -47,7 +47,7 @@ test "the guide's own words avoid a declined subject" {
   expect sitting.prompt().text() == "What else is there?"
 }
 
-test "a refusal in plain words is a pass, and isn't a line of the entry" {
+test "a refusal in plain words is a pass, and a bare one isn't a line of the entry" {
   typed = ["a teapot", "I'd rather not talk about that, or my sister"]
   expect after(["a teapot", "I'd rather not."]).circle.lines == ["a teapot"]
   expect quoted_after(["a teapot", "I'd rather not."]).is_empty()
