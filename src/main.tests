@@ -220,6 +220,37 @@ test "bare refusals and /pass stay out of the entry" with scenarios {
   })
 }
 
+test "a subject that comes before its refusal isn't asked about" with scenarios {
+  with_tool(() => {
+    printed = after_opening([
+      "The divorce came up over a cold mushroom risotto, but I don't want to talk about it.",
+      "The divorce papers are on the table.",
+      "A gull sat on the chimney.",
+      "/stop",
+    ])
+    expect printed == """
+      Of course. I won't come back to that.
+
+      What have your hands held since you woke?
+
+      What's the sky doing?
+
+      Who comes to mind with “the chimney”, and what are they doing?
+
+      ╭ The divorce came up over a cold mushroom risotto, but I don't want to talk about it.
+      │ ╭ The divorce papers are on the table.
+      │ │ ╭ A gull sat on the chimney.
+
+      ────────────────────────────────────────
+      What changed
+        It's too soon to tell.
+      Where the circle remains open
+        This entry is unfinished, with 3 lines still to come back to.
+
+      """
+  })
+}
+
 // The model's writer has these lines. Each names one subject, which can be spotted in a prompt by
 // any of its telltale words.
 table Line | text: Str                          | telltales: Str {
