@@ -74,6 +74,9 @@ pub fn Session.hear(edit self, reply: Reply, elapsed: Duration) -> Notice? {
     @declined.has_subject(subject) and has_declined(self, (old self).prompt())
   }
 
+  // A refusal that's kept is never quoted.
+  claim if reply is :line_and_pass(_, _) { @declined.lines.has(old @circle.lines.size) }
+
   claim @declined.includes(old @declined)
 
   match reply {

@@ -61,6 +61,51 @@ test "a line with a refusal in it is kept, and its subject is left alone" {
   expect quoted_after(typed + ["A robin on my sister's gate"]).is_empty()
 }
 
+// The guide's grammar takes several of these for verbs or adverbs, or for a part of the refusal.
+test "nothing that a kept refusal names is quoted again, from an earlier line or a later one" {
+  (named, again) = each(
+    ("the divorce", "the divorce"),
+    ("work", "my job"),
+    ("Emily", "Emily"),
+    ("Alfred", "Alfred"),
+    ("drinking", "a drink"),
+    ("the talk", "her talk"),
+    ("the rusty saw", "a saw"),
+    ("my bad back", "my back"),
+    ("my past", "a troubled past"),
+  )
+  refusal = each(
+    "{named} came up over a cold mushroom risotto, but I don't want to talk about it.",
+    "A cold mushroom risotto, and {named}. Please don't ask about that.",
+    "I can't go into {named} over a cold mushroom risotto.",
+    "I won't discuss it. {named} spoiled a cold mushroom risotto.",
+  )
+  typed: List<Text> = [
+    "a fern",
+    "A lantern by {again}",
+    refusal,
+    "A candle for {again}",
+    "a gull",
+    "/turn",
+    "a wing",
+  ]
+  var sitting = after(typed[..3]), quoted = Set<Text>()
+  for line in typed[3..] + List.filled(4, "A harp and {again}?") {
+    quoted.extend(sitting.prompt().quotes.map(quote => quote.text))
+    _ = sitting.hear(replies.read(line), 0s)
+  }
+
+  said = remark.on(sitting.circle, sitting.declined)
+  quoted.extend((said.changed.quotes + said.open.quotes).map(quote => quote.text))
+  expect sitting.circle.is_closed() and quoted.keys() == ["a gull", "a wing", "a fern"]
+}
+
+test "a kept refusal doesn't decline the words that it refuses with, or an everyday verb" {
+  refusal = "Sorry, the divorce came up, but I really don't want to talk about it right now."
+  line = each("I want", "We talk about", "I came by", "I really like", "Sorry about", "Right by")
+  expect quoted_after([refusal, "{line} the lighthouse"]) == ["the lighthouse"]
+}
+
 test "the people in a declined line are declined with it" {
   typed = ["Sarah and my boss shouted through the budget meeting", "I'd rather not talk about them"]
   expect quoted_after(typed[..1]) == ["the budget meeting"]
