@@ -18,6 +18,8 @@
 5. My entry holds only my own words.
 6. A sentence of mine that says more than a bare refusal is in my entry, whole, whatever the guide
    makes of it.
+7. Once the guide has taken a line of mine as a refusal, neither a prompt nor the remark quotes a
+   line about any person or thing that it named.
 
 ## Other rules that a writer would notice
 - From the third line on, the circle turns at a line that shows a shift (such as "I realise" or an
@@ -30,8 +32,8 @@
 - Declined lines stay in the entry, but neither a prompt nor the remark quotes them.
 - A refusal is still bare with a pronoun for its subject ("it", "her", "any of that"), or with a
   courtesy such as "right now" or "thank you". If the guide doesn't know a word, it keeps the line.
-- A refusal that's kept also counts as a pass on the prompt, on its own image, and on whatever
-  follows the refusal.
+- A refusal that's kept declines any word of its line that might be a person or a thing, even
+  "drinking" or "left". It doesn't decline its own wording, or an everyday verb before it ("came").
 - A blank line, a line that isn't UTF-8, and a line that starts with a /word aren't part of the
   entry. The guide says so, and asks again.
 - Spaces around a line, and control keys such as arrows, are dropped. A tab becomes a space.

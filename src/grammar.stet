@@ -86,6 +86,10 @@ pub fn is_small(plain: Str) -> Bool {
   fixed_role(plain) is not none and not ["will", "may"].has(plain)
 }
 
+pub fn is_sometimes_noun(plain: Str) -> Bool {
+  ["back", "past", "will", "can", "well", "inside"].has(plain)
+}
+
 const negatives = set_of("""
   not no never cannot hardly barely without nothing nobody none neither nor dont didnt cant wasnt
   """)
@@ -140,8 +144,7 @@ fn role_of(word: Word, before: Role?, previous: Str, precedes_noun: Bool) -> Rol
   follows_owner = (before is some(:determiner) and previous != "her")
     or (before is some(:naming) and previous.ends_with("'s"))
   if fixed_role(plain) is some(role) {
-    is_noun = follows_owner and ["back", "past", "will", "can", "well", "inside"].has(plain)
-    return if is_noun { :naming } else { role }
+    return if follows_owner and is_sometimes_noun(plain) { :naming } else { role }
   }
 
   if follows_owner or is_name(word) { return :naming }

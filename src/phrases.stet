@@ -34,6 +34,21 @@ pub fn stems_in(text: Str) -> List<Text> {
   meaningful_words(text).flat_map(plain => words.stems(plain))
 }
 
+// Returns the stems of all that a text might be about. Unlike stems_in, it takes "back" for a noun
+// in "my bad back", at the price of doing so in "I put the kettle back".
+pub fn subjects_in(text: Str) -> List<Text> {
+  split = words.split(text)
+  roles = grammar.roles(split)
+  var stems = stems_in(text)
+  for at, word in split {
+    if word.is_joined and roles[at - 1] is :naming and grammar.is_sometimes_noun(word.plain) {
+      stems.append(words.stems(word.plain))
+    }
+  }
+
+  stems
+}
+
 // Returns the words of a line that may stand for people: "boss", or any noun with a capital.
 pub fn people_in(line: Str) -> List<Text> {
   split = words.split(line)

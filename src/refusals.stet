@@ -4,7 +4,7 @@ import ./words
 
 pub type Refusal =
   | bare  // The line names nothing of its own, as in "I don't want to talk about it".
-  | telling(subject: Text)  // The line says more than that.
+  | telling(subject: Text)  // The line says more, and this is all that it names.
 
 // Words that can lead up to a refusal, or stand beside one, without adding to it.
 const fillers = set_of("""
@@ -22,6 +22,9 @@ const discussing = [
   "get into", "go there", "answer that", "answer this", "ask about", "ask me about", "asking about",
   "asking me about", "mention", "bring up",
 ]
+
+// A clause that opens with one of these is a refusal.
+const openings: List<Text> = unwilling.flat_map(start => discussing.map(verb => "{start} {verb}"))
 
 // These are refusals only when they're all that the line says.
 const short_refusals = [
@@ -63,8 +66,12 @@ const asides: List<Text> = [
   "thanks", "sorry", "honestly", "actually", "if that's ok", "if that's okay", "if you don't mind",
 ]
 
-const refusal_phrases: List<Text> =
-  unwilling.flat_map(start => discussing.map(verb => "{start} {verb}")) + asides
+// These are never a person or a thing. To decline them would silence lines about anything at all.
+const everyday_verbs = set_of("""
+  came come comes coming go goes went get gets got give gave make made take took say says said tell
+  told asked sat stood put keep keeps kept found rang heard brought bought happened want wanted feel
+  felt think know knew
+  """)
 
 pub fn find(line: Str) -> Refusal? {
   split = clauses(line)
@@ -75,11 +82,15 @@ pub fn find(line: Str) -> Refusal? {
 
   if said.all(clause => short_refusals.has(clause)) { return :bare }
 
-  first = try said.find_where(clause => subject_of(clause) is not none)
+  first = try split.find_where(clause => is_refusal(clause))
   if not split.any(clause => says_more(clause)) { return :bare }
 
-  // The subject runs to the end of the line, since it may be a list.
-  :telling(said[first..].map(clause => "{subject_of(clause) else clause}").join(", "))
+  // There's no knowing what "it" means, so the subject is all that the line names. This doesn't go
+  // by grammar.roles, which can take "Emily" for an adverb, or "drinking" for a verb.
+  before = split[..first]
+    .filter(clause => says_more(clause))
+    .map(clause => own_words(clause).filter(word => not everyday_verbs.has(word)).join(" "))
+  :telling((before + split[first..].map(clause => own_words(clause).join(" "))).join(", "))
 }
 
 // Tests for a clause that adds something to its line's refusal. Any word that isn't known to be
@@ -88,19 +99,19 @@ fn says_more(clause: [Text]) -> Bool {
   said = without_fillers(clause)
   if said.is_empty() or short_refusals.has(said) { return false }
 
-  if subject_of(said) is none {
-    return not own_words(without_emphasis(clause)).all(word => padding.has(word))
-  }
+  own = own_words(clause)
+  if not is_refusal(clause) { return not own.all(word => padding.has(word)) }
 
   // In "talk about today", unlike "talk about it today", the day is the subject.
   ["today", "tonight"].any(day => said.contains("about {day}"))
-    or not own_words(said).all(word => pointers.has(word) or padding.has(word))
+    or not own.all(word => pointers.has(word) or padding.has(word))
 }
 
 // Returns the words of a clause, without those that only serve to refuse.
-fn own_words(clause: Str) -> List<Text> {
-  var text = " {clause} "
-  for phrase in refusal_phrases { text = text.replace(" {phrase} ", " ") }
+fn own_words(clause: [Text]) -> List<Text> {
+  said = if is_refusal(clause) { without_fillers(clause) } else { without_emphasis(clause) }
+  var text = " {said} "
+  for phrase in openings + asides { text = text.replace(" {phrase} ", " ") }
   text.words().map(word => "{word}")
 }
 
@@ -129,19 +140,11 @@ fn without_emphasis(clause: [Text]) -> Text {
   clause.filter(word => word != "really" and word != "please").join(" ")
 }
 
-// If the clause is a refusal, returns what follows its "talk about".
-fn subject_of(clause: Str) -> Str? {
-  for start in unwilling {
-    rest = after_words(clause, start) else continue
-    for verb in discussing {
-      if after_words(rest, verb) is some(subject) { return subject }
-    }
-  }
-
-  none
+fn is_refusal(clause: [Text]) -> Bool {
+  said = without_fillers(clause)
+  openings.any(opening => starts_with_words(said, opening))
 }
 
-fn after_words(text: Str, prefix: Str) -> Str? {
-  rest = try text.strip_prefix(prefix)
-  if rest.is_empty() { rest } else { rest.strip_prefix(" ") }
+fn starts_with_words(text: Str, prefix: Str) -> Bool {
+  text.strip_prefix(prefix) is some(rest) and (rest.is_empty() or rest.starts_with(" "))
 }

@@ -4,7 +4,10 @@ expect read(" /Turn ") == :turn
 expect read("/pass") == :pass("")
 expect read("/Pass my father") == :pass("my father")
 expect read("I won't discuss Sam.") == :line_and_pass("I won't discuss Sam.", "sam")
-expect read("Rain. I won't discuss Sam.") == :line_and_pass("Rain. I won't discuss Sam.", "sam")
+
+expect read("Rain. I won't discuss Sam.")
+  == :line_and_pass("Rain. I won't discuss Sam.", "rain, sam")
+
 expect read("/undo") == :erase
 expect read("/undo that line") == :erase
 expect read("/pas my father") == :unknown_command

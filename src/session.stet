@@ -1,7 +1,6 @@
 // One sitting: what the guide asks next, and what each reply does.
 import ./circle { Circle }
 import ./guide { Saying }
-import ./quotes
 import ./replies { Reply }
 import ./subjects { Declined }
 import ./turning
@@ -88,7 +87,7 @@ pub fn Session.hear(edit self, reply: Reply, elapsed: Duration) -> Notice? {
     :line_and_pass(line, subject) => {
       @decline(subject)
       notice = @write(line, elapsed)
-      @decline_latest_line()
+      @declined.add_line(@circle.lines.size - 1)
       return notice else :declined
     }
     :turn => return @turn()
@@ -125,13 +124,6 @@ fn Session.decline(edit self, subject: Str) {
   @declined.add_wording(prompt.wording)
   @declined.add_subject(subject)
   for quote in prompt.quotes { @declined.add_quote(quote, @circle.lines) }
-}
-
-// In "My sister rang, but I won't talk about it", the subject is the line's own.
-fn Session.decline_latest_line(edit self) {
-  if quotes.image_of(@circle.lines, @circle.lines.size - 1) is some(image) {
-    @declined.add_quote(image, @circle.lines)
-  }
 }
 
 fn Session.turn(edit self) -> Notice {

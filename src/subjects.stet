@@ -11,13 +11,13 @@ pub type Declined {
 pub fn Declined.new() -> Declined { Declined {} }
 
 pub fn Declined.is_named_in(self, text: Str) -> Bool {
-  phrases.stems_in(text).any(stem => @stems.has(stem))
+  phrases.subjects_in(text).any(stem => @stems.has(stem))
 }
 
 // The rest of a line is usually about the same subject, so one declined word rules out all of it.
 pub fn Declined.rules_out(self, lines: [Text], line: Size) -> Bool {
   claim result
-    == (@lines.has(line) or any stem in phrases.stems_in(lines[line]) { @stems.has(stem) })
+    == (@lines.has(line) or any stem in phrases.subjects_in(lines[line]) { @stems.has(stem) })
 
   @lines.has(line) or @is_named_in(lines[line])
 }
@@ -39,13 +39,13 @@ pub spec fn Declined.includes(self, earlier: Declined) -> Bool {
 }
 
 pub spec fn Declined.has_subject(self, subject: Str) -> Bool {
-  every stem in phrases.stems_in(subject) { @stems.has(stem) }
+  every stem in phrases.subjects_in(subject) { @stems.has(stem) }
 }
 
 pub fn Declined.add_subject(edit self, subject: Str) {
   claim @includes(old self) and @has_subject(subject)
 
-  @stems.extend(phrases.stems_in(subject))
+  @stems.extend(phrases.subjects_in(subject))
 }
 
 // The people in the quote's line go with it. A writer who declines "the budget meeting" may well
@@ -56,6 +56,12 @@ pub fn Declined.add_quote(edit self, quote: Quote, lines: [Text]) {
   @add_subject(quote.text)
   @add_subject(phrases.people_in(lines[quote.line]).join(", "))
   @lines.add(quote.line)
+}
+
+pub fn Declined.add_line(edit self, line: Size) {
+  claim @includes(old self) and @lines.has(line)
+
+  @lines.add(line)
 }
 
 pub fn Declined.add_wording(edit self, wording: Str) {
