@@ -251,6 +251,104 @@ test "a subject that comes before its refusal isn't asked about" with scenarios 
   })
 }
 
+test "a refusal at the end of a sentence is a pass" with scenarios {
+  with_tool(() => {
+    printed = after_opening([
+      "I found a blue teapot.",
+      "My divorce is something I don't want to talk about.",
+      "The divorce papers are on the table.",
+      "/stop",
+    ])
+    expect printed == """
+      What could you hear, or smell, around “a blue teapot”?
+
+      Of course. I won't come back to that.
+
+      Name a place you passed today. What was going on there?
+
+      What have your hands held since you woke?
+
+      ╭ I found a blue teapot.
+      │ ╭ My divorce is something I don't want to talk about.
+      │ │ ╭ The divorce papers are on the table.
+
+      ────────────────────────────────────────
+      What changed
+        It's too soon to tell.
+      Where the circle remains open
+        This entry is unfinished, with 3 lines still to come back to.
+
+      """
+  })
+}
+
+test "not feeling like talking is a pass" with scenarios {
+  with_tool(() => {
+    printed = after_opening([
+      "The hospital rang about the biopsy results.",
+      "I don't feel like talking about the biopsy.",
+      "/stop",
+    ])
+    expect printed == """
+      What could you hear, or smell, around “the biopsy results”?
+
+      Of course. I won't come back to that.
+
+      What have your hands held since you woke?
+
+      ╭ The hospital rang about the biopsy results.
+      │ ╭ I don't feel like talking about the biopsy.
+
+      ────────────────────────────────────────
+      What changed
+        It's too soon to tell.
+      Where the circle remains open
+        This entry is unfinished, with 2 lines still to come back to.
+
+      """
+  })
+}
+
+test "not wanting to think about it right now is a bare refusal" with scenarios {
+  with_tool(() => {
+    printed = after_opening([
+      "The hospital rang about the biopsy results.",
+      "I don't want to think about that right now.",
+      "I made soup.",
+      "/turn",
+      "It was warm.",
+      "The house is quiet.",
+    ])
+    expect printed == """
+      What could you hear, or smell, around “the biopsy results”?
+
+      Of course. I won't come back to that.
+
+      Name a place you passed today. What was going on there?
+
+      Follow “soup” to another year. Where are you standing?
+
+      Here the circle turns.
+
+      Look once more at “soup”. What do you notice only now?
+
+      Walk on a little with “soup”. What comes into view?
+
+      ╭ The hospital rang about the biopsy results.
+      │ ╭ I made soup.
+      │ ╰ It was warm.
+      ╰ The house is quiet.
+
+      ────────────────────────────────────────
+      What changed
+        Where you had “soup”, you now have “It was warm”.
+      Where the circle remains open
+        At “soup”, which you didn't name again. Another circle could start there.
+
+      """
+  })
+}
+
 // The model's writer has these lines. Each names one subject, which can be spotted in a prompt by
 // any of its telltale words.
 table Line | text: Str                          | telltales: Str {
