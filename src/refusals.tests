@@ -21,10 +21,37 @@ test "a refusal can be a part of a longer line" {
     == :telling("the garden was wet, work, money or sam")
 }
 
+fn each_plain_refusal() -> Str {
+  each(
+    "I don't want to talk about",
+    "I don’t want to think about",
+    "i DON'T feel like talking about",
+  )
+}
+
+test "a plain refusal counts wherever it stands" (before: Text, after: Text) {
+  gap = each(" ", "-", "—", " “", "...")
+  expect find("{before} divorce{gap}{each_plain_refusal()}{gap}biopsy {after}")
+      is some(:telling(subject))
+    and subject.contains("divorce")
+    and subject.contains("biopsy")
+}
+
+test "a plain refusal that names nothing is bare, wherever it stands" {
+  (before, after) =
+    each(("", "that right now"), ("Right now", "it"), ("That's something", ""), ("That", ""))
+  expect find("{before} {each_plain_refusal()} {after}.") == :bare
+}
+
+expect find("Sam is someone I just really do not want to think about") is some(:telling(_))
+
 test "other people's refusals, and the writer's past ones, are just writing" {
   line = each(
     "They don't want to talk about it.",
     "I didn't want to talk about it",
+    "They don't feel like talking about it",
+    "I can't think about anything but the sea",
+    "It's a shop I can't go into without spending",
     "No rain today",
     "I pass the bakery",
     "I don't want to leave",
