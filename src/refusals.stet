@@ -1,6 +1,6 @@
 // Recognizes a writer declining in their own words, as in "I'd rather not talk about my father".
 import ./grammar { set_of }
-import ./words
+import ./words { Word }
 
 pub type Refusal =
   | bare  // The line names nothing of its own, as in "I don't want to talk about it".
@@ -23,8 +23,18 @@ const discussing = [
   "asking me about", "mention", "bring up",
 ]
 
+// After "I", these are refusals wherever they stand.
+const plain_refusals: List<Text> = combinations(
+  ["don't", "dont", "do not"],
+  ["want to talk about", "want to think about", "feel like talking about"],
+)
+
 // A clause that opens with one of these is a refusal.
-const openings: List<Text> = unwilling.flat_map(start => discussing.map(verb => "{start} {verb}"))
+const openings: List<Text> = combinations(unwilling, discussing) + plain_refusals
+
+fn combinations(starts: [Str], ends: [Str]) -> List<Text> {
+  starts.flat_map(start => ends.map(end => "{start} {end}"))
+}
 
 // These are refusals only when they're all that the line says.
 const short_refusals = [
@@ -48,22 +58,24 @@ const short_refusals = [
   "don't want to",
   "don't want to say",
   "don't want to answer",
-  "don't want to think about it",
   "change the subject",
   "ask me something else",
 ]
 
-// A refusal that has only these for its subject points back at the prompt.
-const pointers = set_of("it that this these those them her him anything any all of")
+// A refusal that has only these and padding for its subject points back at the prompt.
+const pointers = set_of("it these those them her him anything any all of")
 
 // Words that can stand around a bare refusal, even in a clause of their own.
-const padding = set_of("oh no well ok okay and but so just now today tonight yet again anymore")
+const padding = set_of("""
+  oh no well ok okay and but so just that this now today tonight yet again anymore either
+  """)
 
-// These say how or when the writer refuses. They name nothing, wherever they stand.
+// These soften a refusal, or lead up to one. They name nothing, wherever they stand.
 const asides: List<Text> = [
   "not right now", "right now", "not yet", "for now", "at the moment", "any more", "at all",
   "that question", "this question", "that subject", "this subject", "with you", "thank you",
   "thanks", "sorry", "honestly", "actually", "if that's ok", "if that's okay", "if you don't mind",
+  "that's something", "that is something", "this is something", "it's something", "it is something",
 ]
 
 // These are never a person or a thing. To decline them would silence lines about anything at all.
@@ -115,19 +127,30 @@ fn own_words(clause: [Text]) -> List<Text> {
   text.words().map(word => "{word}")
 }
 
-// Splits a line at its punctuation, and where a new thought starts, as at "but" or "and I".
+// Splits a line at its punctuation, and where a new thought starts, as at "but", "and I" or a plain
+// refusal.
 fn clauses(line: Str) -> List<List<Text>> {
-  split = words.split(line)
+  // A hyphen that's typed for a dash would join a refusal to the word beside it.
+  split = words.split(line.lower_ascii().replace("-i ", " - i ").replace(" about-", " about - "))
   var found = List<List<Text>>()
   for at, word in split {
     precedes_i = split.get(at + 1) is some(next) and ["i", "i'd", "i'm"].has(next.plain)
     is_new_thought =
       ["but", "because"].has(word.plain) or (["and", "so"].has(word.plain) and precedes_i)
-    if not word.is_joined or is_new_thought { found.push([]) }
+    if not word.is_joined or is_new_thought or starts_plain_refusal(split[at..]) { found.push([]) }
     found[found.size - 1].push(word.plain)
   }
 
   found
+}
+
+// How many words are searched for a plain refusal, which leaves room for a few such as "really".
+const refusal_reach = 12
+
+fn starts_plain_refusal(rest: [Word]) -> Bool {
+  if rest[0].plain != "i" { return false }
+  said = without_fillers(rest.first_items(refusal_reach).map(word => word.plain))
+  plain_refusals.any(refusal => starts_with_words(said, refusal))
 }
 
 fn without_fillers(clause: [Text]) -> Text {
