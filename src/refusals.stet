@@ -1,4 +1,5 @@
 // Recognizes a writer declining in their own words, as in "I'd rather not talk about my father".
+import unicode
 import ./grammar { set_of }
 import ./words { Word }
 
@@ -17,10 +18,27 @@ const unwilling = [
   "do not", "stop",
 ]
 
+// One that extends another comes before it, so that own_words takes out all of it.
 const discussing = [
-  "talk about", "talking about", "write about", "speak about", "speak of", "discuss", "go into",
-  "get into", "go there", "answer that", "answer this", "ask about", "ask me about", "asking about",
-  "asking me about", "mention", "bring up",
+  "talk about",
+  "talking about",
+  "write about",
+  "speak about",
+  "speak of",
+  "discuss",
+  "go into",
+  "get into",
+  "go there",
+  "answer that question",
+  "answer this question",
+  "answer that",
+  "answer this",
+  "ask about",
+  "ask me about",
+  "asking about",
+  "asking me about",
+  "mention",
+  "bring up",
 ]
 
 // After "I", these are refusals wherever they stand.
@@ -63,11 +81,11 @@ const short_refusals = [
 ]
 
 // A refusal that has only these and padding for its subject points back at the prompt.
-const pointers = set_of("it these those them her him anything any all of")
+const pointers = set_of("it these those them her him anything any all of one further here ever")
 
 // Words that can stand around a bare refusal, even in a clause of their own.
 const padding = set_of("""
-  oh no well ok okay and but so just that this now today tonight yet again anymore either
+  oh no well ok okay and but so just that this now today tonight yet again anymore either though
   """)
 
 // These soften a refusal, or lead up to one. They name nothing, wherever they stand.
@@ -76,6 +94,7 @@ const asides: List<Text> = [
   "that question", "this question", "that subject", "this subject", "with you", "thank you",
   "thanks", "sorry", "honestly", "actually", "if that's ok", "if that's okay", "if you don't mind",
   "that's something", "that is something", "this is something", "it's something", "it is something",
+  "that stuff", "or think about", "very much",
 ]
 
 // These are never a person or a thing. To decline them would silence lines about anything at all.
@@ -87,36 +106,42 @@ const everyday_verbs = set_of("""
 
 pub fn find(line: Str) -> Refusal? {
   split = clauses(line)
-  said = split.map(clause => without_fillers(clause)).filter(clause => not clause.is_empty())
-  if said.is_empty() {
-    return if split.any(clause => clause.has("no")) { :bare } else { none }
-  }
-
-  if said.all(clause => short_refusals.has(clause)) { return :bare }
-
-  first = try split.find_where(clause => is_refusal(clause))
-  if not split.any(clause => says_more(clause)) { return :bare }
+  first = if is_short_refusal(split) { split.size } else { try split.find_where(is_refusal) }
+  if not split.any(says_more) and not has_picture(line) { return :bare }
 
   // There's no knowing what "it" means, so the subject is all that the line names. This doesn't go
   // by grammar.roles, which can take "Emily" for an adverb, or "drinking" for a verb.
-  before = split[..first]
-    .filter(clause => says_more(clause))
+  before = split[..first].filter(says_more)
     .map(clause => own_words(clause).filter(word => not everyday_verbs.has(word)).join(" "))
   :telling((before + split[first..].map(clause => own_words(clause).join(" "))).join(", "))
+}
+
+fn is_short_refusal(line: [List<Text>]) -> Bool {
+  said = line.map(clause => without_fillers(clause)).filter(clause => not clause.is_empty())
+  if said.is_empty() { return line.any(clause => clause.has("no")) }
+  said.all(clause => short_refusals.has(clause))
+}
+
+// An emoji can name something, though it isn't a word.
+fn has_picture(line: Str) -> Bool {
+  line.char_list().any(char => unicode.category(char).label == "So")
 }
 
 // Tests for a clause that adds something to its line's refusal. Any word that isn't known to be
 // empty counts, since it's far worse to lose a sentence than to keep a refusal.
 fn says_more(clause: [Text]) -> Bool {
   said = without_fillers(clause)
-  if said.is_empty() or short_refusals.has(said) { return false }
+  if said.is_empty() { return clause.has("id") }  // With no verb to follow, it's ID and not I'd.
+  if short_refusals.has(said) { return false }
 
   own = own_words(clause)
   if not is_refusal(clause) { return not own.all(word => padding.has(word)) }
 
-  // In "talk about today", unlike "talk about it today", the day is the subject.
-  ["today", "tonight"].any(day => said.contains("about {day}"))
-    or not own.all(word => pointers.has(word) or padding.has(word))
+  // In "talk about today", unlike "talk about it today" or "go there today", the day is the
+  // subject.
+  names_the_day = own.first() is some("today" | "tonight")
+    and not clause.any(word => ["there", "that", "this"].has(word))
+  names_the_day or not own.all(word => pointers.has(word) or padding.has(word))
 }
 
 // Returns the words of a clause, without those that only serve to refuse.

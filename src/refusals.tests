@@ -14,7 +14,27 @@ test "a refusal can name its subject" {
   expect find(line) == :telling("my father")
 }
 
-expect find("I don't want to talk about today") == :telling("today")
+test "a subject that looks like padding, or isn't a word, still says more" {
+  line = each(
+    "I don't want to talk about today",
+    "I can't go into tonight",
+    "No ID today.",
+    "I can't go into her stuff",
+    "I don't want to talk about 💔",
+  )
+  expect find(line) is some(:telling(_))
+}
+
+test "a refusal of the question itself is bare" {
+  line = each(
+    "I'd rather not answer that question.",
+    "Let's not go there today",
+    "Id rather not discuss it any further",
+    "I don't want to think about it",
+    "I don't want to talk about it or think about it ever again, thank you very much.",
+  )
+  expect find(line) == :bare
+}
 
 test "a refusal can be a part of a longer line" {
   expect find("The garden was wet but I don't want to talk about work, money or Sam")
