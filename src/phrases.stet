@@ -22,11 +22,13 @@ fn meaningful_words(text: Str) -> List<Text> {
   var meaningful = List<Text>()
   for at, role in grammar.roles(split) {
     plain = split[at].plain[..]
-    if role is :naming or not grammar.is_small(plain) { meaningful.push(plain) }
+    if is_meaningful(plain, role) { meaningful.push(plain) }
   }
 
   meaningful
 }
+
+fn is_meaningful(plain: Str, role: Role) -> Bool { role is :naming or not grammar.is_small(plain) }
 
 pub fn words_in(text: Str) -> Set<Text> { Set.of(meaningful_words(text)) }
 
@@ -39,11 +41,11 @@ pub fn stems_in(text: Str) -> List<Text> {
 pub fn subjects_in(text: Str) -> List<Text> {
   split = words.split(text)
   roles = grammar.roles(split)
-  var stems = stems_in(text)
+  var stems = List<Text>()
   for at, word in split {
-    if word.is_joined and roles[at - 1] is :naming and grammar.is_sometimes_noun(word.plain) {
-      stems.append(words.stems(word.plain))
-    }
+    may_be_noun =
+      word.is_joined and roles[at - 1] is :naming and grammar.is_sometimes_noun(word.plain)
+    if may_be_noun or is_meaningful(word.plain, roles[at]) { stems.append(words.stems(word.plain)) }
   }
 
   stems
