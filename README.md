@@ -50,10 +50,28 @@ sometimes pick a dull phrase.
 | Type | To |
 |-|-|
 | `/pass`, or words such as `I'd rather not` | leave the question's subject alone for good |
-| `/pass my father`, or `I don't want to talk about my father` | do that, and decline a subject by name too |
+| `/pass my father` | do that, and decline a subject by name, without writing it down |
 | `/turn` | start the way back now |
 | `/stop`, Ctrl-D or Ctrl-C | end early, and print what you have |
 | `/help` | list the commands |
+
+## Declining in your own words
+
+`/pass` always works. The guide also takes these wordings as a pass, and any other as just a line.
+
+| Where | Wording |
+|-|-|
+| Anywhere in a line | `I don't want to talk about`, `I don't want to think about`, `I don't feel like talking about` |
+| Opening a sentence or a clause | One of *don't want to, don't wanna, rather not, prefer not to, not ready to, not going to, can't, cannot, won't, let's not, can we not, don't, do not, stop*, and then one of *talk about, talking about, write about, speak about, speak of, discuss, go into, get into, go there, answer that, answer this, ask (me) about, asking (me) about, mention, bring up* |
+| As the whole line | *No, nope, pass, skip (it, that, this), not that, not now, not today, no comment, leave it, leave that, rather not (say, answer), prefer not to (say), don't want to (say, answer), change the subject, ask me something else* |
+
+Words such as "I", "I'd", "sorry", "really" and "please" may lead up to any of them.
+
+A bare refusal, which names nothing of its own, stays out of the entry: `No`, `I'd rather not,
+thanks.`, `I don't want to think about that right now.` Any other is kept whole as your next line,
+such as `I don't want to talk about my father` or `I can't talk about Mum without crying.` It still
+counts as a pass, and declines every person and thing that it names, as well as what the prompt
+quoted.
 
 ## What's proved
 
@@ -65,16 +83,17 @@ sometimes pick a dull phrase.
   declined. On the way back, that's the latest line without a partner.
 - Each quote that's chosen for a prompt or the remark is an exact piece of one of your lines.
 - After you pass, no quote is chosen from a line that the passed prompt quoted, or from a line that
-  shares a stem with those quotes or with a subject that you named.
+  shares a stem with those quotes or with the subject that was found in your reply. A refusal that's
+  kept as a line is never quoted either.
 
 ## What's only tested
 
 - Telling a line from a command or a refusal, choosing phrases, finding a word's stem, spotting a
   turning point in your words, and what the remark says.
+- Telling a bare refusal from one that's kept, and finding the people and things that it names.
 - Putting the quotes into the guide's sentences, keeping declined words out of its questions, and
   printing. Generated sittings are run through the whole program, and what it prints is compared
   with a model of the rules in NOTES.md.
 
 The guide knows a subject by its words, their forms and a few synonyms, such as "Dad" for "father".
-It can't tell that "the old man" is the same person. A refusal in unusual words is taken as a line,
-and `/pass` always works.
+It can't tell that "the old man" is the same person.
