@@ -428,6 +428,10 @@ test "any sitting keeps the rules in NOTES.md" (moves: List<Move>) with scenario
     expect process.wait_for_exit(1s) == 0 and written.size == 2 * count
 
     var expected = "\n"
+    if written.last() is some(:refusal) {
+      expected.add("Of course. I won't come back to that.\n\n")
+    }
+
     for at, line in written {
       margin = if at < count {
         "│ ".repeat(at) + "╭"
