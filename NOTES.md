@@ -32,6 +32,12 @@
   an emoji, keeps the line. "About today" names the day, and "about it today" doesn't.
 - A refusal that's kept declines any word of its line that might be a person or a thing, even
   "drinking" or "left". It doesn't decline its own wording, or an everyday verb before it ("came").
+- A small word is a name if it follows an article ("the us"), is in capitals ("IT"), has a capital
+  in mid-sentence ("my friend An"), or is all that I decline ("/pass back", but not "/pass it").
+  Capitals for stress ("NEVER", "THAT") don't make a name, and in a line that's all capitals only
+  US, IT, WHO and ME are taken for names by their spelling.
+- Declining such a name leaves the ordinary word alone, unless it's spelled just the same. After
+  "/pass IT", "It was warm" is quoted. After "/pass An", "An apple fell" isn't.
 - A blank line, a line that isn't UTF-8, and a line that starts with a /word aren't part of the
   entry. The guide says so, and asks again.
 - Backspace works before Enter. Once a line is entered, it stays.

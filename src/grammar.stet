@@ -71,7 +71,7 @@ const lookalikes = set_of("""
   """)
 
 // Returns the role of a word that has the same one wherever it stands.
-fn fixed_role(plain: Str) -> Role? {
+pub fn fixed_role(plain: Str) -> Role? {
   if determiners.has(plain) { return :determiner }
   if subjects.has(plain) { return :subject }
   if modals.has(plain) { return :modal }

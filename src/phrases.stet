@@ -1,5 +1,6 @@
 // Finds the phrases of a line that could be asked about, and picks the most distinctive.
 import ./grammar { Role }
+import ./names
 import ./vocabulary { Kind }
 import ./words { Word }
 
@@ -36,10 +37,25 @@ pub fn stems_in(text: Str) -> List<Text> {
   meaningful_words(text).flat_map(plain => words.stems(plain))
 }
 
-// Returns the stems of all that a text might be about. Unlike stems_in, it takes "back" for a noun
-// in "my bad back", at the price of doing so in "I put the kettle back".
-pub fn subjects_in(text: Str) -> List<Text> {
-  split = words.split(text)
+// Returns the stems to decline for a subject. A name that's spelled like a small word has its
+// spellings for stems too, so that "An" is known at the start of a sentence.
+pub fn subjects_in(subject: Str) -> List<Text> {
+  split = words.split(subject)
+  loose_stems(split) + names.in_subject(subject, split)
+    .flat_map(name => words.stems(name.lower_ascii()) + [name, name.upper_ascii()])
+}
+
+// Returns the stems of all that a line might be about, to compare with those that were declined.
+pub fn mentions_in(line: Str) -> List<Text> {
+  split = words.split(line)
+  loose_stems(split)
+    + names.in_line(line, split).flat_map(name => words.stems(name.lower_ascii()))
+    + names.lookalikes_in(line, split)
+}
+
+// Unlike stems_in, this takes "back" for a noun in "my bad back", at the price of doing so in
+// "I put the kettle back".
+fn loose_stems(split: [Word]) -> List<Text> {
   roles = grammar.roles(split)
   var stems = List<Text>()
   for at, word in split {
@@ -51,7 +67,7 @@ pub fn subjects_in(text: Str) -> List<Text> {
   stems
 }
 
-// Returns the words of a line that may stand for people: "boss", or any noun with a capital.
+// Returns the words of a line that may stand for people: "boss", a noun with a capital, or "IT".
 pub fn people_in(line: Str) -> List<Text> {
   split = words.split(line)
   var people = List<Text>()
@@ -61,7 +77,7 @@ pub fn people_in(line: Str) -> List<Text> {
     if role is :naming and (is_person or word.is_capitalized) { people.push(word.plain) }
   }
 
-  people
+  people + names.in_line(line, split)
 }
 
 // Returns the best phrase of a line. Words whose stems are `familiar` count for little, so that the

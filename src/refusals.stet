@@ -1,6 +1,7 @@
 // Recognizes a writer declining in their own words, as in "I'd rather not talk about my father".
 import unicode
 import ./grammar { set_of }
+import ./names
 import ./words { Word }
 
 pub type Refusal =
@@ -107,13 +108,36 @@ const everyday_verbs = set_of("""
 pub fn find(line: Str) -> Refusal? {
   split = clauses(line)
   first = if is_short_refusal(split) { split.size } else { try split.find_where(is_refusal) }
-  if not split.any(says_more) and not has_picture(line) { return :bare }
+  named = disguised_names(line)
+  if not split.any(says_more)
+      and not has_picture(line)
+      and (names.is_shouted(line) or not refuses_any(split, named)) {
+    return :bare
+  }
 
   // There's no knowing what "it" means, so the subject is all that the line names. This doesn't go
   // by grammar.roles, which can take "Emily" for an adverb, or "drinking" for a verb.
   before = split[..first].filter(says_more)
     .map(clause => own_words(clause).filter(word => not everyday_verbs.has(word)).join(" "))
-  :telling((before + split[first..].map(clause => own_words(clause).join(" "))).join(", "))
+  :telling((before + split[first..].map(clause => own_words(clause).join(" ")) + named).join(", "))
+}
+
+// Returns the names that would pass for small words or everyday verbs in lower case, as "IT" and
+// "Said" would.
+fn disguised_names(line: Str) -> List<Text> {
+  spaced = with_dashes_spaced(line)
+  split = words.split(spaced)
+  names.in_line(spaced, split)
+    + split
+      .filter(word => grammar.is_name(word) and everyday_verbs.has(word.plain))
+      .map(word => word.plain)
+}
+
+// Tests for a refusal that has one of these names for its subject.
+fn refuses_any(line: [List<Text>], named: [Text]) -> Bool {
+  plain = Set.of(named.map(name => name.lower_ascii()))
+  not plain.is_empty()
+    and line.any(clause => is_refusal(clause) and own_words(clause).any(word => plain.has(word)))
 }
 
 fn is_short_refusal(line: [List<Text>]) -> Bool {
@@ -155,8 +179,7 @@ fn own_words(clause: [Text]) -> List<Text> {
 // Splits a line at its punctuation, and where a new thought starts, as at "but", "and I" or a plain
 // refusal.
 fn clauses(line: Str) -> List<List<Text>> {
-  // A hyphen that's typed for a dash would join a refusal to the word beside it.
-  split = words.split(line.lower_ascii().replace("-i ", " - i ").replace(" about-", " about - "))
+  split = words.split(with_dashes_spaced(line.lower_ascii()))
   var found = List<List<Text>>()
   for at, word in split {
     precedes_i = split.get(at + 1) is some(next) and ["i", "i'd", "i'm"].has(next.plain)
@@ -167,6 +190,11 @@ fn clauses(line: Str) -> List<List<Text>> {
   }
 
   found
+}
+
+// A hyphen that's typed for a dash would join a refusal to the word beside it.
+fn with_dashes_spaced(line: Str) -> Text {
+  line.replace("-i ", " - i ").replace("-I ", " - I ").replace(" about-", " about - ")
 }
 
 // How many words are searched for a plain refusal, which leaves room for a few such as "really".

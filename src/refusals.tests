@@ -25,6 +25,23 @@ test "a subject that looks like padding, or isn't a word, still says more" {
   expect find(line) is some(:telling(_))
 }
 
+test "a name that's spelled like a pronoun says more" {
+  expect find("I don't want to talk about {each("IT", "It", "Her", "any of IT", "OK")}.")
+    is some(:telling(_))
+}
+
+test "capitals that only shout or stress leave a refusal bare" {
+  line = each(
+    "I DON'T WANT TO TALK ABOUT IT",
+    "I Don't Want To Talk About It",
+    "I do NOT want to talk about THAT, OK?",
+    "I don't want to talk about it EVER AGAIN",
+    "I don't want to talk about it AT ALL",
+    "NO, thanks",
+  )
+  expect find(line) == :bare
+}
+
 test "a refusal of the question itself is bare" {
   line = each(
     "I'd rather not answer that question.",

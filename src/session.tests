@@ -100,6 +100,57 @@ test "nothing that a kept refusal names is quoted again, from an earlier line or
   expect sitting.circle.is_closed() and quoted.keys() == ["a gull", "a wing", "a fern"]
 }
 
+test "a name that's spelled like a small word is declined like any other" {
+  (named, again) = each(
+    ("the US", "The US visa came in the post."),
+    ("the US", "US VISAS CAME IN THE POST."),
+    ("the US", "The U.S. visa came in the post."),
+    ("the U.S.", "The US visa came in the post."),
+    ("the us", "my us visa came in the post"),
+    ("the US's", "A US-made kettle"),
+    ("IT", "The IT department lost my laptop."),
+    ("IT", "IT lost my laptop."),
+    ("IT", "IT’s printer is on fire."),
+    ("the WHO", "A leaflet from WHO"),
+    ("An", "An brought a fern."),
+    ("An's wedding", "An brought a fern."),
+    ("Sam, An or Bo", "I watered An's fern."),
+    ("Dr. He", "A fern from Mrs He"),
+    ("“Up”", "We watched Up in the attic."),
+    ("OK", "A tornado in OK"),
+    ("back", "My back likes the hammock."),
+  )
+  refusal = each("/pass {named}", "I don't want to talk about {named}.")
+  expect not quoted_after([again]).is_empty()
+  expect quoted_after([refusal, again]).is_empty()
+}
+
+test "such a name is declined wherever the refusal has it, or with a line that was passed" {
+  (typed, again) = each(
+    ("IT rang, but I don't want to talk about it.", "A laptop from IT"),
+    ("I DON'T WANT TO TALK ABOUT THE US", "The US visa came in the post."),
+    ("I don't want to talk about-IT", "A laptop from IT"),
+    ("I met Said, but I don't want to talk about it.", "Said brought a fern."),
+    ("I saw An at the budget meeting\n/pass", "An brought a fern."),
+  )
+  expect not quoted_after([again]).is_empty()
+  expect quoted_after(typed.lines() + [again]).is_empty()
+}
+
+test "the small word itself isn't declined with such a name, or for having a capital" {
+  (refusal, line) = each(
+    ("I don't want to talk about the US.", "She gave us a fern"),
+    ("/pass IT", "It was by a fern, and I left it"),
+    ("/pass it", "IT has a fern"),
+    ("/pass An", "I had an hour by a fern"),
+    ("/pass An argument", "An hour by a fern"),
+    ("/pass My father", "My day by a fern"),
+    ("I don't want to talk about The Divorce", "The day by a fern"),
+    ("I DON'T WANT TO TALK ABOUT THE ROW AT WORK", "I WENT TO LOOK AT A FERN"),
+  )
+  expect quoted_after([refusal, line]).map(quote => quote.lower_ascii()) == ["a fern"]
+}
+
 test "a kept refusal doesn't decline the words that it refuses with, or an everyday verb" {
   refusal = "Sorry, the divorce came up, but I really don't want to talk about it right now."
   line = each("I want", "We talk about", "I came by", "I really like", "Sorry about", "Right by")

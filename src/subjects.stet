@@ -11,13 +11,13 @@ pub type Declined {
 pub fn Declined.new() -> Declined { Declined {} }
 
 pub fn Declined.is_named_in(self, text: Str) -> Bool {
-  phrases.subjects_in(text).any(stem => @stems.has(stem))
+  phrases.mentions_in(text).any(stem => @stems.has(stem))
 }
 
 // The rest of a line is usually about the same subject, so one declined word rules out all of it.
 pub fn Declined.rules_out(self, lines: [Text], line: Size) -> Bool {
   claim result
-    == (@lines.has(line) or any stem in phrases.subjects_in(lines[line]) { @stems.has(stem) })
+    == (@lines.has(line) or any stem in phrases.mentions_in(lines[line]) { @stems.has(stem) })
 
   @lines.has(line) or @is_named_in(lines[line])
 }
