@@ -23,6 +23,25 @@ fn say(text: Str) {
 }
 
 fn converse(edit sitting: Session) {
+  // The guide goes on asking until the sitting is over, or the input ends or can't be read.
+  claim if succeeds { sitting.is_over() or last io.Reader.read_line returned none }
+  claim if fails { io.Reader.read_line failed _ }
+
+  // Each line that's typed is heard once, just as it was read, and nothing else is.
+  claim before Session.hear(_, reply, _) {
+    last io.Reader.read_line returned line and line is some(typed) and reply == replies.read(typed)
+  }
+
+  claim before Session.hear(_, _, _) {
+    Session.hear.calls.size == io.Reader.read_line.calls.size - 1
+  }
+
+  claim before io.Reader.read_line(_, _) {
+    Session.hear.calls.size == io.Reader.read_line.calls.size
+  }
+
+  claim after io.Reader.read_line(_, _) returned some(_) { Session.hear called }
+
   var input = io.stdin()
   began = Clock.monotonic()
   say("Writing in a Circle\n\nTen quiet minutes, and nothing can be erased.")

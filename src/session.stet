@@ -43,7 +43,11 @@ pub type Session {
   is_stopped: Bool = false,
 }
 
-pub fn Session.new() -> Session { Session { circle: Circle.new(), declined: Declined.new() } }
+pub fn Session.new() -> Session {
+  claim result.circle.lines.is_empty() and not result.is_over()
+
+  Session { circle: Circle.new(), declined: Declined.new() }
+}
 
 pub fn Session.is_over(self) -> Bool { @is_stopped or @circle.is_closed() }
 
@@ -64,6 +68,9 @@ pub fn Session.hear(edit self, reply: Reply, elapsed: Duration) -> Notice? {
   } else {
     @circle.lines == old @circle.lines
   }
+
+  // Only /stop, or the line that closes the circle, ends the sitting. The time has no say in it.
+  claim @is_over() == (reply is :stop or (reply.words() is not none and @circle.is_closed()))
 
   // The turning point never moves, so no line changes its partner.
   claim if (old @circle).has_turned() { @circle.outward_count == old @circle.outward_count }
