@@ -1,5 +1,5 @@
 // Works out what the writer meant by a typed line.
-import unicode
+import ./keys
 import ./refusals
 
 pub type Reply =
@@ -24,10 +24,50 @@ pub spec fn Reply.declined(self) -> Str? {
   if self is :pass(subject) | :line_and_pass(_, subject) { subject } else { none }
 }
 
+// The first word is a slash and some letters, or /?.
+spec fn is_command(line: [u8]) -> Bool {
+  word = line.cut(' ').0
+  word.size >= 2 and word[0] == '/' and every byte in word[1..] { byte.is_letter() or byte == '?' }
+}
+
+spec fn is_stop(line: [u8]) -> Bool {
+  word = line.cut(' ').0.lower_ascii()
+  word == "/stop" or word == "/quit"
+}
+
 pub fn read(typed: [u8]) -> Reply {
+  // What's kept is the whole line as it was written. Only these are left out: a line that isn't
+  // UTF-8, a blank one, a command and a bare refusal.
+  claim if typed.utf8() is some(raw) {
+    line = keys.as_written(raw)
+    if line.is_empty() or is_command(line) or refusals.find(line) is some(:bare) {
+      result.words() is none
+    } else {
+      result.words() == line
+    }
+  } else {
+    result is :not_utf8
+  }
+
+  // A refusal or a /pass always declines, and its subject is passed on as it was found.
+  claim if typed.utf8() is some(raw) and not keys.as_written(raw).is_empty() {
+    line = keys.as_written(raw)
+    if line.cut(' ').0.lower_ascii() == "/pass" {
+      result.declined() == (line.cut(' ').1 else "")
+    } else if not is_command(line) {
+      match refusals.find(line) {
+        none => result.declined() is none
+        some(:bare) => result.declined() == ""
+        some(:telling(subject)) => result.declined() == subject
+      }
+    }
+  }
+
+  // No sentence is taken for a wish to stop.
+  claim (result is :stop) == (typed.utf8() is some(raw) and is_stop(keys.as_written(raw)))
+
   raw = typed.utf8() else return :not_utf8
-  printable = without_control_keys(raw)
-  text = unicode.trim(printable)
+  text = keys.as_written(raw)
   if text.is_empty() { return :blank }
 
   (first_word, rest) = text.cut(' ')
@@ -57,30 +97,4 @@ fn looks_like_command(word: Str) -> Bool {
   word.strip_prefix("/") is some(name)
     and not name.is_empty()
     and name.bytes.all(byte => byte.is_letter() or byte == '?')
-}
-
-// How much of an escape sequence has been read. An arrow key sends one, such as ESC [ D.
-type Escape = outside | begun | parameters
-
-// Printed again, an arrow key or a backspace would rub out the writer's words on the screen.
-fn without_control_keys(text: Str) -> Text {
-  var printable = "", escape = Escape.outside
-  for char in text.chars {
-    if char == '\u{1b}' {
-      escape = :begun
-    } else if escape is :begun and char is '[' | 'O' {
-      escape = :parameters
-    } else if escape is :parameters and char is '0'..='~' {
-      if char is '@'..='~' { escape = :outside }
-    } else {
-      escape = :outside
-      if not char.is_unsafe_to_print() {
-        printable.push_char(char)
-      } else if char.is_space() {
-        printable.push(' ')
-      }
-    }
-  }
-
-  printable
 }

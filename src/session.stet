@@ -127,6 +127,9 @@ spec fn has_declined(sitting: Session, prompt: Saying) -> Bool {
 
 // If the prompt had two quotes, there's no telling which one was meant, so both are declined.
 fn Session.decline(edit self, subject: Str) {
+  claim @declined.has_subject(subject) and has_declined(self, (old self).prompt())
+  claim @declined.includes(old @declined)
+
   prompt = @prompt()
   @declined.add_wording(prompt.wording)
   @declined.add_subject(subject)

@@ -60,6 +60,7 @@ pub fn Declined.add_quote(edit self, quote: Quote, lines: [Text]) {
 
 pub fn Declined.add_line(edit self, line: Size) {
   claim @includes(old self) and @lines.has(line)
+  claim identical(@stems, old @stems)
 
   @lines.add(line)
 }
