@@ -28,8 +28,9 @@
   shares a word with what was declined.
 - Declined lines stay in the entry, but neither a prompt nor the remark quotes them. The writer
   still partners each one, to a prompt that doesn't point at it.
-- A refusal is bare only if the guide knows that each of its words names nothing. Any other word, or
-  an emoji, keeps the line. "About today" names the day, and "about it today" doesn't.
+- A refusal is bare only if the guide knows that each of its words names nothing. Any other word, an
+  emoji or a sign such as £ keeps the line. "About today" names the day, and "about it today"
+  doesn't.
 - A refusal that's kept declines any word of its line that might be a person or a thing, even
   "drinking" or "left". It doesn't decline its own wording, or an everyday verb before it ("came").
 - A small word is a name if it follows an article ("the us"), is in capitals ("IT"), has a capital

@@ -1,5 +1,5 @@
 // Recognizes a writer declining in their own words, as in "I'd rather not talk about my father".
-import unicode
+import ./bare { EmptyWords, Phrases, Refusals }
 import ./grammar { set_of }
 import ./names
 import ./words { Word }
@@ -9,9 +9,11 @@ pub type Refusal =
   | telling(subject: Text)  // The line says more, and this is all that it names.
 
 // Words that can lead up to a refusal, or stand beside one, without adding to it.
-const fillers = set_of("""
+const fillers = EmptyWords.of("""
   i i'd id i'm im am would really just honestly actually please sorry thanks no oh and but so today
   """)
+
+const emphasis = EmptyWords.of("really please")
 
 const unwilling = [
   "don't want to", "dont want to", "do not want to", "don't wanna", "rather not", "prefer not to",
@@ -19,7 +21,6 @@ const unwilling = [
   "do not", "stop",
 ]
 
-// One that extends another comes before it, so that own_words takes out all of it.
 const discussing = [
   "talk about",
   "talking about",
@@ -42,21 +43,25 @@ const discussing = [
   "bring up",
 ]
 
-// After "I", these are refusals wherever they stand.
-const plain_refusals: List<Text> = combinations(
+const plain_wordings: List<Text> = combinations(
   ["don't", "dont", "do not"],
   ["want to talk about", "want to think about", "feel like talking about"],
 )
 
+// After "I", these are refusals wherever they stand.
+const plain_refusals: Refusals = Phrases.of(plain_wordings)
+
+const opening_wordings: List<Text> = combinations(unwilling, discussing) + plain_wordings
+
 // A clause that opens with one of these is a refusal.
-const openings: List<Text> = combinations(unwilling, discussing) + plain_refusals
+const openings: Refusals = Phrases.of(opening_wordings)
 
 fn combinations(starts: [Str], ends: [Str]) -> List<Text> {
   starts.flat_map(start => ends.map(end => "{start} {end}"))
 }
 
 // These are refusals only when they're all that the line says.
-const short_refusals = [
+const short_refusals: Refusals = Phrases.of([
   "pass",
   "skip",
   "skip it",
@@ -79,13 +84,14 @@ const short_refusals = [
   "don't want to answer",
   "change the subject",
   "ask me something else",
-]
+])
 
 // A refusal that has only these and padding for its subject points back at the prompt.
-const pointers = set_of("it these those them her him anything any all of one further here ever")
+const pointers =
+  EmptyWords.of("it these those them her him anything any all of one further here ever")
 
 // Words that can stand around a bare refusal, even in a clause of their own.
-const padding = set_of("""
+const padding = EmptyWords.of("""
   oh no well ok okay and but so just that this now today tonight yet again anymore either though
   """)
 
@@ -98,6 +104,8 @@ const asides: List<Text> = [
   "that stuff", "or think about", "very much",
 ]
 
+const stock_phrases = Phrases.of(opening_wordings + asides)
+
 // These are never a person or a thing. To decline them would silence lines about anything at all.
 const everyday_verbs = set_of("""
   came come comes coming go goes went get gets got give gave make made take took say says said tell
@@ -106,20 +114,36 @@ const everyday_verbs = set_of("""
   """)
 
 pub fn find(line: Str) -> Refusal? {
-  split = clauses(line)
+  // The harm to rule out: losing a sentence that says something. A line is only bare if it has a
+  // word that refuses, no word but those in bare.stet, and no digit, sign or emoji.
+  claim if result is some(:bare) {
+    plain = words_of(line).map(word => word.plain)
+    bare.refuse(plain) and bare.are_empty(plain)
+  }
+
+  claim if result is some(:bare) {
+    every char in line.char_list() { bare.is_plain(char) }
+  }
+
+  split = clauses(words_of(line))
   first = if is_short_refusal(split) { split.size } else { try split.find_where(is_refusal) }
   named = disguised_names(line)
   if not split.any(says_more)
-      and not has_picture(line)
+      and line.char_list().all(bare.is_plain)
       and (names.is_shouted(line) or not refuses_any(split, named)) {
     return :bare
   }
 
+  :telling(subject_of(split, first, named))
+}
+
+// `first` is the position of the first clause that refuses.
+fn subject_of(split: [List<Text>], first: Size, named: [Text]) -> Text {
   // There's no knowing what "it" means, so the subject is all that the line names. This doesn't go
   // by grammar.roles, which can take "Emily" for an adverb, or "drinking" for a verb.
   before = split[..first].filter(says_more)
     .map(clause => own_words(clause).filter(word => not everyday_verbs.has(word)).join(" "))
-  :telling((before + split[first..].map(clause => own_words(clause).join(" ")) + named).join(", "))
+  (before + split[first..].map(clause => own_words(clause).join(" ")) + named.list()).join(", ")
 }
 
 // Returns the names that would pass for small words or everyday verbs in lower case, as "IT" and
@@ -141,22 +165,33 @@ fn refuses_any(line: [List<Text>], named: [Text]) -> Bool {
 }
 
 fn is_short_refusal(line: [List<Text>]) -> Bool {
-  said = line.map(clause => without_fillers(clause)).filter(clause => not clause.is_empty())
-  if said.is_empty() { return line.any(clause => clause.has("no")) }
-  said.all(clause => short_refusals.has(clause))
+  claim if result {
+    any clause in line { bare.refuse(clause) }
+  }
+
+  if line.all(is_only_fillers) { return line.any(clause => clause.has("no")) }
+  line.all(clause => is_only_fillers(clause) or is_short(clause))
 }
 
-// An emoji can name something, though it isn't a word.
-fn has_picture(line: Str) -> Bool {
-  line.char_list().any(char => unicode.category(char).label == "So")
+fn is_only_fillers(clause: [Text]) -> Bool {
+  claim if result { bare.are_empty(clause) }
+
+  without_fillers(clause).is_empty()
+}
+
+fn is_short(clause: [Text]) -> Bool {
+  claim if result { bare.are_empty(clause) and bare.refuse(clause) }
+
+  short_refusals.has(without_fillers(clause))
 }
 
 // Tests for a clause that adds something to its line's refusal. Any word that isn't known to be
 // empty counts, since it's far worse to lose a sentence than to keep a refusal.
 fn says_more(clause: [Text]) -> Bool {
-  said = without_fillers(clause)
-  if said.is_empty() { return clause.has("id") }  // With no verb to follow, it's ID and not I'd.
-  if short_refusals.has(said) { return false }
+  claim result or bare.are_empty(clause)
+
+  if is_only_fillers(clause) { return clause.has("id") }  // With no verb to follow, it's not I'd.
+  if is_short(clause) { return false }
 
   own = own_words(clause)
   if not is_refusal(clause) { return not own.all(word => padding.has(word)) }
@@ -170,18 +205,44 @@ fn says_more(clause: [Text]) -> Bool {
 
 // Returns the words of a clause, without those that only serve to refuse.
 fn own_words(clause: [Text]) -> List<Text> {
-  said = if is_refusal(clause) { without_fillers(clause) } else { without_emphasis(clause) }
-  var text = " {said} "
-  for phrase in openings + asides { text = text.replace(" {phrase} ", " ") }
-  text.words().map(word => "{word}")
+  claim if bare.are_empty(result) { bare.are_empty(clause) }
+
+  without_stock_phrases(
+    if is_refusal(clause) { without_fillers(clause) } else { without_emphasis(clause) }
+  )
 }
+
+fn without_stock_phrases(said: [Text]) -> List<Text> {
+  claim if bare.are_empty(result) { bare.are_empty(said) }
+
+  var own = List<Text>(), at: Size = 0
+  while at < said.size {
+    invariant at <= said.size
+    invariant if bare.are_empty(own) { bare.are_empty(said[..at]) }
+
+    if stock_phrases.size_at_start(said[at..]) is some(size) {
+      at += size
+    } else {
+      own.push(said[at])
+      at += 1
+    }
+  }
+
+  own
+}
+
+fn words_of(line: Str) -> List<Word> { words.split(with_dashes_spaced(line.lower_ascii())) }
 
 // Splits a line at its punctuation, and where a new thought starts, as at "but", "and I" or a plain
 // refusal.
-fn clauses(line: Str) -> List<List<Text>> {
-  split = words.split(with_dashes_spaced(line.lower_ascii()))
+fn clauses(split: [Word]) -> List<List<Text>> {
+  // No word is lost, and none is added.
+  claim result.flat_map(clause => clause) == split.map(word => word.plain)
+
   var found = List<List<Text>>()
   for at, word in split {
+    invariant found.flat_map(clause => clause) == split[..at].map(done => done.plain)
+
     precedes_i = split.get(at + 1) is some(next) and ["i", "i'd", "i'm"].has(next.plain)
     is_new_thought =
       ["but", "because"].has(word.plain) or (["and", "so"].has(word.plain) and precedes_i)
@@ -203,24 +264,27 @@ const refusal_reach = 12
 fn starts_plain_refusal(rest: [Word]) -> Bool {
   if rest[0].plain != "i" { return false }
   said = without_fillers(rest.first_items(refusal_reach).map(word => word.plain))
-  plain_refusals.any(refusal => starts_with_words(said, refusal))
+  plain_refusals.size_at_start(said) is not none
 }
 
-fn without_fillers(clause: [Text]) -> Text {
-  if clause == ["no", "comment"] { return "no comment" }
-  start = clause.find_where(word => not fillers.has(word)) else return ""
+fn without_fillers(clause: [Text]) -> List<Text> {
+  claim if bare.are_empty(result) { bare.are_empty(clause) }
+  claim if bare.refuse(result) { bare.refuse(clause) }
+
+  if clause == ["no", "comment"] { return clause }
+  start = clause.find_where(word => not fillers.has(word)) else return []
   without_emphasis(clause[start..])
 }
 
-fn without_emphasis(clause: [Text]) -> Text {
-  clause.filter(word => word != "really" and word != "please").join(" ")
+fn without_emphasis(clause: [Text]) -> List<Text> {
+  claim if bare.are_empty(result) { bare.are_empty(clause) }
+  claim if bare.refuse(result) { bare.refuse(clause) }
+
+  clause.filter(word => not emphasis.has(word))
 }
 
 fn is_refusal(clause: [Text]) -> Bool {
-  said = without_fillers(clause)
-  openings.any(opening => starts_with_words(said, opening))
-}
+  claim if result { bare.refuse(clause) }
 
-fn starts_with_words(text: Str, prefix: Str) -> Bool {
-  text.strip_prefix(prefix) is some(rest) and (rest.is_empty() or rest.starts_with(" "))
+  openings.size_at_start(without_fillers(clause)) is not none
 }

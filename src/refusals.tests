@@ -21,8 +21,27 @@ test "a subject that looks like padding, or isn't a word, still says more" {
     "No ID today.",
     "I can't go into her stuff",
     "I don't want to talk about 💔",
+    "I don't want to talk about £££",
+    "No, ½",
   )
   expect find(line) is some(:telling(_))
+}
+
+// The proof can't speak for these, since each of their words is in bare.stet.
+test "a word that can serve a refusal says more when it's the subject" {
+  subject = each(
+    "change",
+    "talking",
+    "mind",
+    "stuff",
+    "me",
+    "you",
+    "that comment",
+    "her question",
+    "leave",
+    "going there",
+  )
+  expect find("I don't want to talk about {subject}") == :telling(subject)
 }
 
 test "a name that's spelled like a pronoun says more" {

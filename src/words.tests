@@ -34,3 +34,14 @@ test "words are in order, and never overlap" (line: Text) {
     end = word.end
   }
 }
+
+// The claim about a bare refusal relies on this, as it speaks only of the words that were found.
+test "no letter or digit falls between the words" (pieces: List<Text>, picks: List<u8>) {
+  stock = ["no", "Mum", " ", "-", "'", "’", ".", ",", ":", "6", "é", "雨", "💔"]
+  line = (picks.map(pick => "{stock[Int(pick) % stock.size]}") + pieces).join("")
+  expect letters_of(texts(line).join("")) == letters_of(line)
+}
+
+fn letters_of(text: Str) -> List<Char> {
+  text.char_list().filter(char => unicode.is_letter(char) or unicode.is_digit(char))
+}
