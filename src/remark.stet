@@ -5,7 +5,9 @@ import ./circle { Circle }
 import ./grammar { set_of }
 import ./guide { Saying, may_say }
 import ./phrases
+import ./quotes { Quote }
 import ./subjects { Declined }
+import ./wordings
 import ./words
 
 pub data Remark { changed: Saying, open: Saying }
@@ -13,12 +15,14 @@ pub data Remark { changed: Saying, open: Saying }
 pub fn on(circle: Circle, declined: Declined) -> Remark {
   claim every quote in result.changed.quotes { may_say(quote, circle, declined) }
   claim every quote in result.open.quotes { may_say(quote, circle, declined) }
+  claim result.changed.is_well_formed() and result.open.is_well_formed()
 
   Remark { changed: what_changed(circle, declined), open: where_open(circle, declined) }
 }
 
 fn what_changed(circle: Circle, declined: Declined) -> Saying {
   claim every quote in result.quotes { may_say(quote, circle, declined) }
+  claim result.is_well_formed()
 
   if circle.returning().is_empty() { return Saying { wording: "It's too soon to tell." } }
 
@@ -34,22 +38,25 @@ fn what_changed(circle: Circle, declined: Declined) -> Saying {
       }
     }
 
-    wording = if before.shares_a_word_with(after.text) {
-      "_ came back as _."
-    } else if before.shares_a_word_with(circle.lines[after.line]) {
-      "You came back to _, and brought _."
-    } else if after.shares_a_word_with(circle.lines[before.line]) {
-      "_ stepped back, and _ came forward."
-    } else {
-      "Where you had _, you now have _."
+    return Saying {
+      wording: comparison(before, after, circle.lines) + new_note(circle),
+      quotes: [before, after],
     }
-
-    return Saying { wording: wording + new_note(circle), quotes: [before, after] }
   }
 
   Saying {
     wording: "You wrote {circle.returning().size.with_noun("line", "lines")} on the way back, and only you can say.{new_note(circle)}",
   }
+}
+
+// Returns the wording for an image and its partner's, by the words that they have in common.
+fn comparison(before: Quote, after: Quote, lines: [Text]) -> Text {
+  claim wordings.suits(result, 2)
+
+  if before.shares_a_word_with(after.text) { return "_ came back as _." }
+  if before.shares_a_word_with(lines[after.line]) { return "You came back to _, and brought _." }
+  if after.shares_a_word_with(lines[before.line]) { return "_ stepped back, and _ came forward." }
+  "Where you had _, you now have _."
 }
 
 table Note | markers: Str                  | text: Str {
@@ -60,6 +67,8 @@ table Note | markers: Str                  | text: Str {
 
 // Returns a sentence, after a space, about a note that the way back strikes and the way out didn't.
 fn new_note(circle: Circle) -> Text {
+  claim wordings.suits(result, 0)
+
   outward = vocabulary_of(circle.outward())
   returning = vocabulary_of(circle.returning())
   for note in Note.all {
@@ -76,6 +85,7 @@ fn vocabulary_of(lines: [Text]) -> Set<Text> {
 
 fn where_open(circle: Circle, declined: Declined) -> Saying {
   claim every quote in result.quotes { may_say(quote, circle, declined) }
+  claim result.is_well_formed()
 
   if not circle.is_closed() {
     waiting = circle.outward().size - circle.returning().size

@@ -54,6 +54,7 @@ pub fn Session.is_over(self) -> Bool { @is_stopped or @circle.is_closed() }
 pub fn Session.prompt(self) -> Saying {
   require not @is_over()
   claim every quote in result.quotes { guide.may_say(quote, @circle, @declined) }
+  claim result.is_well_formed()
 
   guide.next_prompt(@circle, @declined, @asked)
 }

@@ -5,9 +5,16 @@ import ./vocabulary { Kind }
 // How far out a question leads: to what was beside an image, to its past, or to the wider world.
 pub type Reach = near | middle | far
 
+// The wording has a place for each quote. It's all ASCII, so it has no “ or ” of its own.
+pub spec fn suits(wording: [u8], quote_count: Int) -> Bool {
+  wording.count_of('_') == quote_count and every byte in wording { byte < 128 }
+}
+
 pub const opening = "Write one sentence about your day."
 
 pub fn outward(kind: Kind, reach: Reach) -> List<Text> {
+  claim every wording in result { suits(wording, 1) }
+
   match (kind, reach) {
     (:thing, :near) => [
       "Stay with _. What else could you see from there?",
@@ -94,6 +101,8 @@ pub const returning_alone: List<Text> = [
 
 // The first quote is the earlier image. The second has appeared since, and is of this kind.
 pub fn returning(later: Kind) -> List<Text> {
+  claim every wording in result { suits(wording, 2) }
+
   match later {
     :thing | :name => [
       "Come back to _, bringing _ with you. What looks different?",
@@ -153,8 +162,12 @@ pub const open_returning: List<Text> = [
 ]
 
 // For when every other choice was passed, or has a declined word. These name nothing at all.
-pub table last_resort(quote_count: Int) -> Str {
-  0    => "What else is there?"
-  1    => "_. And what else?"
-  else => "_, and then _. What now?"
+pub fn last_resort(quote_count: Size) -> Str {
+  claim suits(result, min(quote_count, 2))
+
+  match quote_count {
+    0 => "What else is there?"
+    1 => "_. And what else?"
+    else => "_, and then _. What now?"
+  }
 }
