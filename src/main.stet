@@ -15,6 +15,8 @@ Options is cli.Cli
 // After `circle >> journal.txt`, the writer still has to see the guide, and the file should get
 // only the page.
 fn say(text: Str) {
+  claim Console.print(t: text) called or io.print_error(text: text) called
+
   if Terminal.is_terminal(:input) and not Terminal.is_terminal(:output) {
     io.print_error(text)
   } else {
@@ -42,6 +44,13 @@ fn converse(edit sitting: Session) {
 
   claim after io.Reader.read_line(_, _) returned some(_) { Session.hear called }
 
+  // What the writer sees before each line is the text of the latest prompt.
+  claim before io.Reader.read_line(_, _) {
+    last Session.prompt returned prompt
+      and last say(text) returned _
+      and text == "\n" + prompt.text()
+  }
+
   var input = io.stdin()
   began = Clock.monotonic()
   say("Writing in a Circle\n\nTen quiet minutes, and nothing can be erased.")
@@ -57,6 +66,14 @@ fn converse(edit sitting: Session) {
 
 // The remark is set apart below a rule, so that it can't be taken for the writer's words.
 fn page(sitting: Session) -> Text {
+  // Above the rule are the entry's rows, each on its own line, and nothing else.
+  claim if remark.on(sitting.circle, sitting.declined) returns chosen {
+    above = "\n" + entry.rows(sitting.circle).join("\n") + "\n\n"
+    changed = "\nWhat changed\n  " + chosen.changed.text()
+    open = "\nWhere the circle remains open\n  " + chosen.open.text()
+    result == above + "─".repeat(40) + changed + open
+  }
+
   said = remark.on(sitting.circle, sitting.declined)
   """
 
@@ -71,14 +88,24 @@ fn page(sitting: Session) -> Text {
 }
 
 // Whatever ends the sitting, the writer gets what they've written.
-fn run() -> u8 {
-  var sitting = Session.new(), exit_code: u8 = 0
+fn hold(edit sitting: Session) -> u8 {
+  claim (old sitting.circle.lines).is_prefix_of(sitting.circle.lines)
+  claim if not sitting.circle.lines.is_empty() {
+    last Console.print(text) returned _ and text == page(sitting)
+  }
+
+  var exit_code: u8 = 0
   converse(edit sitting) catch e {
     if e.reason is not :canceled { exit_code = io.report(1, "circle: {e}") }
   }
 
   if not sitting.circle.lines.is_empty() { Console.print(page(sitting)) }
   exit_code
+}
+
+fn run() -> u8 {
+  var sitting = Session.new()
+  hold(edit sitting)
 }
 
 fn main() -> u8 {

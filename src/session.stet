@@ -42,6 +42,10 @@ pub type Session {
   asked: Set<Text> = Set(),  // The wordings of the prompts that have been answered.
   is_stopped: Bool = false,
 }
+  // No method, even one that's added later, takes back a line or anything that was declined.
+  claim every method {
+    (old @circle.lines).is_prefix_of(@circle.lines) and @declined.includes(old @declined)
+  }
 
 pub fn Session.new() -> Session {
   claim result.circle.lines.is_empty() and not result.is_over()
