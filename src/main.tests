@@ -1,6 +1,7 @@
 // These tests run the real main on a simulated machine.
 import tasks
 import server/scenarios { HostProcess, becomes_true, run_command, start_command }
+import ./writer { Act, Draft, Memory }
 
 fn with_tool(scene: fn()) { scenarios.run(main, autostart: false, scene) }
 
@@ -443,5 +444,84 @@ test "any sitting keeps the rules in NOTES.md" (moves: List<Move>) with scenario
     }
 
     expect page == expected + "\n"
+  })
+}
+
+type Ending = write_on | stop | end_of_input | interrupt
+
+// The writer does something, perhaps after a long pause, and then writes a line.
+data Round { is_slow: Bool, act: Act?, draft: Draft }
+
+const rule: Text = "\n{"─".repeat(40)}\n"
+
+// Types one line, and checks the answer. Returns all that the program printed for it.
+fn take_turn(process: HostProcess, edit memory: Memory, act: Act, prompt: Str) -> Text {
+  typing = act.typing()
+  memory.note(typing, quotes_in(prompt).map(quote => "{quote}"))
+  if typing.declines or act is :scribble(_) { memory.may_have_declined = true }
+  said = exchange(process, typing.keys)
+
+  if said.lines().any(row => row.ends_with("Here the circle turns.")) {
+    expect memory.outward_count is none
+    memory.outward_count = memory.written.size
+  }
+
+  if memory.written.size >= 6 or (act is :turn and not memory.written.is_empty()) {
+    expect memory.outward_count is not none
+  }
+
+  expect (process.exit_code() is not none) == memory.is_closed()
+  if memory.is_closed() { return said }
+
+  quotes = quotes_in(said)
+  for quote in quotes { expect memory.may_quote(quote) }
+
+  // A guide that quoted nothing would keep all the other rules.
+  if not memory.may_have_declined and memory.due() is some(line) {
+    expect quotes.first() is some(quote) and line.contains(quote)
+  }
+
+  said
+}
+
+test "any sitting of generated lines keeps the rules, however it ends" (
+  rounds: [Round; 12],
+  length: u8,
+  ending: Ending,
+) with scenarios {
+  set_time_limit(120s)
+  with_tool(() => {
+    process = start_command("")
+    _ = tasks.sleep(100ms)
+    var memory = Memory {}, said = ""
+
+    // Twelve lines close any circle.
+    for round in rounds[..if ending is :write_on { 12 } else { 1 + Int(length) % 12 }] {
+      if round.is_slow { _ = tasks.sleep(2m) }
+      for next in [round.act, some(Act.write(round.draft))] {
+        if next is some(act) and not memory.is_closed() {
+          said = take_turn(process, edit memory, act, said)
+        }
+      }
+    }
+
+    var exit_code = 0
+    if not memory.is_closed() {
+      match ending {
+        :write_on => panic("the circle never closed")
+        :stop => process.type_text("/stop\n")
+        :end_of_input => process.close_input()
+        :interrupt => {
+          process.signal(:int)
+          exit_code = 130
+        }
+      }
+    }
+
+    expect process.wait_for_exit(1s) == exit_code
+    printed = process.stdout()
+    (above, some(below)) = printed.cut_text(rule) else panic("there was no page")
+    expect above.ends_with("\n\n" + memory.entry())
+    for quote in quotes_in(below) { expect memory.may_quote(quote) }
   })
 }

@@ -1,4 +1,5 @@
 import ./remark
+import ./writer { Act, Draft, Mention, Subject }
 
 // Returns the sitting after these lines were typed.
 fn after(typed: [Str]) -> Session {
@@ -162,6 +163,29 @@ test "the people in a declined line are declined with it" {
   expect quoted_after(typed[..1]) == ["the budget meeting"]
   expect quoted_after(typed + [each("My boss has a yacht", "I saw Sarah's yacht")]).is_empty()
   expect quoted_after(typed + ["I saw a yacht"]) == ["a yacht"]
+}
+
+test "each of the generated writer's subjects is declined in every form, by every refusal" {
+  subject = each(Subject.all)
+  forms = List.filled_by(subject.forms.count("/") + 1, form => Mention { subject, form: u8(form) })
+  for named in forms {
+    refusals =
+      List.filled_by(writer.refusals.size, wording => Act.refuse(draft_about(named, wording)))
+    for refusal in refusals + [Act.pass_by_name(named)] {
+      sitting = after([refusal.typing().keys])
+      for again in forms {
+        lines = List.filled_by(
+          writer.sentences.size,
+          wording => Act.write(draft_about(again, wording)).typing().keys,
+        )
+        expect lines.filter(line => not sitting.declined.is_named_in(line)) == []
+      }
+    }
+  }
+}
+
+fn draft_about(named: Mention, wording: Int) -> Draft {
+  Draft { wording: u8(wording), first: named, second: named, fumble: :clean }
 }
 
 test "no typing makes the guide panic" (typed: List<Text>) {
