@@ -22,8 +22,11 @@
 - The turning point is the last outward line, and has a partner like the rest.
 - The same lines get the same questions. The first line decides among the wordings.
 - A quote takes in a "not" or a "never" that comes up to four words before it.
-- A pass declines everything that the prompt quoted, and the people in those lines. The question
-  that was passed isn't asked again, apart from a bare "What else?" when nothing else is left.
+- A pass declines everything that the prompt quoted, and the people in those lines. A word with a
+  capital counts as a person, even if it only opens a sentence, unless the guide knows it as a small
+  word or a verb.
+- The question that was passed isn't asked again, apart from a bare "What else?" when nothing else
+  is left.
 - A pass errs toward silence. It covers the whole of a line that was quoted, and every line that
   shares a word with what was declined.
 - Declined lines stay in the entry, but neither a prompt nor the remark quotes them. The writer

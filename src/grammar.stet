@@ -110,6 +110,8 @@ fn has_ending(plain: Str, ending: Str) -> Bool {
   plain.ends_with(ending) and plain.size > ending.size + 2 and not lookalikes.has(plain)
 }
 
+pub fn is_known_verb(plain: Str) -> Bool { verbs.has(plain) }
+
 fn looks_like_verb(plain: Str) -> Bool {
   verbs.has(plain)
     or verbs.has(plain.trim_suffix("s"))

@@ -90,7 +90,22 @@ fn has_capital(line: Str, split: [Word], at: Size) -> Bool {
   word = split[at]
   if line[word.start] is not 'A'..='Z' { return false }
   if line.get(word.start + 1) is some('A'..='Z') { return not is_stressed(split, at) }
-  word.is_joined or (at > 0 and not ends_sentence(line[split[at - 1].end..word.start]))
+  opens_sentence =
+    at == 0 or (not word.is_joined and ends_sentence(line[split[at - 1].end..word.start]))
+  not opens_sentence
+    or is_owner(word)
+    or (word.plain == "an" and not can_follow_an(split.get(at + 1)))
+}
+
+// "An's" is one, and "It's" isn't.
+fn is_owner(word: Word) -> Bool { not grammar.is_small(word.plain) }
+
+// Tells the article in "An hour" from the person in "An rang".
+fn can_follow_an(next: read Word?) -> Bool {
+  next is some(word)
+    and "aeiouh".has(word.plain[0])
+    and not grammar.is_small(word.plain)
+    and not grammar.is_known_verb(word.plain)
 }
 
 fn ends_sentence(gap: Str) -> Bool { [".", "!", "?", "…"].any(mark => gap.contains(mark)) }
@@ -108,6 +123,5 @@ fn is_stressed(split: [Word], at: Size) -> Bool {
 // Tests for a word that doesn't lead into the next, as "An" does in "An argument".
 fn ends_item(split: [Word], at: Size) -> Bool {
   next = split.get(at + 1) else return true
-  is_owner = not grammar.is_small(split[at].plain)  // "An's" is one, and "It's" isn't.
-  is_owner or not next.is_joined or ["and", "or"].has(next.plain)
+  is_owner(split[at]) or not next.is_joined or ["and", "or"].has(next.plain)
 }

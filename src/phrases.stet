@@ -74,7 +74,14 @@ pub fn people_in(line: Str) -> List<Text> {
   for at, role in grammar.roles(split) {
     word = split[at]
     is_person = vocabulary.kind_of(word.plain.trim_suffix("'s")) is some(:person)
-    if role is :naming and (is_person or word.is_capitalized) { people.push(word.plain) }
+
+    // This doesn't go by the role, since "Emily" and "Will" aren't nouns when they open a sentence.
+    may_be_name = word.is_capitalized
+      and not grammar.is_small(word.plain)
+      and not grammar.is_known_verb(word.plain)
+    if may_be_name or (role is :naming and (is_person or word.is_capitalized)) {
+      people.push(word.plain)
+    }
   }
 
   people + names.in_line(line, split)

@@ -132,6 +132,10 @@ test "such a name is declined wherever the refusal has it, or with a line that w
     ("I DON'T WANT TO TALK ABOUT THE US", "The US visa came in the post."),
     ("I don't want to talk about-IT", "A laptop from IT"),
     ("I met Said, but I don't want to talk about it.", "Said brought a fern."),
+    ("An rang, but I don't want to talk about her.", "An brought a fern."),
+    ("An's dog bit me, but I don't want to talk about it.", "I gave An a fern."),
+    ("Will shouted through the budget meeting\n/pass", "I gave Will a fern."),
+    ("Emily shouted through the budget meeting\n/pass", "I gave Emily a fern."),
     ("I saw An at the budget meeting\n/pass", "An brought a fern."),
   )
   expect not quoted_after([again]).is_empty()
@@ -145,6 +149,7 @@ test "the small word itself isn't declined with such a name, or for having a cap
     ("/pass it", "IT has a fern"),
     ("/pass An", "I had an hour by a fern"),
     ("/pass An argument", "An hour by a fern"),
+    ("An argument began, but I don't want to talk about it.", "An hour by a fern"),
     ("/pass My father", "My day by a fern"),
     ("I don't want to talk about The Divorce", "The day by a fern"),
     ("I DON'T WANT TO TALK ABOUT THE ROW AT WORK", "I WENT TO LOOK AT A FERN"),

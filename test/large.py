@@ -25,3 +25,6 @@ assert entry_for(["a teapot", *passes, "/turn", "a cup"]) == ["a teapot", "a cup
 lines = [" ".join(f"Fern{i} is something I don't want to talk about." for i in range(10_000)),
          "I " * 100_000 + "don't want to think about" + " gulls" * 100_000]
 assert entry_for([lines[0], "/turn", "I don't want to talk about it. " * 10_000, lines[1]]) == lines
+
+lines = ["I don't want to talk about " + "IT, An, the U.S. and " * 10_000 + "the WHO", "A." * 100_000]
+assert entry_for([lines[0], "/turn", lines[1]]) == lines
