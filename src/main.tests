@@ -62,6 +62,16 @@ test "a slow writer is turned at half time, and is never cut off" with scenarios
   })
 }
 
+test "a line that isn't UTF-8 is asked for again, and doesn't end the sitting" with scenarios {
+  with_tool(() => {
+    process = start_command("")
+    process.type_bytes(concat(["a teapot\ncaf", [0xe9], "\n/turn\na café\n"]))
+    expect process.wait_for_exit(1s) == 0
+    expect process.stdout().contains("That line wasn't readable as UTF-8.")
+    expect entry_in(process.stdout()) == ["╭ a teapot", "╰ a café"]
+  })
+}
+
 test "Ctrl-C prints what has been written" with scenarios {
   with_tool(() => {
     process = start_command("", has_terminal: true)
