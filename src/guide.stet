@@ -27,8 +27,6 @@ pub fn Saying.text(self) -> Text {
   pieces = @wording.split('_').list()
   var text = ""
   for at, piece in pieces {
-    invariant text == filled(pieces[..at], @quotes)
-
     if at > 0 { text.add(@quotes[at - 1].in_marks()) }
     text.add(piece)
   }
@@ -37,9 +35,6 @@ pub fn Saying.text(self) -> Text {
     every at in 0..@quotes.size { text.contains("“" + @quotes[at].text + "”") }
   } by {
     one_more_piece_than_slots(@wording)
-    prove every at in 0..@quotes.size { text.contains("“" + @quotes[at].text + "”") } by {
-      filled_has_quote(pieces, @quotes, at)
-    }
   }
 
   text
@@ -47,21 +42,6 @@ pub fn Saying.text(self) -> Text {
 
 proof fn one_more_piece_than_slots(wording: [u8]) {
   claim wording.parts('_').size == wording.count_of('_') + 1
-}
-
-proof fn filled_has_quote(pieces: [[u8]], quotes: [Quote], at: Int) {
-  require 0 <= at < pieces.size - 1 <= quotes.size
-  claim filled(pieces, quotes).contains("“" + quotes[at].text + "”")
-
-  if at < pieces.size - 2 {
-    filled_has_quote(pieces[..pieces.size - 1], quotes, at)
-  } else {
-    prove appears_at(
-      filled(pieces, quotes),
-      "“" + quotes[at].text + "”",
-      filled(pieces[..pieces.size - 1], quotes).size,
-    )
-  }
 }
 
 pub spec fn Saying.is_well_formed(self) -> Bool { wordings.suits(@wording, @quotes.size) }

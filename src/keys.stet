@@ -41,10 +41,7 @@ pub fn as_written(typed: Str) -> Text {
   claim every char in result.char_list() { not char.is_unsafe_to_print() }
 
   printable = without_control_keys(typed.char_list())
-  kept = trimmed(printable)
-  line = Text.from_chars(kept)
-  prove line.char_list() == kept
-  line
+  Text.from_chars(trimmed(printable))
 }
 
 fn trimmed(chars: [Char]) -> [Char] {
@@ -66,6 +63,7 @@ fn without_control_keys(typed: [Char]) -> List<Char> {
 
   var printable = List<Char>(), escape = Escape.outside
   for at, char in typed {
+    // `escape` stands for all that `visible` needs to know of the characters so far.
     invariant printable == visible(typed[..at])
     invariant (escape is :parameters) == is_mid_key(typed[..at])
     invariant (escape is :begun) == (typed[..at].last() == escape_key)
