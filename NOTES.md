@@ -3,6 +3,9 @@
 ## Open questions about the spec
 - **Is "I can't talk about her" a bare refusal?** Here it is, like "it" or "them", since the pronoun
   names nobody of its own. "I can't talk about her without crying" is kept.
+- **How far should rule 7 go for a name that can't be told from a small word?** It's missed if it
+  only opens a sentence of the refusal ("So rang"), or is spelled I, a, the, my, our, your, his,
+  their, this, that or and. To decline those would silence lines about anything at all.
 
 ## Rules that must always hold
 1. Nothing that I've written is erased, changed or moved.
@@ -38,8 +41,9 @@
   "drinking" or "left". It doesn't decline its own wording, or an everyday verb before it ("came").
 - A small word is a name if it follows an article ("the us"), is in capitals ("IT"), has a capital
   in mid-sentence ("my friend An"), or is all that I decline ("/pass back", but not "/pass it").
-  Capitals for stress ("NEVER", "THAT") don't make a name, and in a line that's all capitals only
-  US, IT, WHO and ME are taken for names by their spelling.
+  "U.S." is the same name as "US". "NEVER", "OK" and "THAT" are taken for stress, but "HER" isn't.
+  Where every word has a capital, only US, IT, WHO and ME are names by their spelling, and "I DON'T
+  WANT TO TALK ABOUT IT" is still bare.
 - Declining such a name leaves the ordinary word alone, unless it's spelled just the same. After
   "/pass IT", "It was warm" is quoted. After "/pass An", "An apple fell" isn't.
 - A blank line, a line that isn't UTF-8, and a line that starts with a /word aren't part of the

@@ -75,25 +75,52 @@ quoted.
 
 ## What's proved
 
-- A reply that's read as a line goes on the end of the entry. No reply adds anything else, or changes
-  an earlier line, or moves the turning point.
-- A finished entry has as many returning lines as outward ones. Each row of it is one of your lines
-  behind bracket marks, and partners are at the same depth, in reverse order.
+**What you type is what's kept.**
+- Each line that's read is heard once. It goes on the end of the entry, unless it's blank, a
+  command, not UTF-8, or a bare refusal. It loses only its control keys and the spaces at its ends,
+  and a tab becomes a space.
+- No reply adds anything else, or changes an earlier line, or moves the turning point.
+- A line only counts as a bare refusal if it has a word that refuses, such as "no" or "can't", all
+  its words are among the hundred or so in src/bare.stet, and it has no digit, sign or emoji.
+  Splitting it into words is only tested. So is keeping a line that says something in just those
+  words, such as "I don't want to talk about the talk", or "about IT".
+
+**A sitting ends** only at `/stop` (or `/quit`), at the line that closes the circle, or when the
+input ends or can't be read, as after Ctrl-C. The clock never ends it.
+
+**The page** is then printed, if you wrote anything.
+- Above its rule are the entry's rows, and nothing else. Each row is one of your lines behind
+  bracket marks.
+- A finished entry has as many returning lines as outward ones, and partners are at the same depth,
+  in reverse order.
+
+**Prompts and the remark.**
 - Each prompt starts from the image of the line that's due, if that line has one that you haven't
   declined. On the way back, that's the latest line without a partner.
-- Each quote that's chosen for a prompt or the remark is an exact piece of one of your lines.
-- After you pass, no quote is chosen from a line that the passed prompt quoted, or from a line that
-  shares a stem with those quotes or with the subject that was found in your reply. A refusal that's
-  kept as a line is never quoted either.
+- Each quote is an exact piece of one of your lines, and stands unchanged between quotation marks
+  in the prompt that's shown, or in the remark on the page. Their own words have no “ or ”.
+- After you pass, no quote is chosen from a line that the passed prompt quoted, or from a line in
+  which the guide finds a stem of those quotes or of the subject that was found in your reply. A
+  refusal that's kept as a line is never quoted either. Nothing that's declined is ever taken back.
+- A question isn't asked if the guide finds a declined stem in its own words, apart from three last
+  resorts such as "What else is there?".
+
+The proofs begin at the line that Stet's library reads, and end at the call that prints. They cover
+runs that don't crash.
 
 ## What's only tested
 
-- Telling a line from a command or a refusal, choosing phrases, finding a word's stem, spotting a
-  turning point in your words, and what the remark says.
-- Telling a bare refusal from one that's kept, and finding the people and things that it names.
-- Putting the quotes into the guide's sentences, keeping declined words out of its questions, and
-  printing. Generated sittings are run through the whole program, and what it prints is compared
-  with a model of the rules in NOTES.md.
+- Recognizing a refusal, and finding the people and things that it or a later line names. That
+  includes stems, and names that are spelled like small words.
+- Choosing phrases, spotting a turning point in your words, and what the remark says.
+- That Ctrl-C leads to the page, that prompts stay on the terminal, and that no typing crashes the
+  guide.
+
+Generated sittings are run through the whole program, and what it prints is compared with a model of
+the rules in NOTES.md. Their lines are put together from subjects, sentences, refusals, control keys
+and random text, and they pause and end in every way.
 
 The guide knows a subject by its words, their forms and a few synonyms, such as "Dad" for "father".
-It can't tell that "the old man" is the same person.
+It can't tell that "the old man" is the same person. It knows "the US", "IT" and "my friend An" for
+names by their capitals or their article, so it misses one that has no such sign, as in "So rang,
+but I don't want to talk about her". `/pass So` declines her.
