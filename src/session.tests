@@ -204,3 +204,9 @@ test "no typing makes the guide panic" (typed: List<Text>) {
   said = remark.on(sitting.circle, sitting.declined)
   expect not said.changed.text().is_empty() and not said.open.text().is_empty()
 }
+
+test "a comma after /pass doesn't make it a line" {
+  typed = ["a teapot", "/pass, my father", "Dad's boots"]
+  expect after(typed).circle.lines == ["a teapot", "Dad's boots"]
+  expect quoted_after(typed).is_empty()
+}
