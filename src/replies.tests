@@ -56,3 +56,20 @@ test "a refusal with anything more in it is kept whole, wherever that stands" {
   line = each("{refusal} {more}.", "{more}, but {refusal} it", "{refusal} it. {more}")
   expect read(line) is :line_and_pass(kept, _) and kept == line
 }
+
+fn each_mark() -> Str {
+  each(",", ".", ":", ";", "!", "?", "-", "—", "…", "=", "'", "“", "(", "\u{a0}")
+}
+
+test "no command is kept as a line, whatever mark follows it" (rest: Text) {
+  command = each("/pass", "/turn", "/STOP", "/help", "/undo", "/trun")
+  expect read("{command}{each_mark()} {rest}") is not :line(_) | :line_and_pass(_, _)
+}
+
+test "/pass declines all that follows it, whatever mark comes between" {
+  expect read("{each("/pass", "/Pass")}{each_mark()}{each("", " ")}my father") is :pass(subject)
+    and subject.ends_with("my father")
+}
+
+expect read("/r/gardening kept me up") == :line("/r/gardening kept me up")
+expect read("/passport") == :unknown_command
