@@ -47,7 +47,8 @@
 - Declining such a name leaves the ordinary word alone, unless it's spelled just the same. After
   "/pass IT", "It was warm" is quoted. After "/pass An", "An apple fell" isn't.
 - A blank line, a line that isn't UTF-8, and a line that starts with a /word aren't part of the
-  entry. The guide says so, and asks again.
+  entry. The guide says so, and asks again. That includes "/stop." with a mark after it, but not a
+  path such as /r/cats. Any mark may follow /pass, as in "/pass, my father".
 - Backspace works before Enter. Once a line is entered, it stays.
 - Spaces around a line, and control keys such as arrows, are dropped. A tab becomes a space.
 - An entry that ends early is printed with its brackets open, and the remark calls it unfinished.

@@ -24,10 +24,21 @@ pub spec fn Reply.declined(self) -> Str? {
   if self is :pass(subject) | :line_and_pass(_, subject) { subject } else { none }
 }
 
-// The first word is a slash and some letters, or /?.
+// The line opens with /pass, and no letter follows.
+spec fn is_pass(line: [u8]) -> Bool {
+  line.size >= 5
+    and line[..5].lower_ascii() == "/pass"
+    and (line.size == 5 or not line[5].is_letter())
+}
+
+// The first word opens with a slash and a letter, or with /?, and isn't a path such as /r/cats.
 spec fn is_command(line: [u8]) -> Bool {
   word = line.cut(' ').0
-  word.size >= 2 and word[0] == '/' and every byte in word[1..] { byte.is_letter() or byte == '?' }
+  is_pass(line)
+    or (word.size >= 2
+      and word[0] == '/'
+      and (word[1].is_letter() or word[1] == '?')
+      and every byte in word[1..] { byte != '/' })
 }
 
 spec fn is_stop(line: [u8]) -> Bool {
@@ -52,8 +63,8 @@ pub fn read(typed: [u8]) -> Reply {
   // A refusal or a /pass always declines, and its subject is passed on as it was found.
   claim if typed.utf8() is some(raw) and not keys.as_written(raw).is_empty() {
     line = keys.as_written(raw)
-    if line.cut(' ').0.lower_ascii() == "/pass" {
-      result.declined() == (line.cut(' ').1 else "")
+    if is_pass(line) {
+      result.declined() == line[5..].trim_start()
     } else if not is_command(line) {
       match refusals.find(line) {
         none => result.declined() is none
@@ -70,9 +81,10 @@ pub fn read(typed: [u8]) -> Reply {
   text = keys.as_written(raw)
   if text.is_empty() { return :blank }
 
-  (first_word, rest) = text.cut(' ')
+  if subject_of_pass(text) is some(subject) { return :pass(subject) }
+
+  first_word = text.cut(' ').0
   match first_word.lower_ascii() {
-    "/pass" => :pass(rest else "")
     "/turn" => :turn
     "/stop" | "/quit" => :stop
     "/help" => :help
@@ -92,9 +104,21 @@ fn read_sentence(text: Str) -> Reply {
   }
 }
 
+// Any mark may stand for the space, as in "/pass, my father".
+fn subject_of_pass(text: Str) -> Str? {
+  command = try text.slice(0, "/pass".size)
+  rest = text[command.size..]
+  if command.lower_ascii() != "/pass" or (rest.get(0) is some(next) and next.is_letter()) {
+    return none
+  }
+
+  rest.trim_start()
+}
+
 // A mistyped command mustn't go into the entry, since it could never be taken out.
 fn looks_like_command(word: Str) -> Bool {
   word.strip_prefix("/") is some(name)
-    and not name.is_empty()
-    and name.bytes.all(byte => byte.is_letter() or byte == '?')
+    and name.get(0) is some(first)
+    and (first.is_letter() or first == '?')
+    and name.bytes.all(byte => byte != '/')
 }
