@@ -210,3 +210,9 @@ test "a comma after /pass doesn't make it a line" {
   expect after(typed).circle.lines == ["a teapot", "Dad's boots"]
   expect quoted_after(typed).is_empty()
 }
+
+test "a sentence about what the writer no longer does is in the entry" {
+  line =
+    each("I don't go there anymore.", "I don't talk about him anymore.", "So I change the subject.")
+  expect after(["I walked past the old church.", line]).circle.lines.last() == line
+}
