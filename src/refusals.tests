@@ -117,3 +117,37 @@ test "other people's refusals, and the writer's past ones, are just writing" {
   )
   expect find(line) is none
 }
+
+test "a sentence that tells what the writer does is never bare" {
+  subject = each("I", "But I just", "No, I really")
+  for deed in combinations(["don't", "do not", "stop"], discussing) {
+    expect find("{subject} {deed} {each("it", "her anymore")}.") is some(:telling(_))
+  }
+}
+
+test "a statement that ends like a short refusal is never bare" {
+  statement = each(
+    "I {each("", "just ")}{each("change the subject", "leave it", "skip that")}",
+    "{each("I'm", "I am", "I'm really")} {each("not that", "not now", "not today")}",
+    "No, I {each("am", "would")}",
+  )
+  expect find("{each("", "And ")}{statement}.") is not some(:bare)
+}
+
+test "the same words are bare as a request or a wish" {
+  line = each(
+    "Don't go there.",
+    "I'm sorry don't ask about it",
+    "Please stop asking about her",
+    "I don't wanna go there",
+    "I do not want to go into it",
+    "I don't feel like talking about it",
+    "I don't want to.",
+    "I'm not going to talk about it",
+    "Just leave it",
+    "I'd skip that",
+    "I pass",
+    "No, I'm sorry",
+  )
+  expect find(line) == :bare
+}
