@@ -37,6 +37,8 @@
 - A refusal is bare only if the guide knows that each of its words names nothing. Any other word, an
   emoji or a sign such as £ keeps the line. "About today" names the day, and "about it today"
   doesn't.
+- A statement of what I do or am is never bare. "I don't go there anymore" is kept, and still counts
+  as a pass. "I change the subject" and "I'm not that" are just lines.
 - A refusal that's kept declines any word of its line that might be a person or a thing, even
   "drinking" or "left". It doesn't decline its own wording, or an everyday verb before it ("came").
 - A small word is a name if it follows an article ("the us"), is in capitals ("IT"), has a capital

@@ -15,6 +15,9 @@ const fillers = EmptyWords.of("""
 
 const emphasis = EmptyWords.of("really please")
 
+// The fillers that can come between "I" and its verb.
+const adverbs = set_of("really just honestly actually")
+
 const unwilling = [
   "don't want to", "dont want to", "do not want to", "don't wanna", "rather not", "prefer not to",
   "not ready to", "not going to", "can't", "cannot", "won't", "let's not", "can we not", "don't",
@@ -182,7 +185,21 @@ fn is_only_fillers(clause: [Text]) -> Bool {
 fn is_short(clause: [Text]) -> Bool {
   claim if result { bare.are_empty(clause) and bare.refuse(clause) }
 
-  short_refusals.has(without_fillers(clause))
+  short_refusals.has(without_fillers(clause)) and not is_statement(clause)
+}
+
+// Tells "I don't go there" and "I'm not that" from the requests "Don't go there" and "Not that".
+fn is_statement(clause: [Text]) -> Bool {
+  start = clause.find_where(word => not fillers.has(word)) else clause.size
+  subject = clause[..start].last_where(word => not adverbs.has(word)) else return false
+  said = without_fillers(clause)
+  match subject {
+    "i" => said.first() is some("don't" | "do" | "stop" | "change" | "leave" | "skip")
+      and not said.first_items(3).any(word => ["want", "wanna", "feel"].has(word))
+    "i'm" | "im" | "am" => said.is_empty() or short_refusals.has(said)
+    "would" => said.is_empty()
+    else => false
+  }
 }
 
 // Tests for a clause that adds something to its line's refusal. Any word that isn't known to be
@@ -190,6 +207,7 @@ fn is_short(clause: [Text]) -> Bool {
 fn says_more(clause: [Text]) -> Bool {
   claim result or bare.are_empty(clause)
 
+  if is_statement(clause) { return true }
   if is_only_fillers(clause) { return clause.has("id") }  // With no verb to follow, it's not I'd.
   if is_short(clause) { return false }
 

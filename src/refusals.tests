@@ -120,8 +120,9 @@ test "other people's refusals, and the writer's past ones, are just writing" {
 
 test "a sentence that tells what the writer does is never bare" {
   subject = each("I", "But I just", "No, I really")
+  object = each("it", "her anymore")
   for deed in combinations(["don't", "do not", "stop"], discussing) {
-    expect find("{subject} {deed} {each("it", "her anymore")}.") is some(:telling(_))
+    expect find("{subject} {deed} {object}.") is some(:telling(_))
   }
 }
 
