@@ -216,3 +216,10 @@ test "a sentence about what the writer no longer does is in the entry" {
     each("I don't go there anymore.", "I don't talk about him anymore.", "So I change the subject.")
   expect after(["I walked past the old church.", line]).circle.lines.last() == line
 }
+
+test "the remark doesn't speak of a subject that was declined on the way back" {
+  subject = each("us", "tomorrow")
+  sitting = after(["a teapot", "/turn", "I don't want to talk about {subject}."])
+  expect remark.on(sitting.circle, sitting.declined).changed.text()
+    == "You wrote 1 line on the way back, and only you can say."
+}
