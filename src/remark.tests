@@ -48,3 +48,12 @@ test "the remark passes over a declined subject" {
   expect remark.changed.text() == "Where you had “a fern”, you now have “a gull”."
   expect remark.open.text().starts_with("At “a fern”")
 }
+
+test "what changed is the same whatever a declined line says" (text: Text) {
+  word = each(Note.all.flat_map(note => note.markers.words().map(marker => "{marker}")))
+  lines = "a teapot\na gull\n/turn\n{each("@", "@\na fern", "a fern\n@")}".lines()
+  plain = lines.map(line => line.replace("@", "the divorce"))
+  wordy = lines.map(line => line.replace("@", "the divorce {word} {text}"))
+  expect remark_on(wordy, declining: "divorce").changed.text()
+    == remark_on(plain, declining: "divorce").changed.text()
+}
