@@ -32,8 +32,8 @@
   is left.
 - A pass errs toward silence. It covers the whole of a line that was quoted, and every line that
   shares a word with what was declined.
-- Declined lines stay in the entry, but neither a prompt nor the remark quotes them. The writer
-  still partners each one, to a prompt that doesn't point at it.
+- Declined lines stay in the entry, but neither a prompt nor the remark quotes them, or says what
+  they speak of. The writer still partners each one, to a prompt that doesn't point at it.
 - A refusal is bare only if the guide knows that each of its words names nothing. Any other word, an
   emoji or a sign such as £ keeps the line. "About today" names the day, and "about it today"
   doesn't.

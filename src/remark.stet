@@ -26,26 +26,25 @@ fn what_changed(circle: Circle, declined: Declined) -> Saying {
 
   if circle.returning().is_empty() { return Saying { wording: "It's too soon to tell." } }
 
+  note = new_note(circle, declined)
+
   // The outermost pair that can be quoted has had the longest to change.
   count = circle.outward().size
   for line in count - circle.returning().size..count {
     before = declined.allowed_image(circle.lines, line) else continue
     after = declined.allowed_image(circle.lines, 2 * count - 1 - line) else continue
     if unicode.equals_no_case(before.text, after.text) {
-      return Saying {
-        wording: "_ went out, and came back the same.{new_note(circle)}",
-        quotes: [before],
-      }
+      return Saying { wording: "_ went out, and came back the same.{note}", quotes: [before] }
     }
 
     return Saying {
-      wording: comparison(before, after, circle.lines) + new_note(circle),
+      wording: comparison(before, after, circle.lines) + note,
       quotes: [before, after],
     }
   }
 
   Saying {
-    wording: "You wrote {circle.returning().size.with_noun("line", "lines")} on the way back, and only you can say.{new_note(circle)}",
+    wording: "You wrote {circle.returning().size.with_noun("line", "lines")} on the way back, and only you can say.{note}",
   }
 }
 
@@ -66,11 +65,16 @@ table Note | markers: Str                  | text: Str {
 }
 
 // Returns a sentence, after a space, about a note that the way back strikes and the way out didn't.
-fn new_note(circle: Circle) -> Text {
+// A declined line strikes none, since to report it would be to bring it up.
+fn new_note(circle: Circle, declined: Declined) -> Text {
   claim wordings.suits(result, 0)
 
-  outward = vocabulary_of(circle.outward())
-  returning = vocabulary_of(circle.returning())
+  outward = Set.of(circle.outward().flat_map(line => words_of(line)))
+  var returning = Set<Text>()
+  for line in circle.outward().size..circle.lines.size {
+    if not declined.rules_out(circle.lines, line) { returning.extend(words_of(circle.lines[line])) }
+  }
+
   for note in Note.all {
     markers = set_of(note.markers)
     if returning.has_any(markers) and not outward.has_any(markers) { return " {note.text}" }
@@ -79,9 +83,7 @@ fn new_note(circle: Circle) -> Text {
   ""
 }
 
-fn vocabulary_of(lines: [Text]) -> Set<Text> {
-  Set.of(lines.flat_map(line => words.split(line).map(word => word.plain)))
-}
+fn words_of(line: Str) -> List<Text> { words.split(line).map(word => word.plain) }
 
 fn where_open(circle: Circle, declined: Declined) -> Saying {
   claim every quote in result.quotes { may_say(quote, circle, declined) }
