@@ -57,3 +57,5 @@ test "what changed is the same whatever a declined line says" (text: Text) {
   expect remark_on(wordy, declining: "divorce").changed.text()
     == remark_on(plain, declining: "divorce").changed.text()
 }
+
+expect changed("a teapot", "The US visa came.").ends_with("”.")
