@@ -59,3 +59,10 @@ test "what changed is the same whatever a declined line says" (text: Text) {
 }
 
 expect changed("a teapot", "The US visa came.").ends_with("”.")
+
+test "a word strikes its note, and a name that's spelled like it doesn't" {
+  (word, name) = each(("us", "the US"), ("us", "my us visa"), ("we", "Mr We"), ("now", "NOW"))
+  expect not changed("a teapot", "A fern for {word}").ends_with("”.")
+  expect not changed("A teapot for {name}", "A fern for {word}").ends_with("”.")
+  expect changed("a teapot", "A fern for {name}").ends_with("”.")
+}
