@@ -4,6 +4,7 @@ import unicode
 import ./circle { Circle }
 import ./grammar { set_of }
 import ./guide { Saying, may_say }
+import ./names
 import ./phrases
 import ./quotes { Quote }
 import ./subjects { Declined }
@@ -83,7 +84,12 @@ fn new_note(circle: Circle, declined: Declined) -> Text {
   ""
 }
 
-fn words_of(line: Str) -> List<Text> { words.split(line).map(word => word.plain) }
+// Returns the words of a line, apart from names such as "the US".
+fn words_of(line: Str) -> List<Text> {
+  split = words.split(line)
+  named = Set.of(names.in_line(line, split))
+  split.filter(word => not named.has(line[word.start..word.end])).map(word => word.plain)
+}
 
 fn where_open(circle: Circle, declined: Declined) -> Saying {
   claim every quote in result.quotes { may_say(quote, circle, declined) }
