@@ -223,3 +223,9 @@ test "the remark doesn't speak of a subject that was declined on the way back" {
   expect remark.on(sitting.circle, sitting.declined).changed.text()
     == "You wrote 1 line on the way back, and only you can say."
 }
+
+test "a writer who declines today isn't asked about it" {
+  expect not after(["/pass today", "/pass"]).prompt().text().contains("today")
+  expect quoted_after(["I don't want to talk about yesterday.", "Yesterday the vet came."])
+    .is_empty()
+}
