@@ -229,3 +229,30 @@ test "a writer who declines today isn't asked about it" {
   expect quoted_after(["I don't want to talk about yesterday.", "Yesterday the vet came."])
     .is_empty()
 }
+
+test "a day that's declined is in no later question, and no line about it is quoted" {
+  day = each("today", "tonight", "tomorrow", "yesterday")
+  refusal = each(
+    "/pass {day}",
+    "I don't want to talk about {day}.",
+    "I can't talk about {day} or Mum",
+    "Please don't ask about Mum and {day}",
+    "{day} is something I don't want to talk about",
+    "It's about {day}, but I'd rather not discuss it",
+  )
+  var sitting = after([refusal])
+  for _ in 0..5 {
+    expect not sitting.prompt().text().contains(day)
+    _ = sitting.hear(:pass(""), 0s)
+  }
+
+  for line in ["{day} the vet", "The vet, {day}", "{day.upper_ascii()}, the vet", "{day}'s vet"] {
+    expect quoted_after([refusal, line]).is_empty()
+  }
+}
+
+test "a day isn't declined for saying when" {
+  refusal =
+    each("I can't talk about Mum today", "Today I don't want to talk about Mum", "Not today")
+  expect quoted_after([refusal, "I saw a fern today"]) == ["a fern"]
+}
