@@ -41,6 +41,8 @@
   as a pass. "I change the subject" and "I'm not that" are just lines.
 - A refusal that's kept declines any word of its line that might be a person or a thing, even
   "drinking" or "left". It doesn't decline its own wording, or an everyday verb before it ("came").
+- Once I've declined today, tonight, tomorrow or yesterday, no line with that word is quoted, and no
+  question with it is asked. "I can't talk about Mum today" doesn't decline the day.
 - A small word is a name if it follows an article ("the us"), is in capitals ("IT"), has a capital
   in mid-sentence ("my friend An"), or is all that I decline ("/pass back", but not "/pass it").
   "U.S." is the same name as "US". "NEVER", "OK" and "THAT" are taken for stress, but "HER" isn't.

@@ -37,12 +37,22 @@ pub fn in_subject(subject: Str, split: [Word]) -> List<Text> {
   for at, word in split {
     is_whole_subject = split.size == 1 and word.plain != "it"
     is_listed = subject[word.start] is 'A'..='Z' and ends_item(split, at)
-    if could_be_name(word) and (is_whole_subject or is_listed) {
+    if could_be_name(word) and (is_whole_subject or is_listed or names_a_day(split, at)) {
       found.push(spelling(subject, word))
     }
   }
 
   found
+}
+
+// Tells "today or Mum" and "yesterday was bad" from "Mum today", where the day only says when.
+fn names_a_day(split: [Word], at: Size) -> Bool {
+  if not grammar.is_day(split[at].plain) { return false }
+  if split[at].is_joined and not ["about", "of", "and", "or"].has(split[at - 1].plain) {
+    return false
+  }
+
+  ends_item(split, at) or grammar.is_link(split[at + 1].plain)
 }
 
 // Returns the small words that have a capital for any reason, even to open a sentence. One that's

@@ -51,6 +51,7 @@ pub fn mentions_in(line: Str) -> List<Text> {
   loose_stems(split)
     + names.in_line(line, split).flat_map(name => words.stems(name.lower_ascii()))
     + names.lookalikes_in(line, split)
+    + split.filter(word => grammar.is_day(word.plain)).flat_map(word => words.stems(word.plain))
 }
 
 // Unlike stems_in, this takes "back" for a noun in "my bad back", at the price of doing so in
