@@ -256,3 +256,19 @@ test "a day isn't declined for saying when" {
     each("I can't talk about Mum today", "Today I don't want to talk about Mum", "Not today")
   expect quoted_after([refusal, "I saw a fern today"]) == ["a fern"]
 }
+
+test "a declined subject is known in another spelling" {
+  (named, again) = each(
+    ("Dad", "Dad'll bring the ladder."),
+    ("Dad", "Dadʼs ladder"),
+    ("my bonus", "The bonuses came."),
+    ("my ex", "My exes were there."),
+    ("my fiancé", "My fiance has a ladder."),
+    ("my coworker", "My co-worker has a ladder."),
+    ("AA", "The A.A. meeting"),
+    ("£4,000", "The 4000 pounds"),
+  )
+  expect quoted_after(["/pass {named}", again]).is_empty()
+}
+
+expect quoted_after(["I don´t want to talk about my father"]).is_empty()
