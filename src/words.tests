@@ -45,3 +45,34 @@ test "no letter or digit falls between the words" (pieces: List<Text>, picks: Li
 fn letters_of(text: Str) -> List<Char> {
   text.char_list().filter(char => unicode.is_letter(char) or unicode.is_digit(char))
 }
+
+fn share_a_stem(first: Str, second: Str) -> Bool {
+  Set.of(stems_of(first)).has_any(Set.of(stems_of(second)))
+}
+
+fn stems_of(line: Str) -> List<Text> { split(line).flat_map(word => stems(word.plain)) }
+
+// Makes up a word, from letters that include those of the endings.
+fn word_of(picks: [u8]) -> Text {
+  letters = "sauinlxg"
+  picks.map(pick => "{Char(letters[Int(pick) % letters.size])}").join("")
+}
+
+test "any word shares a stem with its plural" (start: [u8; 2], rest: List<u8>) {
+  word = word_of(start) + word_of(rest.first_items(4)) + each("", "s", "us", "ss", "x")
+  ending = if word.ends_with("s") or word.ends_with("x") { "es" } else { "s" }
+  expect share_a_stem(word, word + ending)
+}
+
+test "any word is the same with a short verb, and with any apostrophe" (picks: [u8; 4]) {
+  word = word_of(picks)
+  apostrophe = each("'", "’", "‘", "ʼ", "´", "`")
+  expect stems_of("{word}{apostrophe}{each("s", "ll", "d", "ve", "re", "d've")}") == stems_of(word)
+  expect split("don{apostrophe}t").map(found => found.plain) == ["don't"]
+}
+
+test "any word is the same without its accent or its hyphen" (first: [u8; 3], second: [u8; 3]) {
+  (start, end) = (word_of(first), word_of(second))
+  (marked, plain) = each(("é", "e"), ("Ë", "e"), ("n\u{303}", "n"), ("-", ""))
+  expect share_a_stem("{start}{marked}{end}", "{start}{plain}{end}")
+}
