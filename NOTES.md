@@ -32,6 +32,8 @@
   is left.
 - A pass errs toward silence. It covers the whole of a line that was quoted, and every line that
   shares a word with what was declined.
+- A declined word is known with or without its accents, hyphens or dots, in the plural, and in
+  "Dad'll". Any of ' ’ ‘ ʼ ´ ` can be an apostrophe.
 - Declined lines stay in the entry, but neither a prompt nor the remark quotes them, or says what
   they speak of. The writer still partners each one, to a prompt that doesn't point at it.
 - A refusal is bare only if the guide knows that each of its words names nothing. Any other word, an

@@ -17,7 +17,7 @@ pub fn in_line(line: Str, split: [Word]) -> List<Text> {
   found + dotted_initials(line, split)
 }
 
-// Returns "US" for "U.S.", which is two words to the rest of the guide.
+// Returns "US" for "U.S." and "AA" for "A.A.", which are two words to the rest of the guide.
 fn dotted_initials(line: Str, split: [Word]) -> List<Text> {
   var runs = List<Text>(), run_end: Size? = none
   for word in split {
@@ -27,7 +27,7 @@ fn dotted_initials(line: Str, split: [Word]) -> List<Text> {
     run_end = word.end
   }
 
-  runs.filter(run => run.size > 1 and grammar.is_small(run.lower_ascii()))
+  runs.filter(run => run.size > 1)
 }
 
 // Returns those in a subject that's being declined. That's a list and not a sentence, so a word can
@@ -83,7 +83,7 @@ fn could_be_name(word: Word) -> Bool {
 }
 
 fn spelling(line: Str, word: Word) -> Text {
-  spelled = line[word.start..word.end].replace("’", "'")
+  spelled = words.with_straight_apostrophes(line[word.start..word.end])
   spelled.trim_suffix("'s").trim_suffix("'S")
 }
 

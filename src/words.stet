@@ -33,11 +33,15 @@ fn is_word_char(char: Char) -> Bool {
 // Tests for punctuation inside a word, as in "don't", "half-moon" and "6:15".
 fn is_link(before: Char, char: Char, rest: Str) -> Bool {
   after = first_char(rest) else return false
-  match char {
-    '\'' | '’' | '-' => is_word_char(after)
-    '.' | ',' | ':' => before.is_digit() and after.is_digit()
-    else => false
-  }
+  if char == '-' or is_apostrophe(char) { return is_word_char(after) }
+  char is '.' | ',' | ':' and before.is_digit() and after.is_digit()
+}
+
+// Keyboards differ in which of these is nearest to hand.
+fn is_apostrophe(char: Char) -> Bool { char is '\'' | '’' | '‘' | 'ʼ' | '´' | '`' }
+
+pub fn with_straight_apostrophes(text: Str) -> Text {
+  Text.from_chars(text.char_list().map(char => if is_apostrophe(char) { '\'' } else { char }))
 }
 
 fn first_char(text: Str) -> Char? {
@@ -62,7 +66,7 @@ fn word_at(line: Str, start: Size, end: Size, previous: read Word?) -> Word {
   Word {
     start,
     end,
-    plain: unicode.lower(unicode.nfkc(text)).replace("’", "'"),
+    plain: unicode.lower(unicode.nfkc(with_straight_apostrophes(text))),
     is_capitalized: first_char(text) is some(first)
       and unicode.is_upper(first)
       and text != unicode.upper(text),
@@ -112,17 +116,50 @@ fn heads_of(lines: Str) -> Map<Text, Text> {
   heads
 }
 
-// Returns a stem for each part of a plain word. They're loose on purpose, since it's better to take
-// "care" for "car" than to miss "Dad's" after "my father" was declined.
+// Returns the stems of a plain word and of its parts. They're loose on purpose, since it's better
+// to take "care" for "car" than to miss "Dad's" after "my father" was declined.
 pub fn stems(plain: Str) -> List<Text> {
-  plain.split('-').map(part => {
-    stem = without_ending(part)
-    family_heads.get(stem) else stem
-  })
+  parts = without_marks(plain).split('-').map(part => "{without_short_verb(part)}")
+  var found = List<Text>()
+  for part in parts + [parts.join("")] {
+    for form in with_singulars(part) {
+      stem = without_ending(form)
+      found.push(family_heads.get(stem) else stem)
+    }
+  }
+
+  Set.of(found).keys()
+}
+
+// Drops what a writer may or may not type: the accent in "fiancé", and the comma in "4,000".
+fn without_marks(plain: Str) -> Text {
+  Text.from_chars(
+    unicode.nfd(plain).char_list().filter(char => char is not '\u{300}'..='\u{36f}' | ',')
+  )
+}
+
+// Returns "dad" for "dad's", "dad'll" or "dad'd've".
+fn without_short_verb(plain: Str) -> Str {
+  var word = plain
+  for ending in ["'ve", "'s", "'ll", "'d", "'re", "'"] { word = word.trim_suffix(ending) }
+  word
+}
+
+// Adds the singulars that dropping an ending would miss, as in "bonuses", "exes" and "GPs". The
+// word itself stays, since "uses" and "gas" only look like those.
+fn with_singulars(word: Str) -> List<Str> {
+  var forms: List<Str> = [word], last = word
+  if word.size >= 4 and (word.ends_with("ses") or word.ends_with("xes")) {
+    last = word.trim_suffix("es")
+    forms.push(last)
+  }
+
+  if last.size == 3 { forms.push(last.trim_suffix("s")) }
+  forms
 }
 
 fn without_ending(plain: Str) -> Text {
-  var stem = plain.trim_suffix("'s")
+  var stem = plain
   for ending in ["s", "ing", "ed", "e", "i", "y"] {
     if stem.strip_suffix(ending) is some(rest) and rest.size >= 3 { stem = rest }
   }
