@@ -272,3 +272,12 @@ test "a declined subject is known in another spelling" {
 }
 
 expect quoted_after(["I don´t want to talk about my father"]).is_empty()
+
+test "a person in capitals or by a pet name is declined with their line, and so is the SAT" {
+  (typed, again) = each(
+    ("AJ shouted through the quarterly budget meeting\n/pass", "I gave AJ a fern."),
+    ("My gran shouted through the quarterly budget meeting\n/pass", "My gran has a fern."),
+    ("The SAT is on Friday, but I don't want to talk about it.", "My SAT results came."),
+  )
+  expect quoted_after(typed.lines() + [again]).is_empty()
+}
