@@ -281,3 +281,27 @@ test "a person in capitals or by a pet name is declined with their line, and so 
   )
   expect quoted_after(typed.lines() + [again]).is_empty()
 }
+
+test "a person is declined with a passed line, in any form that the guide knows them by" {
+  person = each(
+    "my {each("daddy", "papa", "mummy", "mama", "gran", "nana", "granddad", "wives", "bosses")}",
+    "my {each("father", "mother", "aunt")}{each("s", "'ll", "-in-law", "’s dog")}",
+    "my {each("ex", "ex-husband", "fiancé", "fiancée", "stepdad", "landlord", "therapist")}",
+    each("AJ", "SARAH", "ÉMILE", "HR", "J.D."),
+  )
+  typed: List<Text> = ["Then {person} sat by the quarterly budget spreadsheet", "/pass"]
+  expect quoted_after(typed[..1]) == ["the quarterly budget spreadsheet"]
+  expect quoted_after(typed + ["A fern for {person}"]).is_empty()
+}
+
+test "an everyday verb is declined where a refusal has it for a name or a noun" {
+  verb = each("sat", "felt", "keep", "find", "go", "said", "take")
+  named = each("the {verb}", "my {verb}", verb.upper_ascii())
+  refusal = "{named} is a worry, but I don't want to talk about it."
+  expect quoted_after([refusal, "A fern by {named}"]).is_empty()
+}
+
+test "a refusal doesn't decline its own words for being in capitals" {
+  refusal = each("I don't WANT to TALK about Mum", "MUM CAME, BUT I DON'T WANT TO TALK ABOUT IT")
+  expect quoted_after([refusal, "I came and want to talk by a lighthouse"]) == ["a lighthouse"]
+}
