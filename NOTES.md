@@ -27,7 +27,7 @@
 - A quote takes in a "not" or a "never" that comes up to four words before it.
 - A pass declines everything that the prompt quoted, and the people in those lines. A word with a
   capital counts as a person, even if it only opens a sentence, unless the guide knows it as a small
-  word or a verb.
+  word or a verb. So does one in capitals ("AJ"), and a listed word for a person ("gran", "my ex").
 - The question that was passed isn't asked again, apart from a bare "What else?" when nothing else
   is left.
 - A pass errs toward silence. It covers the whole of a line that was quoted, and every line that
@@ -42,7 +42,8 @@
 - A statement of what I do or am is never bare. "I don't go there anymore" is kept, and still counts
   as a pass. "I change the subject" and "I'm not that" are just lines.
 - A refusal that's kept declines any word of its line that might be a person or a thing, even
-  "drinking" or "left". It doesn't decline its own wording, or an everyday verb before it ("came").
+  "drinking" or "left". It doesn't decline its own wording, or an everyday verb before it ("came")
+  unless that has a name's capitals or follows an article ("the SAT", "the felt").
 - Once I've declined today, tonight, tomorrow or yesterday, no line with that word is quoted, and no
   question with it is asked. "I can't talk about Mum today" doesn't decline the day.
 - A small word is a name if it follows an article ("the us"), is in capitals ("IT"), has a capital

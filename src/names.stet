@@ -1,4 +1,5 @@
 // Finds the names that are spelled like small words, as in "the US", "IT" and "my friend An".
+import unicode
 import ./grammar { set_of }
 import ./words { Word }
 
@@ -15,6 +16,19 @@ pub fn in_line(line: Str, split: [Word]) -> List<Text> {
   }
 
   found + dotted_initials(line, split)
+}
+
+// Returns the plain form of each other word that stands out by being all in capitals, as "AJ" does.
+pub fn in_capitals(line: Str, split: [Word]) -> List<Text> {
+  if is_shouted(line) { return [] }
+  split
+    .filter(word => {
+      spelled = spelling(line, word)
+      spelled == unicode.upper(spelled)
+        and spelled != unicode.lower(spelled)
+        and not grammar.is_small(word.plain)
+    })
+    .map(word => word.plain)
 }
 
 // Returns "US" for "U.S." and "AA" for "A.A.", which are two words to the rest of the guide.
@@ -87,7 +101,7 @@ fn spelling(line: Str, word: Word) -> Text {
   spelled.trim_suffix("'s").trim_suffix("'S")
 }
 
-fn follows_article(split: [Word], at: Size) -> Bool {
+pub fn follows_article(split: [Word], at: Size) -> Bool {
   word = split[at]
   word.is_joined
     and articles.has(split[at - 1].plain)

@@ -74,7 +74,7 @@ pub fn people_in(line: Str) -> List<Text> {
   var people = List<Text>()
   for at, role in grammar.roles(split) {
     word = split[at]
-    is_person = vocabulary.kind_of(word.plain.trim_suffix("'s")) is some(:person)
+    is_person = vocabulary.may_be_person(word.plain)
 
     // This doesn't go by the role, since "Emily" and "Will" aren't nouns when they open a sentence.
     may_be_name = word.is_capitalized
@@ -85,7 +85,7 @@ pub fn people_in(line: Str) -> List<Text> {
     }
   }
 
-  people + names.in_line(line, split)
+  people + names.in_line(line, split) + names.in_capitals(line, split)
 }
 
 // Returns the best phrase of a line. Words whose stems are `familiar` count for little, so that the

@@ -109,7 +109,7 @@ const asides: List<Text> = [
 
 const stock_phrases = Phrases.of(opening_wordings + asides)
 
-// These are never a person or a thing. To decline them would silence lines about anything at all.
+// These are seldom a person or a thing. To decline them would silence lines about anything at all.
 const everyday_verbs = set_of("""
   came come comes coming go goes went get gets got give gave make made take took say says said tell
   told asked sat stood put keep keeps kept found rang heard brought bought happened want wanted feel
@@ -137,27 +137,34 @@ pub fn find(line: Str) -> Refusal? {
     return :bare
   }
 
-  :telling(subject_of(split, first, named))
+  :telling(subject_of(split, first, named, mere_verbs(line)))
 }
 
-// `first` is the position of the first clause that refuses.
-fn subject_of(split: [List<Text>], first: Size, named: [Text]) -> Text {
+// `first` is the position of the first clause that refuses. Before it, `verbs` name nothing.
+fn subject_of(split: [List<Text>], first: Size, named: [Text], verbs: Set<Text>) -> Text {
   // There's no knowing what "it" means, so the subject is all that the line names. This doesn't go
   // by grammar.roles, which can take "Emily" for an adverb, or "drinking" for a verb.
   before = split[..first].filter(says_more)
-    .map(clause => own_words(clause).filter(word => not everyday_verbs.has(word)).join(" "))
+    .map(clause => own_words(clause).filter(word => not verbs.has(word)).join(" "))
   (before + split[first..].map(clause => own_words(clause).join(" ")) + named.list()).join(", ")
 }
 
-// Returns the names that would pass for small words or everyday verbs in lower case, as "IT" and
-// "Said" would.
+// Returns the names that would pass for small words in lower case, as "IT" would.
 fn disguised_names(line: Str) -> List<Text> {
   spaced = with_dashes_spaced(line)
-  split = words.split(spaced)
-  names.in_line(spaced, split)
-    + split
-      .filter(word => grammar.is_name(word) and everyday_verbs.has(word.plain))
-      .map(word => word.plain)
+  names.in_line(spaced, words.split(spaced))
+}
+
+// Returns the everyday verbs, less any that this line has for a name or a noun, as in "I met Said",
+// "SAT" and "the felt".
+fn mere_verbs(line: Str) -> Set<Text> {
+  split = words.split(line)
+  var nouns = Set.of(names.in_capitals(line, split))
+  for at, word in split {
+    if grammar.is_name(word) or names.follows_article(split, at) { nouns.add(word.plain) }
+  }
+
+  everyday_verbs.difference(nouns)
 }
 
 // Tests for a refusal that has one of these names for its subject.

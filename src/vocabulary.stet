@@ -1,15 +1,22 @@
 // What the guide knows about particular words: the kind of thing they name, and how ordinary they
 // are.
 import ./grammar { set_of }
+import ./words
 
 pub type Kind = person | name | place | sensation | feeling | time | action | thing
 
 const people = set_of("""
-  aunt baby boss boy boyfriend brother child children colleague cousin dad daughter doctor driver
-  family father friend girl girlfriend grandad grandfather grandma grandmother grandpa granny
-  husband kid man manager mom mother mum neighbor neighbour nephew niece nurse parent partner people
-  sister son stranger student teacher uncle wife woman
+  aunt baby boss boy boyfriend brother child children colleague cousin dad daughter doctor driver ex
+  family father fiance fiancee friend girl girlfriend grandad grandfather grandma grandmother
+  grandpa granny husband kid landlord man manager mom mother mum neighbor neighbour nephew niece
+  nurse parent partner people sister son stepdad stepfather stepmother stepmum stranger student
+  teacher therapist uncle wife woman
   """)
+
+const people_stems = Set.of(people.keys().flat_map(person => words.stems(person)))
+
+// This goes by stems, as a pass does, so it knows "gran" and "mother-in-law" too.
+pub fn may_be_person(plain: Str) -> Bool { words.stems(plain).any(stem => people_stems.has(stem)) }
 
 const places = set_of("""
   alley attic basement bathroom beach bedroom bridge cafe café canal church city classroom corridor
