@@ -305,3 +305,15 @@ test "a refusal doesn't decline its own words for being in capitals" {
   refusal = each("I don't WANT to TALK about Mum", "MUM CAME, BUT I DON'T WANT TO TALK ABOUT IT")
   expect quoted_after([refusal, "I came and want to talk by a lighthouse"]) == ["a lighthouse"]
 }
+
+test "a listed refusal is heard after \"well\" or \"though\", and with a thank you" {
+  line = each(
+    "Well I'd rather not talk about my father",
+    "My father rang though I'd rather not talk about it",
+    "I'd rather not, thank you.",
+    "I'd rather not right now.",
+  )
+  var sitting = after(["a teapot"])
+  expect sitting.hear(replies.read(line), 0s) is some(:declined)
+  expect sitting.prompt().quotes.is_empty()
+}
