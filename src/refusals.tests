@@ -152,3 +152,52 @@ test "the same words are bare as a request or a wish" {
   )
   expect find(line) == :bare
 }
+
+test "every listed wording is heard where a clause opens without a comma" {
+  lead = each(
+    "Well ",
+    "OK ",
+    "Anyway ",
+    "Dad rang {each("though", "although", "yet", "and", "so", "then")} ",
+    "I {each("think", "guess")} ",
+    "Dad-",
+  )
+  unwilling_writer =
+    each("I'd rather not", "I’m not ready to", "I really can't", "let's not", "please don't")
+  if lead == "Dad-" and not unwilling_writer.starts_with("I") { return }
+
+  for wording in discussing {
+    expect find("{lead}{unwilling_writer} {wording} Mum") is some(:telling(subject))
+      and subject.contains("mum")
+  }
+}
+
+test "a short refusal is bare with any courtesy beside it" {
+  before = each("", "Well, ", "Well ", "Ok ", "Thank you, but ")
+  after = each(
+    "",
+    ", thank you.",
+    " thanks",
+    " right now",
+    " for now, if that's okay",
+    ", if you don't mind",
+    ", OK?",
+  )
+  expect find("{before}{each("I'd rather not", "Skip that", "I'd prefer not to say")}{after}")
+    == :bare
+}
+
+expect find(each("No thank you", "No, thank you very much.", "Not right now.")) == :bare
+
+test "those words make no refusal of other writing" {
+  line = each(
+    "Thank you.",
+    "Well, okay.",
+    "Not that well.",
+    "No, not yet.",
+    "I leave it for now.",
+    "We eat and don't mention the war",
+    "She smiled though she won't talk about it",
+  )
+  expect find(line) is none
+}
