@@ -39,6 +39,9 @@
 - A refusal is bare only if the guide knows that each of its words names nothing. Any other word, an
   emoji or a sign such as £ keeps the line. "About today" names the day, and "about it today"
   doesn't.
+- A clause opens after a mark, at "but" or "because", and after an opening "well" or "OK". A refusal
+  that starts with "I", "let's", "please" or "can we" also opens one after "and", "so", "yet",
+  "then", "though", "although", "anyway", "well", "OK", "think" or "guess".
 - A statement of what I do or am is never bare. "I don't go there anymore" is kept, and still counts
   as a pass. "I change the subject" and "I'm not that" are just lines.
 - A refusal that's kept declines any word of its line that might be a person or a thing, even

@@ -64,7 +64,7 @@ fn combinations(starts: [Str], ends: [Str]) -> List<Text> {
 }
 
 // These are refusals only when they're all that the line says.
-const short_refusals: Refusals = Phrases.of([
+const short_wordings: List<Text> = [
   "pass",
   "skip",
   "skip it",
@@ -73,6 +73,7 @@ const short_refusals: Refusals = Phrases.of([
   "nope",
   "not that",
   "not now",
+  "not right now",
   "not today",
   "no comment",
   "leave it",
@@ -87,7 +88,31 @@ const short_refusals: Refusals = Phrases.of([
   "don't want to answer",
   "change the subject",
   "ask me something else",
-])
+]
+
+const thanks_wordings: List<Text> = ["thank you", "thank you very much"]
+
+const thanks = Phrases.of(thanks_wordings)
+
+// These can follow a short refusal, with or without a comma.
+const softeners: List<Text> = thanks_wordings + [
+  "thanks", "sorry", "right now", "for now", "at the moment", "if that's ok", "if that's okay",
+  "if you don't mind",
+]
+
+const short_refusals: Refusals =
+  Phrases.of(short_wordings + combinations(short_wordings, softeners))
+
+// These are a clause of their own when they open one, even with no comma to follow.
+const interjections: List<Text> = ["well", "ok", "okay"]
+
+// A short refusal is still all that the line says, with one of these for a clause beside it.
+const courtesies = Phrases.of(softeners + interjections)
+
+// After one of these, a refusal in the writer's own voice opens a clause.
+const lead_ins = set_of("and so yet then though although anyway well ok okay think guess")
+
+const own_voice = set_of("i i'd id i'm im let's please can")
 
 // A refusal that has only these and padding for its subject points back at the prompt.
 const pointers =
@@ -179,8 +204,13 @@ fn is_short_refusal(line: [List<Text>]) -> Bool {
     any clause in line { bare.refuse(clause) }
   }
 
-  if line.all(is_only_fillers) { return line.any(clause => clause.has("no")) }
-  line.all(clause => is_only_fillers(clause) or is_short(clause))
+  if line.all(is_only_polite) { return line.any(clause => clause.has("no")) }
+  line.any(is_short)
+    and line.all(clause => is_only_polite(clause) or is_short(clause) or courtesies.has(clause))
+}
+
+fn is_only_polite(clause: [Text]) -> Bool {
+  is_only_fillers(clause) or thanks.has(without_fillers(clause))
 }
 
 fn is_only_fillers(clause: [Text]) -> Bool {
@@ -269,28 +299,43 @@ fn clauses(split: [Word]) -> List<List<Text>> {
   for at, word in split {
     invariant found.flat_map(clause => clause) == split[..at].map(done => done.plain)
 
-    precedes_i = split.get(at + 1) is some(next) and ["i", "i'd", "i'm"].has(next.plain)
-    is_new_thought =
-      ["but", "because"].has(word.plain) or (["and", "so"].has(word.plain) and precedes_i)
-    if not word.is_joined or is_new_thought or starts_plain_refusal(split[at..]) { found.push([]) }
+    if not word.is_joined or starts_thought(split, at) { found.push([]) }
     found[found.size - 1].push(word.plain)
   }
 
   found
 }
 
-// A hyphen that's typed for a dash would join a refusal to the word beside it.
-fn with_dashes_spaced(line: Str) -> Text {
-  line.replace("-i ", " - i ").replace("-I ", " - I ").replace(" about-", " about - ")
+// The word at `at` follows on from another.
+fn starts_thought(split: [Word], at: Size) -> Bool {
+  word = split[at].plain[..]
+  previous = split[at - 1]
+  precedes_i = split.get(at + 1) is some(next) and ["i", "i'd", "i'm"].has(next.plain)
+  ["but", "because"].has(word)
+    or (["and", "so"].has(word) and precedes_i)
+    or (interjections.has(previous.plain) and not previous.is_joined)
+    or (word == "i" and starts_with_any(split[at..], plain_refusals))
+    or (lead_ins.has(previous.plain)
+      and own_voice.has(word)
+      and starts_with_any(split[at..], openings))
 }
 
-// How many words are searched for a plain refusal, which leaves room for a few such as "really".
+// A hyphen that's typed for a dash would join a refusal to the word beside it.
+fn with_dashes_spaced(line: Str) -> Text {
+  var spaced = line.replace(" about-", " about - ")
+  for start in ["i ", "I ", "i'", "I'", "i’", "I’"] {
+    spaced = spaced.replace("-{start}", " - {start}")
+  }
+
+  spaced
+}
+
+// How many words are searched for a refusal, which leaves room for a few such as "really".
 const refusal_reach = 12
 
-fn starts_plain_refusal(rest: [Word]) -> Bool {
-  if rest[0].plain != "i" { return false }
+fn starts_with_any(rest: [Word], wordings: Phrases) -> Bool {
   said = without_fillers(rest.first_items(refusal_reach).map(word => word.plain))
-  plain_refusals.size_at_start(said) is not none
+  wordings.size_at_start(said) is not none
 }
 
 fn without_fillers(clause: [Text]) -> List<Text> {

@@ -158,6 +158,7 @@ test "every listed wording is heard where a clause opens without a comma" {
     "Well ",
     "OK ",
     "Anyway ",
+    "Oh well ",
     "Dad rang {each("though", "although", "yet", "and", "so", "then")} ",
     "I {each("think", "guess")} ",
     "Dad-",
