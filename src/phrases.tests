@@ -57,3 +57,6 @@ test "every phrase is a part of its line" (pieces: List<Text>, picks: List<u8>) 
     expect line.slice(phrase.start, phrase.end) is some(text) and not text.is_empty()
   }
 }
+
+expect best("I ate an M&S sandwich.") == "M&S sandwich"
+expect best("It was -5 degrees.") == "-5 degrees"
