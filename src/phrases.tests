@@ -60,3 +60,34 @@ test "every phrase is a part of its line" (pieces: List<Text>, picks: List<u8>) 
 
 expect best("I ate an M&S sandwich.") == "M&S sandwich"
 expect best("It was -5 degrees.") == "-5 degrees"
+
+test "a term with a sign in it is quoted whole or not at all" {
+  term = each(
+    "B&Q",
+    "1/2",
+    "24/7",
+    "£400",
+    "-$3.50",
+    "−5°",
+    ".5",
+    "90%",
+    "C++",
+    "#metoo",
+    "bo@example.org",
+    "U.S.A",
+    "2+2=5",
+  )
+  line =
+    "{each("", "The ", "I saw ", "It was (")}{term}{each("", ".", " cake", ", sadly", ") again")}"
+  start = line.find_bytes(term) else panic("the term is in the line")
+  end = start + term.size
+  for phrase in candidates(line, Set()) {
+    expect not (start < phrase.start < end) and not (start < phrase.end < end)
+  }
+}
+
+test "a mark between phrases isn't quoted" {
+  expect best(
+    "So{each("...", "--", " - ", "—", ". ", ".", ": ")}Priya{each(".", "...", "--", "-", "!", ".I did")}"
+  ) == "Priya"
+}
