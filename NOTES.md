@@ -24,6 +24,7 @@
   any line after the first once five minutes have passed. The clock never ends a sitting.
 - The turning point is the last outward line, and has a partner like the rest.
 - The same lines get the same questions. The first line decides among the wordings.
+- A quote doesn't cut a term such as "M&S", "1/2", "-5°" or "£400".
 - A quote takes in a "not" or a "never" that comes up to four words before it.
 - A pass declines everything that the prompt quoted, and the people in those lines. A word with a
   capital counts as a person, even if it only opens a sentence, unless the guide knows it as a small

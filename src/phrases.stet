@@ -1,6 +1,7 @@
 // Finds the phrases of a line that could be asked about, and picks the most distinctive.
 import ./grammar { Role }
 import ./names
+import ./terms { Term }
 import ./vocabulary { Kind }
 import ./words { Word }
 
@@ -94,11 +95,16 @@ pub fn most_distinctive(line: Str, familiar: Set<Text>) -> Phrase? {
   candidates(line, familiar).max_by(phrase => (phrase.score, phrase.start))
 }
 
-type Sentence { words: List<Word>, roles: List<Role> }
+type Sentence { words: List<Word>, roles: List<Role>, terms: List<Term> }
 
 fn candidates(line: Str, familiar: Set<Text>) -> List<Phrase> {
   split = words.split(line)
-  sentence = Sentence { roles: grammar.roles(split), words: split }
+  sentence = Sentence {
+    roles: grammar.roles(split),
+    terms: terms.around(line, split),
+    words: split,
+  }
+
   var found = List<Phrase>()
   for at, role in sentence.roles {
     if role is :verb {
@@ -188,8 +194,8 @@ fn Sentence.phrase(self, first: Int, last: Int, kind: Kind, score: Int) -> Phras
   // To quote "happy" from "I was not happy" would be exact, and untrue.
   negation = @negation_before(first)
   Phrase {
-    start: @words[negation else first].start,
-    end: @words[last].end,
+    start: @terms[negation else first].start,
+    end: @terms[last].end,
     kind: if negation is none or kind is :feeling { kind } else { :action },
     score,
   }
