@@ -91,3 +91,6 @@ test "a mark between phrases isn't quoted" {
     "So{each("...", "--", " - ", "—", ". ", ".", ": ")}Priya{each(".", "...", "--", "-", "!", ".I did")}"
   ) == "Priya"
 }
+
+expect best("I was not, honestly, happy.") == "not, honestly, happy"
+expect best("I am not “happy”.") is none
