@@ -94,3 +94,32 @@ test "a mark between phrases isn't quoted" {
 
 expect best("I was not, honestly, happy.") == "not, honestly, happy"
 expect best("I am not “happy”.") is none
+
+test "no mark inside a clause lets a word be quoted without its denial" {
+  denial = each("was not", "wasn't", "was never")
+  rest = each(
+    ", honestly, happy",
+    ", in truth, happy",
+    " very, very happy",
+    "... happy",
+    "—happy",
+    " - happy",
+    " (yet) happy",
+    " \"happy\"",
+    " exactly “happy”",
+    " 'happy'",
+    " *happy*",
+  )
+  line = "I {denial}{rest}."
+  for phrase in candidates(line, Set()) {
+    quote = line[phrase.start..phrase.end]
+    expect not quote.contains("happy") or quote.contains(denial.trim_prefix("was "))
+    expect not quote.char_list().any(char => char is '"' | '“' | '”' | '(' | ')' | '*')
+  }
+}
+
+test "a denial doesn't reach into the next thought" {
+  expect best(
+    "{each("No,", "I did not.", "Never!", "It was not warm,", "I can't sleep;")} the heronry"
+  ) == "the heronry"
+}
