@@ -25,7 +25,8 @@
 - The turning point is the last outward line, and has a partner like the rest.
 - The same lines get the same questions. The first line decides among the wordings.
 - A quote doesn't cut a term such as "M&S", "1/2", "-5°" or "£400".
-- A quote takes in a "not" or a "never" that comes up to four words before it.
+- A quote takes in a "not" or a "never" that comes up to four words before it in the same thought,
+  even across a comma. If a bracket or a quotation mark comes between, the phrase isn't quoted.
 - A pass declines everything that the prompt quoted, and the people in those lines. A word with a
   capital counts as a person, even if it only opens a sentence, unless the guide knows it as a small
   word or a verb. So does one in capitals ("AJ"), and a listed word for a person ("gran", "my ex").

@@ -95,11 +95,12 @@ pub fn most_distinctive(line: Str, familiar: Set<Text>) -> Phrase? {
   candidates(line, familiar).max_by(phrase => (phrase.score, phrase.start))
 }
 
-type Sentence { words: List<Word>, roles: List<Role>, terms: List<Term> }
+type Sentence { line: Str, words: List<Word>, roles: List<Role>, terms: List<Term> }
 
 fn candidates(line: Str, familiar: Set<Text>) -> List<Phrase> {
   split = words.split(line)
   sentence = Sentence {
+    line,
     roles: grammar.roles(split),
     terms: terms.around(line, split),
     words: split,
@@ -114,8 +115,13 @@ fn candidates(line: Str, familiar: Set<Text>) -> List<Phrase> {
     }
   }
 
-  found
+  // Reaching back to a "not" can take in a bracket or a quotation mark, which wouldn't be closed.
+  found.filter(
+    phrase => not paired_marks.any(mark => line[phrase.start..phrase.end].contains(mark))
+  )
 }
+
+const paired_marks = ["\"", "“", "”", " '", " ‘", "(", ")", "[", "]", "*", "_"]
 
 // Tests whether the word at `at` has this role, and follows on from the one before.
 fn Sentence.continues_with(self, at: Int, role: Role) -> Bool {
@@ -204,9 +210,28 @@ fn Sentence.phrase(self, first: Int, last: Int, kind: Kind, score: Int) -> Phras
 fn Sentence.negation_before(self, first: Int) -> Int? {
   for at in reverse max(first - negation_reach, 0)..first {
     plain = @words[at].plain[..]
-    if not @words[at + 1].is_joined or ["and", "but", "because"].has(plain) { return none }
-    if grammar.is_negative(plain) { return at }
+    if @ends_thought(at) or ["and", "but", "because"].has(plain) { return none }
+    if grammar.is_negative(plain) {
+      return if @denies(at, first) { at } else { none }
+    }
   }
 
   none
+}
+
+// Tests for a full stop or its like after the word at `at`. An ellipsis is only a pause.
+fn Sentence.ends_thought(self, at: Int) -> Bool {
+  gap = @line[@words[at].end..@words[at + 1].start].replace("...", "")
+  not @words[at + 1].is_joined and gap.bytes.any(byte => ".!?;:".has(byte))
+}
+
+// A "not" reaches past a comma, as in "not, in truth, happy", unless it has already found something
+// to deny, as in "not warm, the heron".
+fn Sentence.denies(self, negation: Int, first: Int) -> Bool {
+  if @words[negation + 1..first + 1].all(word => word.is_joined) { return true }
+
+  plain = @words[negation].plain[..]
+  is_spent = @words[negation + 1].is_joined
+    and @roles[negation + 1..first].any(role => role is :naming | :verb)
+  (plain is "not" | "never" or plain.ends_with("n't")) and not is_spent
 }
