@@ -73,3 +73,5 @@ test "/pass declines all that follows it, whatever mark comes between" {
 
 expect read("/r/gardening kept me up") == :line("/r/gardening kept me up")
 expect read("/passport") == :unknown_command
+
+expect read("\u{1b}Our dog died.") == :line("Our dog died.")
