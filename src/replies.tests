@@ -75,3 +75,14 @@ expect read("/r/gardening kept me up") == :line("/r/gardening kept me up")
 expect read("/passport") == :unknown_command
 
 expect read("\u{1b}Our dog died.") == :line("Our dog died.")
+
+test "a stray Esc takes none of the writing with it" (before: Text, after: Text) {
+  start = each("O", "Oh", "Only", "Our", "O'Neil", "O, ", "O2", "OK", "rain", "Rain", "1")
+  (head, tail) = (keys.as_written(before), " " + keys.as_written(after))
+  expect keys.as_written("{head}\u{1b}{start}{tail}") == keys.as_written("{head}{start}{tail}")
+}
+
+test "the keys that send Esc and O leave no trace" {
+  expect read("ra\u{1b}O{each("A", "B", "C", "D", "F", "H", "P", "Q", "R", "S")}in")
+    == :line("rain")
+}
