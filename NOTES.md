@@ -62,5 +62,6 @@
   entry. The guide says so, and asks again. That includes "/stop." with a mark after it, but not a
   path such as /r/cats. Any mark may follow /pass, as in "/pass, my father".
 - Backspace works before Enter. Once a line is entered, it stays.
-- Spaces around a line, and control keys such as arrows, are dropped. A tab becomes a space.
+- Spaces around a line, and control keys such as arrows, are dropped. A tab becomes a space. A stray
+  Esc is dropped alone, unless what follows spells a key, as "[a" or "OH" does.
 - An entry that ends early is printed with its brackets open, and the remark calls it unfinished.

@@ -6,8 +6,12 @@ const escape_key = '\u{1b}'
 spec fn is_mid_key(typed: [Char]) -> Bool {
   last = typed.last() else return false
   before = typed[..typed.size - 1]
-  if last is '[' | 'O' { return before.last() == escape_key }
+  if last == '[' { return before.last() == escape_key }
   last is '0'..='?' and is_mid_key(before)
+}
+
+spec fn ends_with_escape_o(typed: [Char]) -> Bool {
+  typed.size >= 2 and typed[typed.size - 2] == escape_key and typed[typed.size - 1] == 'O'
 }
 
 // All that was typed, in order, apart from escape sequences and control characters. A tab and its
@@ -16,6 +20,10 @@ spec fn visible(typed: [Char]) -> [Char] {
   last = typed.last() else return []
   before = typed[..typed.size - 1]
   if is_mid_key(typed) or (is_mid_key(before) and last is '@'..='~') { return visible(before) }
+  if ends_with_escape_o(before) and last is 'A'..='D' | 'F' | 'H' | 'P'..='S' {
+    return visible(before[..before.size - 1])
+  }
+
   if not last.is_unsafe_to_print() { return visible(before) + [last] }
   if last.is_space() { visible(before) + [' '] } else { visible(before) }
 }
@@ -52,8 +60,8 @@ fn trimmed(chars: [Char]) -> [Char] {
   chars[start..last + 1]
 }
 
-// How much of an escape sequence has been read. An arrow key sends one, such as ESC [ D.
-type Escape = outside | begun | parameters
+// How much of an escape sequence has been read. An arrow key sends one, such as ESC [ D or ESC O D.
+type Escape = outside | begun | after_o | parameters
 
 // Printed again, an arrow key or a backspace would rub out the writer's words on the screen.
 fn without_control_keys(typed: [Char]) -> List<Char> {
@@ -67,14 +75,23 @@ fn without_control_keys(typed: [Char]) -> List<Char> {
     invariant printable == visible(typed[..at])
     invariant (escape is :parameters) == is_mid_key(typed[..at])
     invariant (escape is :begun) == (typed[..at].last() == escape_key)
+    invariant (escape is :after_o) == ends_with_escape_o(typed[..at])
+    invariant if escape is :after_o { printable == visible(typed[..at - 1]) + ['O'] }
     invariant if every key in typed { not key.is_unsafe_to_print() } {
       escape is :outside and printable == typed[..at]
     }
 
     if char == escape_key {
       escape = :begun
-    } else if escape is :begun and char is '[' | 'O' {
+    } else if escape is :begun and char == '[' {
       escape = :parameters
+    } else if escape is :begun and char == 'O' {
+      // It may be a stray Esc before "Our", so the O stands unless a key's letter follows.
+      escape = :after_o
+      printable.push(char)
+    } else if escape is :after_o and char is 'A'..='D' | 'F' | 'H' | 'P'..='S' {
+      escape = :outside
+      _ = printable.pop()
     } else if escape is :parameters and char is '0'..='~' {
       if char is '@'..='~' { escape = :outside }
     } else {
