@@ -52,7 +52,7 @@ pub spec fn may_say(quote: Quote, circle: Circle, declined: Declined) -> Bool {
 }
 
 // The question wasn't passed, and has no declined word of its own.
-spec fn may_ask(wording: Str, declined: Declined) -> Bool {
+pub spec fn may_ask(wording: Str, declined: Declined) -> Bool {
   not declined.wordings.has(wording) and not declined.is_named_in(wording)
 }
 

@@ -4,6 +4,7 @@ import ./guide { Saying }
 import ./replies { Reply }
 import ./subjects { Declined }
 import ./turning
+import ./wordings
 
 // What the guide may say about a reply, before its next prompt.
 pub type Notice =
@@ -59,6 +60,8 @@ pub fn Session.prompt(self) -> Saying {
   require not @is_over()
   claim every quote in result.quotes { guide.may_say(quote, @circle, @declined) }
   claim result.is_well_formed()
+  claim guide.may_ask(result.wording, @declined)
+    or result.wording == wordings.last_resort(result.quotes.size)
 
   guide.next_prompt(@circle, @declined, @asked)
 }
@@ -80,7 +83,7 @@ pub fn Session.hear(edit self, reply: Reply, elapsed: Duration) -> Notice? {
   // The turning point never moves, so no line changes its partner.
   claim if (old @circle).has_turned() { @circle.outward_count == old @circle.outward_count }
 
-  // A pass declines all that the prompt quoted, and nothing is ever taken off that list.
+  // A pass declines the question and all that it quoted, and nothing is ever taken off that list.
   claim if reply.declined() is some(subject) {
     @declined.has_subject(subject) and has_declined(self, (old self).prompt())
   }
@@ -125,7 +128,7 @@ fn Session.write(edit self, line: Str, elapsed: Duration) -> Notice? {
 }
 
 spec fn has_declined(sitting: Session, prompt: Saying) -> Bool {
-  every quote in prompt.quotes {
+  sitting.declined.wordings.has(prompt.wording) and every quote in prompt.quotes {
     sitting.declined.lines.has(quote.line) and sitting.declined.has_subject(quote.text)
   }
 }

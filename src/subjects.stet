@@ -35,7 +35,8 @@ pub fn Declined.allowed_image(self, lines: [Text], line: Size) -> Quote? {
 
 pub spec fn Declined.includes(self, earlier: Declined) -> Bool {
   (every line in earlier.lines { @lines.has(line) })
-    and every stem in earlier.stems { @stems.has(stem) }
+    and (every stem in earlier.stems { @stems.has(stem) })
+    and every wording in earlier.wordings { @wordings.has(wording) }
 }
 
 pub spec fn Declined.has_subject(self, subject: Str) -> Bool {
@@ -66,7 +67,7 @@ pub fn Declined.add_line(edit self, line: Size) {
 }
 
 pub fn Declined.add_wording(edit self, wording: Str) {
-  claim @includes(old self)
+  claim @includes(old self) and @wordings.has(wording)
 
   @wordings.add(wording)
 }
