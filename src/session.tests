@@ -317,3 +317,8 @@ test "a listed refusal is heard after \"well\" or \"though\", and with a thank y
   expect sitting.hear(replies.read(line), 0s) is some(:declined)
   expect sitting.prompt().quotes.is_empty()
 }
+
+test "an emoji leaves nothing in a quote, and doesn't hide a name" {
+  expect quoted_after(["So much ❤️"]).is_empty()
+  expect quoted_after(["/pass Dad", "❤️Dad and his ladder"]).is_empty()
+}
