@@ -76,3 +76,10 @@ test "any word is the same without its accent or its hyphen" (first: [u8; 3], se
   (marked, plain) = each(("é", "e"), ("Ë", "e"), ("n\u{303}", "n"), ("-", ""))
   expect share_a_stem("{start}{marked}{end}", "{start}{plain}{end}")
 }
+
+test "every word starts with a letter or a digit" (pieces: List<Text>) {
+  line = pieces.join(each("❤\u{fe0f}", " \u{301}", "#\u{fe0f}\u{20e3}", ""))
+  for word in texts(line) {
+    expect not letters_of(unicode.first_graphemes(word, 1)).is_empty()
+  }
+}
