@@ -13,7 +13,7 @@ pub fn split(line: Str) -> List<Word> {
   var found = List<Word>(), start: Size? = none, previous = ' '
   for (at, char) in unicode.char_indices(line) {
     if is_word_char(char) {
-      if start is none { start = at }
+      if start is none and not is_mark(char) { start = at }
     } else if start is some(from) and not is_link(previous, char, line[at + char.utf8_size()..]) {
       found.push(word_at(line, from, at, found.last()))
       start = none
@@ -27,8 +27,11 @@ pub fn split(line: Str) -> List<Word> {
 }
 
 fn is_word_char(char: Char) -> Bool {
-  unicode.is_letter(char) or unicode.is_digit(char) or unicode.category(char).label.starts_with("M")
+  unicode.is_letter(char) or unicode.is_digit(char) or is_mark(char)
 }
+
+// A mark goes with the character before it, as an accent does, or the selector that ends ❤️.
+fn is_mark(char: Char) -> Bool { unicode.category(char).label.starts_with("M") }
 
 // Tests for punctuation inside a word, as in "don't", "half-moon" and "6:15".
 fn is_link(before: Char, char: Char, rest: Str) -> Bool {
