@@ -2,10 +2,22 @@
 
 ## Open questions about the spec
 - **Is "I can't talk about her" a bare refusal?** Here it is, like "it" or "them", since the pronoun
-  names nobody of its own. "I can't talk about her without crying" is kept.
+  names nobody of its own. So is "I can't go there anymore", though it may mean a place. Both stay
+  out of the entry. "I can't talk about her without crying" is kept.
+- **Which other wordings should count as a refusal?** Only those in README.md do. So the guide asks
+  about "my father" after "I still don't want to talk about my father", and the same with "I cant
+  talk about", "I can not talk about" or "I'd rather not think about". Each wording that's added
+  also takes some ordinary sentences for a pass.
+- **Should a refusal that turns the circle still get its promise?** It's honored, but the guide
+  says only why the circle turns, as in "Something shifted there", and not "I won't come back to
+  that".
 - **How far should rule 7 go for a name that can't be told from a small word?** It's missed if it
-  only opens a sentence of the refusal ("So rang"), or is spelled I, a, the, my, our, your, his,
-  their, this, that or and. To decline those would silence lines about anything at all.
+  only opens a sentence of the refusal ("So rang", "Said rang"), or is spelled I, a, the, my, our,
+  your, his, their, this, that or and. To decline those would silence lines about anything at all.
+  "/pass My" makes its promise all the same.
+- **Should a pass decline every noun of the quoted line?** It declines the quote and the people, but
+  it misses a person with no capital ("sarah") or no listed word ("my dentist"). A later line about
+  them can be quoted. To decline every noun would leave the guide much less to ask about.
 
 ## Rules that must always hold
 1. Nothing that I've written is erased, changed or moved.
@@ -61,7 +73,8 @@
 - A blank line, a line that isn't UTF-8, and a line that starts with a /word aren't part of the
   entry. The guide says so, and asks again. That includes "/stop." with a mark after it, but not a
   path such as /r/cats. Any mark may follow /pass, as in "/pass, my father".
-- Backspace works before Enter. Once a line is entered, it stays.
+- Backspace works before Enter. Once a line is entered, it stays. The terminal limits a typed line,
+  to about 4,000 bytes on Linux, and drops the rest before the guide sees it.
 - Spaces around a line, and control keys such as arrows, are dropped. A tab becomes a space. A stray
   Esc is dropped alone, unless what follows spells a key, as "[a" or "OH" does.
 - An entry that ends early is printed with its brackets open, and the remark calls it unfinished.

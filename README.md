@@ -82,9 +82,9 @@ quoted.
   and a tab becomes a space.
 - No reply adds anything else, or changes an earlier line, or moves the turning point.
 - A line only counts as a bare refusal if it has a word that refuses, such as "no" or "can't", all
-  its words are among the hundred or so in src/bare.stet, and it has no digit, sign or emoji.
-  Splitting it into words is only tested. So is keeping a line that says something in just those
-  words, such as "I don't want to talk about the talk", or "about IT".
+  its words are among the hundred or so in src/bare.stet, and it has nothing else but spaces
+  and punctuation. Splitting it into words is only tested. So is keeping a line that says something
+  in just those words, such as "I don't go there anymore" or "I don't want to talk about IT".
 
 **A sitting ends** only at `/stop` (or `/quit`), at the line that closes the circle, or when the
 input ends or can't be read, as after Ctrl-C. The clock never ends it.
@@ -103,8 +103,8 @@ input ends or can't be read, as after Ctrl-C. The clock never ends it.
 - After you pass, no quote is chosen from a line that the passed prompt quoted, or from a line in
   which the guide finds a stem of those quotes or of the subject that was found in your reply. A
   refusal that's kept as a line is never quoted either. Nothing that's declined is ever taken back.
-- A question isn't asked if the guide finds a declined stem in its own words, apart from three last
-  resorts such as "What else is there?".
+- A question isn't asked if you've passed it, or if the guide finds a declined stem in its own
+  words, apart from three last resorts such as "What else is there?".
 
 The proofs begin at the line that Stet's library reads, and end at the call that prints. They cover
 runs that don't crash.
@@ -113,7 +113,9 @@ runs that don't crash.
 
 - Recognizing a refusal, and finding the people and things that it or a later line names. That
   includes stems, and names that are spelled like small words.
-- Choosing phrases, spotting a turning point in your words, and what the remark says.
+- Choosing phrases, so that a quote keeps its "not" and doesn't start in the middle of "M&S".
+- Spotting a turning point in your words.
+- What the remark says outside its quotes, and that this leaves declined lines alone.
 - That Ctrl-C leads to the page, that prompts stay on the terminal, and that no typing crashes the
   guide.
 
