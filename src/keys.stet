@@ -76,6 +76,8 @@ fn without_control_keys(typed: [Char]) -> List<Char> {
     invariant (escape is :parameters) == is_mid_key(typed[..at])
     invariant (escape is :begun) == (typed[..at].last() == escape_key)
     invariant (escape is :after_o) == ends_with_escape_o(typed[..at])
+
+    // The O can be taken back, if it turns out to be part of a key.
     invariant if escape is :after_o { printable == visible(typed[..at - 1]) + ['O'] }
     invariant if every key in typed { not key.is_unsafe_to_print() } {
       escape is :outside and printable == typed[..at]

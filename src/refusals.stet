@@ -272,8 +272,9 @@ fn without_stock_phrases(said: [Text]) -> List<Text> {
 
   var own = List<Text>(), at: Size = 0
   while at < said.size {
-    // Only empty words have been skipped.
     invariant at <= said.size
+
+    // Only empty words have been skipped.
     invariant if bare.are_empty(own) { bare.are_empty(said[..at]) }
 
     if stock_phrases.size_at_start(said[at..]) is some(size) {
