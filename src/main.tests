@@ -360,6 +360,123 @@ test "not wanting to think about it right now is a bare refusal" with scenarios 
   })
 }
 
+test "a refusal with \"still\" in it is a pass" with scenarios {
+  with_tool(() => {
+    printed = after_opening([
+      "I found a blue teapot.",
+      "I still don't want to talk about my father",
+      "Dad's boots are by the door.",
+      "The hook is still there.",
+      "/stop",
+    ])
+    expect printed == """
+      What could you hear, or smell, around “a blue teapot”?
+
+      Of course. I won't come back to that.
+
+      Name a place you passed today. What was going on there?
+
+      What have your hands held since you woke?
+
+      What larger thing does “The hook” belong to?
+
+      ╭ I found a blue teapot.
+      │ ╭ I still don't want to talk about my father
+      │ │ ╭ Dad's boots are by the door.
+      │ │ │ ╭ The hook is still there.
+
+      ────────────────────────────────────────
+      What changed
+        It's too soon to tell.
+      Where the circle remains open
+        This entry is unfinished, with 4 lines still to come back to.
+
+      """
+  })
+}
+
+test "a refusal needs no apostrophe, and may be of thinking" with scenarios {
+  with_tool(() => {
+    printed = after_opening([
+      "The hospital rang about the biopsy results.",
+      "I'd rather not think about it.",
+      "I cant talk about it",
+      "lets not talk about that",
+      "I can not talk about it.",
+      "I can't stop thinking about the sea.",
+      "/stop",
+    ])
+    expect printed == """
+      What could you hear, or smell, around “the biopsy results”?
+
+      Of course. I won't come back to that.
+
+      Name a place you passed today. What was going on there?
+
+      Of course. I won't come back to that.
+
+      What have your hands held since you woke?
+
+      Of course. I won't come back to that.
+
+      What's the sky doing?
+
+      Of course. I won't come back to that.
+
+      Look up. What's the first thing your eye rests on?
+
+      You wrote “can't stop thinking about the sea”. Who else does that touch?
+
+      ╭ The hospital rang about the biopsy results.
+      │ ╭ I can't stop thinking about the sea.
+
+      ────────────────────────────────────────
+      What changed
+        It's too soon to tell.
+      Where the circle remains open
+        This entry is unfinished, with 2 lines still to come back to.
+
+      """
+  })
+}
+
+test "a word that stresses a refusal keeps it in the entry" with scenarios {
+  with_tool(() => {
+    printed = after_opening([
+      "I found a blue teapot.",
+      "I still can't talk about her.",
+      "My divorce is something I don't even want to think about.",
+      "The divorce papers are on the table.",
+      "/stop",
+    ])
+    expect printed == """
+      What could you hear, or smell, around “a blue teapot”?
+
+      Of course. I won't come back to that.
+
+      Name a place you passed today. What was going on there?
+
+      Of course. I won't come back to that.
+
+      What's the sky doing?
+
+      Look up. What's the first thing your eye rests on?
+
+      ╭ I found a blue teapot.
+      │ ╭ I still can't talk about her.
+      │ │ ╭ My divorce is something I don't even want to think about.
+      │ │ │ ╭ The divorce papers are on the table.
+
+      ────────────────────────────────────────
+      What changed
+        It's too soon to tell.
+      Where the circle remains open
+        This entry is unfinished, with 4 lines still to come back to.
+
+      """
+  })
+}
+
 // The model's writer has these lines. Each names one subject, which can be spotted in a prompt by
 // any of its telltale words.
 table Line | text: Str                          | telltales: Str {
