@@ -1,3 +1,5 @@
+import ./phrases
+
 test "a short refusal names no subject" {
   line =
     each("pass", "Skip.", "No.", "No, thanks", "I’d rather not.", "Not that, please", "No comment")
@@ -201,4 +203,100 @@ test "those words make no refusal of other writing" {
     "She smiled though she won't talk about it",
   )
   expect find(line) is none
+}
+
+// The first two rows of README.md's table, written out apart from the code's lists.
+const listed_starts = """
+  don't want to, do not want to, don't wanna, rather not, prefer not to, not ready to, not going to,
+  can't, cannot, won't, let's not, can we not, don't, do not, stop
+  """
+
+const listed_ends = """
+  talk about, talking about, write about, speak about, speak of, discuss, go into, get into,
+  go there, answer that, answer this, ask about, ask me about, asking about, asking me about,
+  mention, bring up
+  """
+
+const listed_before_thinking = "rather not, prefer not to, not ready to, let's not"
+
+fn items(list: Str) -> List<Str> { list.split(',').map(item => item.trim()) }
+
+fn listed_openings() -> List<Text> {
+  items(listed_starts).flat_map(start => items(listed_ends).map(end => "{start} {end}"))
+    + items(listed_before_thinking).map(start => "{start} think about")
+}
+
+fn spellings(wording: Str) -> List<Text> {
+  Set.of(["{wording}", wording.replace("'", ""), wording.replace("cannot", "can not")]).keys()
+}
+
+fn each_stress() -> Str {
+  each("still", "even", "ever", "definitely", "EVER", "ever, ever", "definitely really still")
+}
+
+// Returns the wording with `stress` before each of its words in turn.
+fn stressed(wording: Str, stress: Str) -> List<Text> {
+  parts = wording.words().list()
+  List.filled_by(parts.size, at => "{parts[..at].join(" ")} {stress} {parts[at..].join(" ")}")
+}
+
+// Tests for a refusal that's kept in the entry, and declines `named` and nothing else.
+fn is_kept_declining(line: Str, named: Str) -> Bool {
+  find(line) is some(:telling(subject))
+    and Set.of(phrases.subjects_in(subject)) == Set.of(phrases.subjects_in(named))
+}
+
+test "every listed wording is heard in every spelling, and means the same in each" {
+  lead = each("", "I ", "Dad rang and I really ", "She tried and ")
+  for wording in listed_openings() {
+    for spelled in spellings(wording) {
+      expect is_kept_declining("I {spelled} my father", "my father")
+      for object in ["it", "my father"] {
+        expect find("{lead}{spelled} {object}") == find("{lead}{wording} {object}")
+      }
+    }
+  }
+}
+
+test "a stressed wording is heard and kept, and declines just what its line names" {
+  set_time_limit(120s)
+  stress = each_stress()
+  (object, named) = each(("my father", "my father"), ("it", ""))
+  lines = listed_openings()
+    .flat_map(wording => spellings(wording))
+    .flat_map(wording => stressed("I {wording}", stress))
+  expect lines.first_where(line => not is_kept_declining("{line} {object}.", named)) == none
+}
+
+test "a stressed wording is heard wherever the plain one would be" {
+  (lead, wording) = each(
+    ("Dad is someone", each_plain_refusal()),
+    (
+      each("Dad,", "Dad.", "Dad rang and", "Dad rang but"),
+      each("I cannot discuss", "let's not mention"),
+    ),
+  )
+  stress = each_stress()
+  for line in spellings(wording).flat_map(spelled => stressed(spelled, stress)) {
+    expect is_kept_declining("{lead} {line}", "Dad")
+  }
+}
+
+test "the list is closed: stress, spelling and thinking make no other line a refusal" {
+  line = each(
+    "I {each("can't", "cannot", "won't", "don't", "do not", "don't wanna")} think about the sea",
+    "{each("Can we not", "I'm not going to")} think about the sea",
+    "{each("I can't stop", "Stop")} thinking about the sea.",
+    "{each("They", "Mum and Dad")} {each("still", "definitely")} don't want to talk about it",
+    "I {each("often", "always")} can't talk about it",
+    "I {each("still", "even", "ever", "definitely")} {each("don't want to", "pass")}",
+    "{each("Still", "Definitely")} {each("no", "not", "not today")}",
+    "I dont want to",
+  )
+  expect find(line) is none
+}
+
+test "a word of stress that follows the wording is as any other word" {
+  expect find("I can't talk about it ever. Please don't ask about it.") == :bare
+  expect is_kept_declining("I don't even want to talk about Even", "Even")
 }

@@ -46,6 +46,8 @@ pub const refusals = [
   "There was @A, but I'd rather not discuss it.",
   "Of @A and @B I don't want to think about anything",
   "Sorry. I won't mention it. It was @A.",
+  "I still cant talk about @A",
+  "Lets not even think about @A",
 ]
 
 const bare_refusals = [
