@@ -4,10 +4,6 @@
 - **Is "I can't talk about her" a bare refusal?** Here it is, like "it" or "them", since the pronoun
   names nobody of its own. So is "I can't go there anymore", though it may mean a place. Both stay
   out of the entry. "I can't talk about her without crying" is kept.
-- **Which other wordings should count as a refusal?** Only those in README.md do. So the guide asks
-  about "my father" after "I still don't want to talk about my father", and the same with "I cant
-  talk about", "I can not talk about" or "I'd rather not think about". Each wording that's added
-  also takes some ordinary sentences for a pass.
 - **Should a refusal that turns the circle still get its promise?** It's honored, but the guide
   says only why the circle turns, as in "Something shifted there", and not "I won't come back to
   that".
@@ -56,6 +52,9 @@
 - A clause opens after a mark, at "but" or "because", and after an opening "well" or "OK". A refusal
   that starts with "I", "let's", "please" or "can we" also opens one after "and", "so", "yet",
   "then", "though", "although", "anyway", "well", "OK", "think" or "guess".
+- "Still", "even", "ever" and "definitely" are just before a wording if only words that lead up to
+  it come between, as in "Still I can't talk about her". An "ever" after the wording leaves a
+  refusal bare. A mark inside a wording breaks it, apart from the one in "don't ever, ever".
 - A statement of what I do or am is never bare. "I don't go there anymore" is kept, and still counts
   as a pass. "I change the subject" and "I'm not that" are just lines.
 - A refusal that's kept declines any word of its line that might be a person or a thing, even

@@ -62,11 +62,16 @@ sometimes pick a dull phrase.
 | Where | Wording |
 |-|-|
 | Anywhere in a line | `I don't want to talk about`, `I don't want to think about`, `I don't feel like talking about` |
-| Opening a sentence or a clause | One of *don't want to, don't wanna, rather not, prefer not to, not ready to, not going to, can't, cannot, won't, let's not, can we not, don't, do not, stop*, and then one of *talk about, talking about, write about, speak about, speak of, discuss, go into, get into, go there, answer that, answer this, ask (me) about, asking (me) about, mention, bring up* |
+| Opening a sentence or a clause | One of *don't want to, don't wanna, rather not, prefer not to, not ready to, not going to, can't, cannot, won't, let's not, can we not, don't, do not, stop*, and then one of *talk about, talking about, write about, speak about, speak of, discuss, go into, get into, go there, answer that, answer this, ask (me) about, asking (me) about, mention, bring up*. Or one of *rather not, prefer not to, not ready to, let's not*, and then *think about* |
 | As the whole line | *No, nope, pass, skip (it, that, this), not that, not (right) now, not today, no comment, leave it, leave that, rather not (say, answer), prefer not to (say), don't want to (say, answer), change the subject, ask me something else* |
 
 Words such as "I", "I'd", "well", "sorry", "really" and "please" may lead up to any of them, and
 "thank you" or "right now" may follow a whole-line one.
+
+A wording in the first two rows also counts without its apostrophe, and with "can not" for "cannot".
+It counts with "still", "even", "ever" or "definitely" just before it or inside it, as in `I still
+can't talk about her.` Such a word keeps the line in the entry, and isn't itself declined. That's
+the whole list.
 
 A bare refusal, which names nothing of its own, stays out of the entry: `No`, `I'd rather not,
 thanks.`, `I don't want to think about that right now.` Any other is kept whole as your next line,

@@ -4,17 +4,17 @@ import unicode
 import ./grammar { set_of }
 
 const refusing_words = set_of("""
-  no nope not don't dont can't cannot won't stop pass skip leave change else
+  no nope not don't dont can't cant cannot won't wont stop pass skip leave change else
   """)
 
 // This is a list because the prover can't look inside a set of this size.
 const empty_words = refusing_words.union(set_of("""
   about actually again all am and answer any anymore anything ask asking at bring but can comment
   discuss do either ever feel for further get go going her here him honestly i i'd i'm id if im into
-  is it it's just let's like me mention mind moment more much now of oh ok okay one or please prefer
-  question rather ready really right say so something sorry speak stuff subject talk talking thank
-  thanks that that's the them there these think this those though to today tonight up very wanna
-  want we well with would write yet you
+  is it it's just let's lets like me mention mind moment more much now of oh ok okay one or please
+  prefer question rather ready really right say so something sorry speak stuff subject talk talking
+  thank thanks that that's the them there these think this those though to today tonight up very
+  wanna want we well with would write yet you
   """))
   .keys()
 

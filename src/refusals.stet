@@ -15,13 +15,15 @@ const fillers = EmptyWords.of("""
 
 const emphasis = EmptyWords.of("really please")
 
+// These can stand just before a wording or inside it. They add to it, but they name nothing.
+const stress = set_of("still even ever definitely")
+
 // The fillers that can come between "I" and its verb.
 const adverbs = set_of("really just honestly actually")
 
 const unwilling = [
-  "don't want to", "dont want to", "do not want to", "don't wanna", "rather not", "prefer not to",
-  "not ready to", "not going to", "can't", "cannot", "won't", "let's not", "can we not", "don't",
-  "do not", "stop",
+  "don't want to", "do not want to", "don't wanna", "rather not", "prefer not to", "not ready to",
+  "not going to", "can't", "cannot", "won't", "let's not", "can we not", "don't", "do not", "stop",
 ]
 
 const discussing = [
@@ -46,21 +48,34 @@ const discussing = [
   "bring up",
 ]
 
-const plain_wordings: List<Text> = combinations(
-  ["don't", "dont", "do not"],
-  ["want to talk about", "want to think about", "feel like talking about"],
+const plain_wordings: List<Text> = in_each_spelling(
+  combinations(
+    ["don't", "do not"],
+    ["want to talk about", "want to think about", "feel like talking about"],
+  )
 )
 
 // After "I", these are refusals wherever they stand.
 const plain_refusals: Refusals = Phrases.of(plain_wordings)
 
-const opening_wordings: List<Text> = combinations(unwilling, discussing) + plain_wordings
+// After the others, as in "I can't think about anything else", thinking isn't being refused.
+const unwilling_to_think = ["rather not", "prefer not to", "not ready to", "let's not"]
+
+const opening_wordings: List<Text> = plain_wordings
+  + in_each_spelling(combinations(unwilling, discussing))
+  + in_each_spelling(combinations(unwilling_to_think, ["think about"]))
 
 // A clause that opens with one of these is a refusal.
 const openings: Refusals = Phrases.of(opening_wordings)
 
 fn combinations(starts: [Str], ends: [Str]) -> List<Text> {
   starts.flat_map(start => ends.map(end => "{start} {end}"))
+}
+
+fn in_each_spelling(wordings: [Text]) -> List<Text> {
+  wordings.list()
+    + wordings.map(wording => wording.replace("'", ""))
+    + wordings.map(wording => wording.replace("cannot", "can not"))
 }
 
 // These are refusals only when they're all that the line says.
@@ -112,7 +127,7 @@ const courtesies = Phrases.of(softeners + interjections)
 // After one of these, a refusal in the writer's own voice opens a clause.
 const lead_ins = set_of("and so yet then though although anyway well ok okay think guess")
 
-const own_voice = set_of("i i'd id i'm im let's please can")
+const own_voice = set_of("i i'd id i'm im let's lets please")
 
 // A refusal that has only these and padding for its subject points back at the prompt.
 const pointers =
@@ -153,9 +168,32 @@ pub fn find(line: Str) -> Refusal? {
     every char in line.char_list() { bare.is_plain(char) }
   }
 
-  split = clauses(words_of(line))
+  written = words_of(line)
+  as_written = find_among(written, line)
+  if as_written is some(:bare) { return :bare }
+
+  unstressed = without_stress(written)
+  if unstressed.size == written.size { return as_written }
+  match try find_among(unstressed, line) {
+    :bare => :telling("")
+    :telling(subject) => :telling(subject)
+  }
+}
+
+// Looks for a refusal in these words of the line, as if it had no others.
+fn find_among(heard: [Word], line: Str) -> Refusal? {
+  claim if result is some(:bare) {
+    plain = heard.map(word => word.plain)
+    bare.refuse(plain) and bare.are_empty(plain)
+  }
+
+  claim if result is some(:bare) {
+    every char in line.char_list() { bare.is_plain(char) }
+  }
+
+  split = clauses(heard)
   first = if is_short_refusal(split) { split.size } else { try split.find_where(is_refusal) }
-  named = disguised_names(line)
+  named = disguised_names(heard, line)
   if not split.any(says_more)
       and line.char_list().all(bare.is_plain)
       and (names.is_shouted(line) or not refuses_any(split, named)) {
@@ -175,9 +213,12 @@ fn subject_of(split: [List<Text>], first: Size, named: [Text], verbs: Set<Text>)
 }
 
 // Returns the names that would pass for small words in lower case, as "IT" would.
-fn disguised_names(line: Str) -> List<Text> {
+fn disguised_names(heard: [Word], line: Str) -> List<Text> {
+  // In "want to EVER talk about", the stress stands just where a name would.
+  unheard = stress.filter(plain => not heard.any(word => word.plain.starts_with(plain)))
+  shouted = unheard.map(plain => plain.upper_ascii())
   spaced = with_dashes_spaced(line)
-  names.in_line(spaced, words.split(spaced))
+  names.in_line(spaced, words.split(spaced)).filter(name => not shouted.has(name))
 }
 
 // Returns the everyday verbs, less any that this line has for a name or a noun, as in "I met Said",
@@ -231,7 +272,7 @@ fn is_statement(clause: [Text]) -> Bool {
   subject = clause[..start].last_where(word => not adverbs.has(word)) else return false
   said = without_fillers(clause)
   match subject {
-    "i" => said.first() is some("don't" | "do" | "stop" | "change" | "leave" | "skip")
+    "i" => said.first() is some("don't" | "dont" | "do" | "stop" | "change" | "leave" | "skip")
       and not said.first_items(3).any(word => ["want", "wanna", "feel"].has(word))
     "i'm" | "im" | "am" => said.is_empty() or short_refusals.has(said)
     "would" => said.is_empty()
@@ -290,6 +331,57 @@ fn without_stock_phrases(said: [Text]) -> List<Text> {
 
 fn words_of(line: Str) -> List<Word> { words.split(with_dashes_spaced(line.lower_ascii())) }
 
+// Drops the words of stress that are inside a wording, or among the fillers that lead up to one.
+fn without_stress(split: [Word]) -> List<Word> {
+  if not split.any(word => stress.has(word.plain)) { return split }
+
+  var kept = List<Word>(), done: Size = 0
+  for (first, last) in wording_spans(split) {
+    var start = first
+    while start > done and leads_up(split[start - 1].plain) { start -= 1 }
+
+    // A mark before a dropped word passes to the next, unless it's the one in "don't ever, ever".
+    var is_joined = true
+    for at in done..last + 1 {
+      word = split[at]
+      is_dropped = at >= start and stress.has(word.plain)
+      is_repeat = is_dropped and at > first and word.plain == split[at - 1].plain
+      is_joined = is_joined and (word.is_joined or is_repeat)
+      if not is_dropped {
+        kept.push(Word { ..word, is_joined })
+        is_joined = true
+      }
+    }
+
+    done = last + 1
+  }
+
+  kept + split[done..].list()
+}
+
+fn leads_up(plain: Str) -> Bool { fillers.has(plain) or stress.has(plain) }
+
+// Returns the positions of each wording's first and last words, whatever stress is between them.
+fn wording_spans(split: [Word]) -> List<(Size, Size)> {
+  var positions = List<Size>()
+  for at, word in split {
+    if not stress.has(word.plain) and not emphasis.has(word.plain) { positions.push(at) }
+  }
+
+  said = positions.map(at => split[at].plain)
+  var spans = List<(Size, Size)>(), next: Size = 0
+  while next < said.size {
+    if openings.size_at_start(said[next..]) is some(size) {
+      spans.push((positions[next], positions[next + size - 1]))
+      next += size
+    } else {
+      next += 1
+    }
+  }
+
+  spans
+}
+
 // Splits a line at its punctuation, and where a new thought starts, as at "but", "and I" or a plain
 // refusal.
 fn clauses(split: [Word]) -> List<List<Text>> {
@@ -317,8 +409,13 @@ fn starts_thought(split: [Word], at: Size) -> Bool {
     or (interjections.has(previous.plain) and not previous.is_joined)
     or (word == "i" and starts_with_any(split[at..], plain_refusals))
     or (lead_ins.has(previous.plain)
-      and own_voice.has(word)
+      and is_own_voice(split[at..])
       and starts_with_any(split[at..], openings))
+}
+
+// "Can we not" is the writer's, but the "can not" in "she tries and can not" is someone else's.
+fn is_own_voice(rest: [Word]) -> Bool {
+  own_voice.has(rest[0].plain) or rest.first_items(2).map(word => word.plain) == ["can", "we"]
 }
 
 // A hyphen that's typed for a dash would join a refusal to the word beside it.

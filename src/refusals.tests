@@ -231,7 +231,7 @@ fn spellings(wording: Str) -> List<Text> {
 }
 
 fn each_stress() -> Str {
-  each("still", "even", "ever", "definitely", "EVER", "ever, ever", "definitely really still")
+  each("still", "even", "ever", "definitely", "EVER", "ever, ever", "definitely still")
 }
 
 // Returns the wording with `stress` before each of its words in turn.
@@ -260,7 +260,7 @@ test "every listed wording is heard in every spelling, and means the same in eac
 
 test "a stressed wording is heard and kept, and declines just what its line names" {
   set_time_limit(120s)
-  stress = each_stress()
+  stress = each(each_stress(), "definitely really still")
   (object, named) = each(("my father", "my father"), ("it", ""))
   lines = listed_openings()
     .flat_map(wording => spellings(wording))
