@@ -477,6 +477,126 @@ test "a word that stresses a refusal keeps it in the entry" with scenarios {
   })
 }
 
+test "a pass declines a thing that stood beside the quote" with scenarios {
+  with_tool(() => {
+    printed = after_opening([
+      "After the funeral we ate cold egg sandwiches.",
+      "I don't want to talk about it.",
+      "I keep thinking of the funeral.",
+      "A gull sat on the chimney.",
+      "/stop",
+    ])
+    expect printed == """
+      Start from “cold egg sandwiches”, and let your eye wander. Where does it land?
+
+      Of course. I won't come back to that.
+
+      Name a place you passed today. What was going on there?
+
+      What have your hands held since you woke?
+
+      Who comes to mind with “the chimney”, and what are they doing?
+
+      ╭ After the funeral we ate cold egg sandwiches.
+      │ ╭ I keep thinking of the funeral.
+      │ │ ╭ A gull sat on the chimney.
+
+      ────────────────────────────────────────
+      What changed
+        It's too soon to tell.
+      Where the circle remains open
+        This entry is unfinished, with 3 lines still to come back to.
+
+      """
+  })
+}
+
+test "a pass declines people with no capital, but not an everyday verb or today" with scenarios {
+  with_tool(() => {
+    printed = after_opening([
+      "sarah and my dentist brought a cold mushroom risotto today.",
+      "/pass",
+      "sarah rang.",
+      "I saw my dentist.",
+      "I brought in a potted fern today.",
+      "/stop",
+    ])
+    expect printed == """
+      Start from “a cold mushroom risotto”, and let your eye wander. Where does it land?
+
+      Of course. I won't come back to that.
+
+      Name a place you passed today. What was going on there?
+
+      What have your hands held since you woke?
+
+      What's the sky doing?
+
+      What will have become of “a potted fern” in twenty years?
+
+      ╭ sarah and my dentist brought a cold mushroom risotto today.
+      │ ╭ sarah rang.
+      │ │ ╭ I saw my dentist.
+      │ │ │ ╭ I brought in a potted fern today.
+
+      ────────────────────────────────────────
+      What changed
+        It's too soon to tell.
+      Where the circle remains open
+        This entry is unfinished, with 4 lines still to come back to.
+
+      """
+  })
+}
+
+test "a pass on the way back declines what both quoted lines name" with scenarios {
+  with_tool(() => {
+    printed = after_opening([
+      "I found a blue teapot.",
+      "After the funeral we ate cold egg sandwiches.",
+      "The divorce came up over a warm mushroom risotto.",
+      "/turn",
+      "The debt hid behind a purple velvet curtain.",
+      "/pass",
+      "I keep thinking of the funeral.",
+      "There is the debt.",
+    ])
+    expect printed == """
+      What could you hear, or smell, around “a blue teapot”?
+
+      Follow “cold egg sandwiches” to another year. Where are you standing?
+
+      Where have you met something like “a warm mushroom risotto” before?
+
+      Here the circle turns.
+
+      Look once more at “a warm mushroom risotto”. What do you notice only now?
+
+      You wrote “cold egg sandwiches” before you'd thought of “a purple velvet curtain”. What would you add now?
+
+      Of course. I won't come back to that.
+
+      Walk on a little with “a warm mushroom risotto”. What comes into view?
+
+      You're back at “a blue teapot”, by way of “a warm mushroom risotto”. What's the sentence that closes the day?
+
+      ╭ I found a blue teapot.
+      │ ╭ After the funeral we ate cold egg sandwiches.
+      │ │ ╭ The divorce came up over a warm mushroom risotto.
+      │ │ ╰ The debt hid behind a purple velvet curtain.
+      │ ╰ I keep thinking of the funeral.
+      ╰ There is the debt.
+
+      ────────────────────────────────────────
+      What changed
+        You wrote 3 lines on the way back, and only you can say.
+      Where the circle remains open
+        At “a warm mushroom risotto”, which you didn't name again. Another circle could start there.
+
+      """
+  })
+}
+
 // The model's writer has these lines. Each names one subject, which can be spotted in a prompt by
 // any of its telltale words.
 table Line | text: Str                          | telltales: Str {
