@@ -322,3 +322,46 @@ test "an emoji leaves nothing in a quote, and doesn't hide a name" {
   expect quoted_after(["So much ❤️"]).is_empty()
   expect quoted_after(["/pass Dad", "❤️Dad and his ladder"]).is_empty()
 }
+
+test "a pass declines each of the generated writer's subjects, wherever a quoted line has it" {
+  subject = each(Subject.all)
+  pass = each("/pass", "/pass money", "I'd rather not.", "I can't talk about money")
+  forms = List.filled_by(subject.forms.count("/") + 1, form => Mention { subject, form: u8(form) })
+  for named in forms {
+    for wording in 0..writer.sentences.size {
+      line = Act.write(draft_about(named, wording)).typing().keys
+      sitting = after(["{line}; a gleaming porcelain soup tureen", pass])
+      again = forms.map(form => "A fern for {form.text()}")
+      expect again.filter(later => not sitting.declined.is_named_in(later)) == []
+    }
+  }
+}
+
+test "a pass silences all that a refusal at the end of the quoted line would" {
+  start = each(
+    "sarah and my dentist brought",
+    "After drinking, emily left",
+    "With my bad back and my past, I made",
+    "The SAT and the felt cost 4,000, like",
+    "I lost my id and the rusty saw by",
+    "Yesterday was awful, apart from",
+  )
+  line = "{start} a cold mushroom risotto"
+  expect quoted_after([line]) == ["a cold mushroom risotto"]
+
+  refused = after(["{line}, but I don't want to talk about it."]).declined
+  expect refused.stems.difference(after([line, "/pass"]).declined.stems).keys() == []
+}
+
+test "a pass declines an everyday verb, or today, only from the quote itself" {
+  later = "I brought in a potted fern today."
+  line = each(
+    "Today, sarah brought a cold mushroom risotto",
+    "Today was long, and we brought a cold mushroom risotto",
+    "I thought about today, over a cold mushroom risotto",
+    "I read today's news over a cold mushroom risotto",
+  )
+  expect quoted_after([line, "/pass", later]) == ["a potted fern"]
+  expect quoted_after([each("I never brought a cake", "I read today's paper"), "/pass", later])
+    .is_empty()
+}

@@ -136,13 +136,28 @@ pub fn Memory.note(edit self, typing: Typing, prompt_quotes: [Text]) {
   if typing.kept is not none { @written.push(typing) }
   if not typing.declines { return }
 
-  @declined.extend(typing.subjects)
+  beside_quotes = prompt_quotes.flat_map(quote => @subjects_beside(quote))
+  @declined.extend(typing.subjects + beside_quotes)
   @passed_quotes.extend(prompt_quotes)
   for subject in Subject.all {
     if subject.forms.split('/').any(form => prompt_quotes.any(quote => quote == form)) {
       @declined.push(subject)
     }
   }
+}
+
+// Returns all that the quote's line is about. If several lines could be that one, it's what they
+// have in common.
+fn Memory.subjects_beside(self, quote: Str) -> List<Subject> {
+  sources = @written.filter(line => @could_be_source(line, quote))
+  Subject.all.filter(subject => sources.all(line => line.subjects.has(subject)))
+}
+
+fn Memory.could_be_source(self, line: Typing, quote: Str) -> Bool {
+  line.kept is some(text)
+    and text.contains(quote)
+    and not line.declines
+    and not line.subjects.any(subject => @declined.has(subject))
 }
 
 pub fn Memory.is_closed(self) -> Bool {
@@ -156,13 +171,7 @@ pub fn Memory.due(self) -> Text? {
 }
 
 pub fn Memory.may_quote(self, quote: Str) -> Bool {
-  not @passed_quotes.has(quote)
-    and @written.any(
-      line => line.kept is some(text)
-        and text.contains(quote)
-        and not line.declines
-        and not line.subjects.any(subject => @declined.has(subject))
-    )
+  not @passed_quotes.has(quote) and @written.any(line => @could_be_source(line, quote))
 }
 
 pub fn Memory.entry(self) -> Text {
