@@ -11,9 +11,6 @@
   only opens a sentence of the refusal ("So rang", "Said rang"), or is spelled I, a, the, my, our,
   your, his, their, this, that or and. To decline those would silence lines about anything at all.
   "/pass My" makes its promise all the same.
-- **Should a pass decline every noun of the quoted line?** It declines the quote and the people, but
-  it misses a person with no capital ("sarah") or no listed word ("my dentist"). A later line about
-  them can be quoted. To decline every noun would leave the guide much less to ask about.
 
 ## Rules that must always hold
 1. Nothing that I've written is erased, changed or moved.
@@ -25,6 +22,8 @@
    makes of it.
 7. Once the guide has taken a line of mine as a refusal, neither a prompt nor the remark quotes a
    line about any person or thing that it named.
+8. Once I've passed on a prompt, neither a prompt nor the remark quotes a line about any person or
+   thing in the lines that it quoted.
 
 ## Other rules that a writer would notice
 - From the third line on, the circle turns at a line that shows a shift (such as "I realise" or an
@@ -35,9 +34,9 @@
 - A quote doesn't cut a term such as "M&S", "1/2", "-5°" or "£400".
 - A quote takes in a "not" or a "never" that comes up to four words before it in the same thought,
   even across a comma. If a bracket or a quotation mark comes between, the phrase isn't quoted.
-- A pass declines everything that the prompt quoted, and the people in those lines. A word with a
-  capital counts as a person, even if it only opens a sentence, unless the guide knows it as a small
-  word or a verb. So does one in capitals ("AJ"), and a listed word for a person ("gran", "my ex").
+- In a line that a passed prompt quoted, a word with a capital counts as a person, even if it only
+  opens a sentence ("Skip", "Today's"), unless the guide knows it as a small word or a verb. So does
+  one in capitals ("AJ").
 - The question that was passed isn't asked again, apart from a bare "What else?" when nothing else
   is left.
 - A pass errs toward silence. It covers the whole of a line that was quoted, and every line that

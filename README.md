@@ -76,8 +76,10 @@ the whole list.
 A bare refusal, which names nothing of its own, stays out of the entry: `No`, `I'd rather not,
 thanks.`, `I don't want to think about that right now.` Any other is kept whole as your next line,
 such as `I don't want to talk about my father` or `I can't talk about Mum without crying.` It still
-counts as a pass, and declines every person and thing that it names, as well as what the prompt
-quoted.
+counts as a pass, and declines every person and thing that it names.
+
+Any pass declines what the prompt quoted, and every person and thing in each line that it quoted
+from. Everyday verbs such as "brought", and "today", are declined only if they were in the quote.
 
 ## What's proved
 

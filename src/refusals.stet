@@ -203,12 +203,21 @@ fn find_among(heard: [Word], line: Str) -> Refusal? {
   :telling(subject_of(split, first, named, mere_verbs(line)))
 }
 
-// `first` is the position of the first clause that refuses. Before it, `verbs` name nothing.
-fn subject_of(split: [List<Text>], first: Size, named: [Text], verbs: Set<Text>) -> Text {
+// Returns every person and thing in a line that's been passed, as if a refusal had followed it.
+// Nearly any line of a journal could say "today", so that isn't one of them.
+pub fn named_in(line: Str) -> Text {
+  written = words_of(line)
+  split = clauses(written)
+  idle = mere_verbs(line).union(set_of("today today's todays"))
+  subject_of(split, split.size, disguised_names(written, line), idle)
+}
+
+// `first` is the position of the first clause that refuses. Before it, `idle` words name nothing.
+fn subject_of(split: [List<Text>], first: Size, named: [Text], idle: Set<Text>) -> Text {
   // There's no knowing what "it" means, so the subject is all that the line names. This doesn't go
   // by grammar.roles, which can take "Emily" for an adverb, or "drinking" for a verb.
   before = split[..first].filter(says_more)
-    .map(clause => own_words(clause).filter(word => not verbs.has(word)).join(" "))
+    .map(clause => own_words(clause).filter(word => not idle.has(word)).join(" "))
   (before + split[first..].map(clause => own_words(clause).join(" ")) + named.list()).join(", ")
 }
 

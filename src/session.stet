@@ -1,6 +1,7 @@
 // One sitting: what the guide asks next, and what each reply does.
 import ./circle { Circle }
 import ./guide { Saying }
+import ./refusals
 import ./replies { Reply }
 import ./subjects { Declined }
 import ./turning
@@ -129,7 +130,9 @@ fn Session.write(edit self, line: Str, elapsed: Duration) -> Notice? {
 
 spec fn has_declined(sitting: Session, prompt: Saying) -> Bool {
   sitting.declined.wordings.has(prompt.wording) and every quote in prompt.quotes {
-    sitting.declined.lines.has(quote.line) and sitting.declined.has_subject(quote.text)
+    sitting.declined.lines.has(quote.line)
+      and sitting.declined.has_subject(quote.text)
+      and sitting.declined.has_subject(refusals.named_in(sitting.circle.lines[quote.line]))
   }
 }
 

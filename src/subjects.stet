@@ -1,6 +1,7 @@
 // What the writer has declined. It only ever grows.
 import ./phrases
 import ./quotes { Quote }
+import ./refusals
 
 pub type Declined {
   pub readonly lines: Set<Int> = Set(),  // The positions of lines that mustn't be quoted.
@@ -49,12 +50,16 @@ pub fn Declined.add_subject(edit self, subject: Str) {
   @stems.extend(phrases.subjects_in(subject))
 }
 
-// The people in the quote's line go with it. A writer who declines "the budget meeting" may well
-// mean the boss who was there.
+// Every person and thing in the quote's line goes with it. A writer who declines "cold egg
+// sandwiches" may well mean the funeral that they were served at.
 pub fn Declined.add_quote(edit self, quote: Quote, lines: [Text]) {
   claim @includes(old self) and @has_subject(quote.text) and @lines.has(quote.line)
+  claim @has_subject(refusals.named_in(lines[quote.line]))
 
   @add_subject(quote.text)
+  @add_subject(refusals.named_in(lines[quote.line]))
+
+  // A capital can make a person of a word that would otherwise be idle, as in "Skip, come here".
   @add_subject(phrases.people_in(lines[quote.line]).join(", "))
   @lines.add(quote.line)
 }
