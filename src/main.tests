@@ -597,6 +597,49 @@ test "a pass on the way back declines what both quoted lines name" with scenario
   })
 }
 
+test "a line that may be about a place or a book is kept, and is still a pass" with scenarios {
+  with_tool(() => {
+    printed = after_opening([
+      "I found a blue teapot.",
+      "I can't go there anymore.",
+      "I'd rather not go into it.",
+      "Don't go there.",
+      "I can't get into it.",
+      "/stop",
+    ])
+    expect printed == """
+      What could you hear, or smell, around “a blue teapot”?
+
+      Of course. I won't come back to that.
+
+      Name a place you passed today. What was going on there?
+
+      Of course. I won't come back to that.
+
+      What have your hands held since you woke?
+
+      Of course. I won't come back to that.
+
+      What's the sky doing?
+
+      Of course. I won't come back to that.
+
+      What's one sound that you heard today?
+
+      ╭ I found a blue teapot.
+      │ ╭ I can't go there anymore.
+      │ │ ╭ I can't get into it.
+
+      ────────────────────────────────────────
+      What changed
+        It's too soon to tell.
+      Where the circle remains open
+        This entry is unfinished, with 3 lines still to come back to.
+
+      """
+  })
+}
+
 // The model's writer has these lines. Each names one subject, which can be spotted in a prompt by
 // any of its telltale words.
 table Line | text: Str                          | telltales: Str {
