@@ -300,3 +300,23 @@ test "a word of stress that follows the wording is as any other word" {
   expect find("I can't talk about it ever. Please don't ask about it.") == :bare
   expect is_kept_declining("I don't even want to talk about Even", "Even")
 }
+
+fn each_going() -> Str { each("go there", "go into it", "get into that") }
+
+test "where the writer can't or won't go is never bare, and names nothing by itself" {
+  lead = each("I", "i just", "But I really", "Well I", "No. Sorry, I", "Don't ask about it, and I")
+  going = each_going()
+  for unable in ["can't", "cant", "can’t really", "cannot", "can not", "won't", "wont", "CAN'T"] {
+    for tail in ["", " anymore.", " today", " again, thank you.", ". Skip it."] {
+      expect is_kept_declining("{lead} {unable} {going}{tail}", "")
+    }
+  }
+}
+
+test "the same going is bare after any other wording, and so is other talk after those" {
+  line = each(
+    "{each("I'd rather not", "Don't", "Let's not", "I don't want to", "Can't")} {each_going()}.",
+    "I {each("can't", "cannot", "won't")} {each("talk about her", "discuss it", "answer that")}.",
+  )
+  expect find(line) == :bare
+}
