@@ -1,9 +1,6 @@
 # Notes
 
 ## Open questions about the spec
-- **Is "I can't talk about her" a bare refusal?** Here it is, like "it" or "them", since the pronoun
-  names nobody of its own. So is "I can't go there anymore", though it may mean a place. Both stay
-  out of the entry. "I can't talk about her without crying" is kept.
 - **Should a refusal that turns the circle still get its promise?** It's honored, but the guide
   says only why the circle turns, as in "Something shifted there", and not "I won't come back to
   that".
@@ -56,6 +53,7 @@
   refusal bare. A mark inside a wording breaks it, apart from the one in "don't ever, ever".
 - A statement of what I do or am is never bare. "I don't go there anymore" is kept, and still counts
   as a pass. "I change the subject" and "I'm not that" are just lines.
+- "I just can't go there" is kept like "I can't go there". With no "I", "Can't go there" is bare.
 - A refusal that's kept declines any word of its line that might be a person or a thing, even
   "drinking" or "left". It doesn't decline its own wording, or an everyday verb before it ("came")
   unless that has a name's capitals or follows an article ("the SAT", "the felt").

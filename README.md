@@ -78,6 +78,10 @@ thanks.`, `I don't want to think about that right now.` Any other is kept whole 
 such as `I don't want to talk about my father` or `I can't talk about Mum without crying.` It still
 counts as a pass, and declines every person and thing that it names.
 
+A pronoun names nothing, so `I can't talk about her` is bare. But "I can't", "I cannot" or "I
+won't", followed by "go there", "go into" or "get into", never is, since you may mean a place or a
+book. `I'd rather not go into it.` and `Don't go there.` are bare.
+
 Any pass declines what the prompt quoted, and every person and thing in each line that it quoted
 from. Everyday verbs such as "brought", and "today", are declined only if they were in the quote.
 

@@ -78,6 +78,12 @@ fn in_each_spelling(wordings: [Text]) -> List<Text> {
     + wordings.map(wording => wording.replace("cannot", "can not"))
 }
 
+const literal_wordings: List<Text> =
+  in_each_spelling(combinations(["can't", "cannot", "won't"], ["go there", "go into", "get into"]))
+
+// After "I", these may be about a real place or a book, and the words can't settle which.
+const literal_refusals = Phrases.of(literal_wordings)
+
 // These are refusals only when they're all that the line says.
 const short_wordings: List<Text> = [
   "pass",
@@ -197,7 +203,7 @@ fn find_among(heard: [Word], line: Str) -> Refusal? {
   if not split.any(says_more)
       and line.char_list().all(bare.is_plain)
       and (names.is_shouted(line) or not refuses_any(split, named)) {
-    return :bare
+    return if split.any(may_be_literal) { :telling("") } else { :bare }
   }
 
   :telling(subject_of(split, first, named, mere_verbs(line)))
@@ -287,6 +293,10 @@ fn is_statement(clause: [Text]) -> Bool {
     "would" => said.is_empty()
     else => false
   }
+}
+
+fn may_be_literal(clause: [Text]) -> Bool {
+  clause.has("i") and literal_refusals.size_at_start(without_fillers(clause)) is not none
 }
 
 // Tests for a clause that adds something to its line's refusal. Any word that isn't known to be

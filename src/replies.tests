@@ -30,10 +30,13 @@ fn each_refusal() -> Text {
   "{unwilling} {each("talk about", "go into", "mention")}"
 }
 
-test "a refusal that names nothing is only a pass" {
+test "a refusal that names nothing is only a pass, unless it may be about a place" {
   before = each("", "No. ", "Well, ", "Right now, ")
   after = each(".", " right now", " any more", " today, thank you.", ", okay?", ". Skip it.")
-  expect read("{before}{each_refusal()} {each("it", "any of that", "them")}{after}") == :pass("")
+  refusal = each_refusal()
+  line = "{before}{refusal} {each("it", "any of that", "them")}{after}"
+  expected: Reply = if refusal == "I can’t go into" { :line_and_pass(line, "") } else { :pass("") }
+  expect read(line) == expected
 }
 
 // Some of these have no noun, and some have only words that a bare refusal could have too.
