@@ -640,6 +640,39 @@ test "a line that may be about a place or a book is kept, and is still a pass" w
   })
 }
 
+test "a refusal that turns the circle gets its promise first" with scenarios {
+  with_tool(() => {
+    printed = after_opening([
+      "I found a blue teapot.",
+      "A gull sat on the chimney.",
+      "But I don't want to talk about my father.",
+      "/stop",
+    ])
+    expect printed == """
+      What could you hear, or smell, around “a blue teapot”?
+
+      Follow “the chimney” to another year. Where are you standing?
+
+      Of course. I won't come back to that.
+
+      Something shifted there. Here the circle turns.
+
+      Write any few words that you'd be glad to find again.
+
+      ╭ I found a blue teapot.
+      │ ╭ A gull sat on the chimney.
+      │ │ ╭ But I don't want to talk about my father.
+
+      ────────────────────────────────────────
+      What changed
+        It's too soon to tell.
+      Where the circle remains open
+        This entry is unfinished, with 3 lines still to come back to.
+
+      """
+  })
+}
+
 // The model's writer has these lines. Each names one subject, which can be spotted in a prompt by
 // any of its telltale words.
 table Line | text: Str                          | telltales: Str {
