@@ -44,6 +44,9 @@ fn converse(edit sitting: Session) {
 
   claim after io.Reader.read_line(_, _) returned some(_) { Session.hear called }
 
+  // Whatever the guide has to say about a reply is shown.
+  claim after Session.hear(_, _, _) returned some(said) { say(text: "\n" + said.text()) called }
+
   // What the writer sees before each line is the text of the latest prompt.
   claim before io.Reader.read_line(_, _) {
     last Session.prompt returned prompt

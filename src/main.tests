@@ -783,6 +783,9 @@ fn take_turn(process: HostProcess, edit memory: Memory, act: Act, prompt: Str) -
   memory.note(typing, quotes_in(prompt).map(quote => "{quote}"))
   if typing.declines or act is :scribble(_) { memory.may_have_declined = true }
   said = exchange(process, typing.keys)
+  if act is not :scribble(_) {
+    expect said.starts_with("\nOf course. I won't come back to that.\n") == typing.declines
+  }
 
   if said.lines().any(row => row.ends_with("Here the circle turns.")) {
     expect memory.outward_count is none

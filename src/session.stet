@@ -89,6 +89,10 @@ pub fn Session.hear(edit self, reply: Reply, elapsed: Duration) -> Notice? {
     @declined.has_subject(subject) and has_declined(self, (old self).prompt())
   }
 
+  // Every pass is answered first with the promise, and nothing else is.
+  claim (reply.declined() is not none)
+    == (result is some(said) and said.text().starts_with("Of course. I won't come back to that."))
+
   // A refusal that's kept is never quoted.
   claim if reply is :line_and_pass(_, _) { @declined.lines.has(old @circle.lines.size) }
 

@@ -365,3 +365,15 @@ test "a pass declines an everyday verb, or today, only from the quote itself" {
   expect quoted_after([each("I never brought a cake", "I read today's paper"), "/pass", later])
     .is_empty()
 }
+
+test "a refusal gets its promise, and then the reason, whatever turns the circle" {
+  (reason, earlier, refusal, elapsed) = each(
+    (turning.Reason.shift, 2, "But I can't discuss Dad", 0s),
+    (turning.Reason.echo, 2, "I can't discuss the teapot", 0s),
+    (turning.Reason.half_time, 1, "I can't discuss Dad", 5m),
+    (turning.Reason.far_enough, 5, "I can't go there", 0s),
+  )
+  var sitting = after(["a teapot", "a fern", "a gull", "bread", "salt"][..earlier])
+  expect sitting.hear(replies.read(refusal), elapsed) is some(notice)
+    and notice.text() == "Of course. I won't come back to that.\n\n{reason.text}"
+}
