@@ -1,9 +1,6 @@
 # Notes
 
 ## Open questions about the spec
-- **Should a refusal that turns the circle still get its promise?** It's honored, but the guide
-  says only why the circle turns, as in "Something shifted there", and not "I won't come back to
-  that".
 - **How far should rule 7 go for a name that can't be told from a small word?** It's missed if it
   only opens a sentence of the refusal ("So rang", "Said rang"), or is spelled I, a, the, my, our,
   your, his, their, this, that or and. To decline those would silence lines about anything at all.
@@ -21,12 +18,14 @@
    line about any person or thing that it named.
 8. Once I've passed on a prompt, neither a prompt nor the remark quotes a line about any person or
    thing in the lines that it quoted.
+9. Whenever the guide takes my reply as a pass, it tells me so.
 
 ## Other rules that a writer would notice
 - From the third line on, the circle turns at a line that shows a shift (such as "I realise" or an
   opening "But"), or that repeats a word of the first image. It also turns at the sixth line, and at
   any line after the first once five minutes have passed. The clock never ends a sitting.
 - The turning point is the last outward line, and has a partner like the rest.
+- A refusal that turns the circle gets its promise first, then a blank line, and then the reason.
 - The same lines get the same questions. The first line decides among the wordings.
 - A quote doesn't cut a term such as "M&S", "1/2", "-5°" or "£400".
 - A quote takes in a "not" or a "never" that comes up to four words before it in the same thought,

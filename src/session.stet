@@ -18,8 +18,11 @@ pub type Notice =
   | already_back
   | declined
   | turning(turning.Reason)
+  | declined_and_turning(turning.Reason)
 
-pub fn Notice.text(self) -> Str {
+const promise = "Of course. I won't come back to that."
+
+pub fn Notice.text(self) -> Text {
   match self {
     :help => """
       Answer each question in one line.
@@ -33,8 +36,9 @@ pub fn Notice.text(self) -> Str {
     :unreadable => "That line wasn't readable as UTF-8. Please type it again."
     :too_soon => "Write one sentence first, so that there's something to come back to."
     :already_back => "You're already on the way back."
-    :declined => "Of course. I won't come back to that."
+    :declined => promise
     :turning(reason) => reason.text
+    :declined_and_turning(reason) => "{promise}\n\n{reason.text}"
   }
 }
 
@@ -108,7 +112,11 @@ pub fn Session.hear(edit self, reply: Reply, elapsed: Duration) -> Notice? {
       @decline(subject)
       notice = @write(line, elapsed)
       @declined.add_line(@circle.lines.size - 1)
-      return notice else :declined
+      return if notice is some(:turning(reason)) {
+        :declined_and_turning(reason)
+      } else {
+        :declined
+      }
     }
     :turn => return @turn()
     :stop => @is_stopped = true
