@@ -1,7 +1,6 @@
 // One sitting: what the guide asks next, and what each reply does.
 import ./circle { Circle }
 import ./guide { Saying }
-import ./refusals
 import ./replies { Reply }
 import ./subjects { Declined }
 import ./turning
@@ -93,6 +92,13 @@ pub fn Session.hear(edit self, reply: Reply, elapsed: Duration) -> Notice? {
     @declined.has_subject(subject) and has_declined(self, (old self).prompt())
   }
 
+  // It also declines all that's named in the lines that those quotes are from.
+  claim if reply.declined() is not none {
+    every quote in (old self).prompt().quotes {
+      @declined.has_all_in((old @circle.lines)[quote.line])
+    }
+  }
+
   // Every pass is answered first with the promise, and nothing else is.
   claim (reply.declined() is not none)
     == (result is some(said) and said.text().starts_with("Of course. I won't come back to that."))
@@ -142,21 +148,27 @@ fn Session.write(edit self, line: Str, elapsed: Duration) -> Notice? {
 
 spec fn has_declined(sitting: Session, prompt: Saying) -> Bool {
   sitting.declined.wordings.has(prompt.wording) and every quote in prompt.quotes {
-    sitting.declined.lines.has(quote.line)
-      and sitting.declined.has_subject(quote.text)
-      and sitting.declined.has_subject(refusals.named_in(sitting.circle.lines[quote.line]))
+    sitting.declined.lines.has(quote.line) and sitting.declined.has_subject(quote.text)
   }
 }
 
 // If the prompt had two quotes, there's no telling which one was meant, so both are declined.
 fn Session.decline(edit self, subject: Str) {
   claim @declined.has_subject(subject) and has_declined(self, (old self).prompt())
+  claim every quote in (old self).prompt().quotes {
+    @declined.has_all_in(@circle.lines[quote.line])
+  }
+
   claim @declined.includes(old @declined)
 
   prompt = @prompt()
   @declined.add_wording(prompt.wording)
   @declined.add_subject(subject)
-  for quote in prompt.quotes { @declined.add_quote(quote, @circle.lines) }
+  for at, quote in prompt.quotes {
+    invariant every done in prompt.quotes[..at] { @declined.has_all_in(@circle.lines[done.line]) }
+
+    @declined.add_quote(quote, @circle.lines)
+  }
 }
 
 fn Session.turn(edit self) -> Notice {

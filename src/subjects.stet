@@ -44,6 +44,8 @@ pub spec fn Declined.has_subject(self, subject: Str) -> Bool {
   every stem in phrases.subjects_in(subject) { @stems.has(stem) }
 }
 
+pub spec fn Declined.has_all_in(self, line: Str) -> Bool { @has_subject(refusals.named_in(line)) }
+
 pub fn Declined.add_subject(edit self, subject: Str) {
   claim @includes(old self) and @has_subject(subject)
 
@@ -54,7 +56,7 @@ pub fn Declined.add_subject(edit self, subject: Str) {
 // sandwiches" may well mean the funeral that they were served at.
 pub fn Declined.add_quote(edit self, quote: Quote, lines: [Text]) {
   claim @includes(old self) and @has_subject(quote.text) and @lines.has(quote.line)
-  claim @has_subject(refusals.named_in(lines[quote.line]))
+  claim @has_all_in(lines[quote.line])
 
   @add_subject(quote.text)
   @add_subject(refusals.named_in(lines[quote.line]))
