@@ -28,3 +28,7 @@ assert entry_for([lines[0], "/turn", "I don't want to talk about it. " * 10_000,
 
 lines = ["I don't want to talk about " + "IT, An, the U.S. and " * 10_000 + "the WHO", "A." * 100_000]
 assert entry_for([lines[0], "/turn", lines[1]]) == lines
+
+lines = [" ".join(f"sarah{i} and my dentist brought a fern{i} today." for i in range(10_000)),
+         " ".join(["still"] * 50_000 + ["I don't ever, ever want to talk about it."] * 10_000)]
+assert entry_for([lines[0], "/pass", "/turn", lines[1]]) == lines
