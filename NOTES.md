@@ -1,10 +1,9 @@
 # Notes
 
 ## Open questions about the spec
-- **How far should rule 7 go for a name that can't be told from a small word?** It's missed if it
-  only opens a sentence of the refusal ("So rang", "Said rang"), or is spelled I, a, the, my, our,
-  your, his, their, this, that or and. To decline those would silence lines about anything at all.
-  "/pass My" makes its promise all the same.
+- **Should a pass spare the other days, as it does "today"?** Here it doesn't. If the quoted line
+  opens "Yesterday was awful" or "Yesterday, I", then yesterday is declined, as it would be by a
+  kept refusal. "I saw Mum yesterday" only says when, and leaves the day alone.
 
 ## Rules that must always hold
 1. Nothing that I've written is erased, changed or moved.

@@ -95,7 +95,7 @@ from. Everyday verbs such as "brought", and "today", are declined only if they w
 - A line only counts as a bare refusal if it has a word that refuses, such as "no" or "can't", all
   its words are among the hundred or so in src/bare.stet, and it has nothing else but spaces
   and punctuation. Splitting it into words is only tested. So is keeping a line that says something
-  in just those words, such as "I don't go there anymore" or "I don't want to talk about IT".
+  in just those words, such as "I can't go there anymore" or "I don't want to talk about IT".
 
 **A sitting ends** only at `/stop` (or `/quit`), at the line that closes the circle, or when the
 input ends or can't be read, as after Ctrl-C. The clock never ends it.
@@ -112,8 +112,11 @@ input ends or can't be read, as after Ctrl-C. The clock never ends it.
 - Each quote is an exact piece of one of your lines, and stands unchanged between quotation marks
   in the prompt that's shown, or in the remark on the page. Their own words have no “ or ”.
 - After you pass, no quote is chosen from a line that the passed prompt quoted, or from a line in
-  which the guide finds a stem of those quotes or of the subject that was found in your reply. A
-  refusal that's kept as a line is never quoted either. Nothing that's declined is ever taken back.
+  which the guide finds a stem of those quotes, or of the people and things that were found in their
+  lines or in your reply. A refusal that's kept as a line is never quoted either. Nothing that's
+  declined is ever taken back.
+- Each reply that's taken as a pass gets an answer that opens "Of course. I won't come back to
+  that.", even if it turns or closes the circle. No other reply gets that answer.
 - A question isn't asked if you've passed it, or if the guide finds a declined stem in its own
   words, apart from three last resorts such as "What else is there?".
 
@@ -122,10 +125,10 @@ runs that don't crash.
 
 ## What's only tested
 
-- Recognizing a refusal, and finding the people and things that it or a later line names. That
-  includes stems, and names that are spelled like small words.
+- Recognizing a refusal, and finding the people and things that it, a quoted line or a later line
+  names. That includes stems, and names that are spelled like small words.
 - Choosing phrases, so that a quote keeps its "not" and doesn't start in the middle of "M&S".
-- Spotting a turning point in your words.
+- Spotting a turning point in your words, and saying why the circle turns.
 - What the remark says outside its quotes, and that this leaves declined lines alone.
 - That Ctrl-C leads to the page, that prompts stay on the terminal, and that no typing crashes the
   guide.
@@ -137,4 +140,5 @@ and random text, and they pause and end in every way.
 The guide knows a subject by its words, their forms and a few synonyms, such as "Dad" for "father".
 It can't tell that "the old man" is the same person. It knows "the US", "IT" and "my friend An" for
 names by their capitals or their article, so it misses one that has no such sign, as in "So rang,
-but I don't want to talk about her". `/pass So` declines her.
+but I don't want to talk about her". `/pass So` declines her. A name that's spelled I, a, the, my,
+our, your, his, their, this, that or and is always missed, though `/pass My` still gets its promise.
