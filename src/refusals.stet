@@ -332,8 +332,6 @@ fn without_stock_phrases(said: [Text]) -> List<Text> {
 
   var own = List<Text>(), at: Size = 0
   while at < said.size {
-    invariant at <= said.size
-
     // Only empty words have been skipped.
     invariant if bare.are_empty(own) { bare.are_empty(said[..at]) }
 
