@@ -140,5 +140,6 @@ and random text, and they pause and end in every way.
 The guide knows a subject by its words, their forms and a few synonyms, such as "Dad" for "father".
 It can't tell that "the old man" is the same person. It knows "the US", "IT" and "my friend An" for
 names by their capitals or their article, so it misses one that has no such sign, as in "So rang,
-but I don't want to talk about her". `/pass So` declines her. A name that's spelled I, a, the, my,
-our, your, his, their, this, that or and is always missed, though `/pass My` still gets its promise.
+but I don't want to talk about her". `/pass So` declines her. A name that's spelled "I", "a",
+"the", "my", "our", "your", "his", "their", "this", "that" or "and" is always missed, though
+`/pass My` still gets its promise.
