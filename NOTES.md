@@ -1,23 +1,29 @@
 # Notes
 
 ## Open questions about the spec
-- **Should a pass spare the other days, as it does "today"?** Here it doesn't. If the quoted line
-  opens "Yesterday was awful" or "Yesterday, I", then yesterday is declined, as it would be by a
-  kept refusal. "I saw Mum yesterday" only says when, and leaves the day alone.
+- **What should `--from` ask if I've declined a word of its own question,** such as "circle" or
+  "sentence"? The ticket gives the question's exact words, but rule 11 forbids them. Here the rule
+  wins, and the guide asks `“X”. And what else?`
 
 ## Rules that must always hold
 1. Nothing that I've written is erased, changed or moved.
-2. Each outward line of my finished entry has exactly one returning partner, in reverse order.
+2. Each outward line of my finished entry has exactly one returning partner, in reverse order,
+   however many sittings it took.
 3. When the guide quotes me, those are words that I wrote, just as I wrote them.
-4. Once I've declined a subject, the guide never brings it up again.
+4. Once I've declined a subject, the guide never brings it up again in that entry.
 5. My entry holds only my own words.
 6. A sentence of mine that says more than a bare refusal is in my entry, whole, whatever the guide
    makes of it.
 7. Once the guide has taken a line of mine as a refusal, neither a prompt nor the remark quotes a
    line about any person or thing that it named.
 8. Once I've passed on a prompt, neither a prompt nor the remark quotes a line about any person or
-   thing in the lines that it quoted.
-9. Whenever the guide takes my reply as a pass, it tells me so.
+   thing in the lines that it quoted, for the rest of that entry.
+9. Whenever the guide takes my reply as a pass, it tells me so, unless it has to tell me that the
+   pass couldn't be saved.
+10. With a journal, once the guide has responded to a line of mine, it's there for good, unchanged,
+    however the sitting ends.
+11. No later sitting brings up what's declined throughout my journal. That's what a passed prompt
+    quoted, and what I named myself, apart from today, tonight, tomorrow and yesterday.
 
 ## Other rules that a writer would notice
 - From the third line on, the circle turns at a line that shows a shift (such as "I realise" or an
@@ -72,3 +78,12 @@
 - Spaces around a line, and control keys such as arrows, are dropped. A tab becomes a space. A stray
   Esc is dropped alone, unless what follows spells a key, as "[a" or "OH" does.
 - An entry that ends early is printed with its brackets open, and the remark calls it unfinished.
+- A pass spares only "today" in the rest of a quoted line. If that line opens "Yesterday was awful",
+  yesterday is declined. "I saw Mum yesterday" only says when, and leaves the day alone.
+- An entry begins with its first line, and takes that moment's date. Passes made earlier in the
+  sitting belong to it. If the time zone can't be found, a new entry needs `--date` (exit 2).
+- A pass on the first prompt of `--from N` declines the rest of N's line within the new entry only.
+- A sitting creates its journal as it starts, even if I then write nothing. An empty file that I
+  made myself becomes private at the first save.
+- If a journal has been edited or damaged, other than by a save that was cut short, the guide names
+  the line and exits 1. It doesn't change the file.
