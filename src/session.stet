@@ -1,4 +1,5 @@
 // One sitting: what the guide asks next, and what each reply does.
+import ./changes { Change, Line, Pass, PassedQuote }
 import ./circle { Circle }
 import ./guide { Saying }
 import ./replies { Reply }
@@ -44,7 +45,8 @@ pub fn Notice.text(self) -> Text {
 pub type Session {
   pub readonly circle: Circle,
   pub readonly declined: Declined,
-  asked: Set<Text> = Set(),  // The wordings of the prompts that have been answered.
+  pub readonly changes: List<Change> = [],  // All that has happened to the entry, in order.
+  asked: Set<Text> = Set(),                 // The wordings of the prompts that have been answered.
   is_stopped: Bool = false,
 }
   // No method, even one that's added later, takes back a line or anything that was declined.
@@ -109,15 +111,14 @@ pub fn Session.hear(edit self, reply: Reply, elapsed: Duration) -> Notice? {
   claim @declined.includes(old @declined)
 
   match reply {
-    :line(line) => return @write(line, elapsed)
+    :line(line) => return @write(line, elapsed, is_refusal: false)
     :pass(subject) => {
       @decline(subject)
       return :declined
     }
     :line_and_pass(line, subject) => {
       @decline(subject)
-      notice = @write(line, elapsed)
-      @declined.add_line(@circle.lines.size - 1)
+      notice = @write(line, elapsed, is_refusal: true)
       return if notice is some(:turning(reason)) {
         :declined_and_turning(reason)
       } else {
@@ -136,13 +137,29 @@ pub fn Session.hear(edit self, reply: Reply, elapsed: Duration) -> Notice? {
   none
 }
 
-fn Session.write(edit self, line: Str, elapsed: Duration) -> Notice? {
-  @asked.add(@prompt().wording)
-  @circle.add(line)
+// Every change to the entry is made here, whether it's new or was saved by an earlier sitting.
+pub fn Session.apply(edit self, take change: Change) {
+  require change.fits(@circle)
+
+  match change {
+    :line(line) => {
+      @asked.add(line.question)
+      if line.is_refusal { @declined.add_line(@circle.lines.size) }
+      @circle.add(line.text)
+    }
+    :turn => @circle.turn()
+    :pass(pass) => @declined.add_pass(pass)
+  }
+
+  @changes.push(change)
+}
+
+fn Session.write(edit self, text: Str, elapsed: Duration, is_refusal: Bool) -> Notice? {
+  @apply(:line(Line { text, question: @prompt().wording, is_refusal }))
   if @circle.has_turned() { return none }
 
   reason = try turning.reason(@circle.lines, elapsed)
-  @circle.turn()
+  @apply(:turn)
   :turning(reason)
 }
 
@@ -152,7 +169,6 @@ spec fn has_declined(sitting: Session, prompt: Saying) -> Bool {
   }
 }
 
-// If the prompt had two quotes, there's no telling which one was meant, so both are declined.
 fn Session.decline(edit self, subject: Str) {
   claim @declined.has_subject(subject) and has_declined(self, (old self).prompt())
   claim every quote in (old self).prompt().quotes {
@@ -162,18 +178,18 @@ fn Session.decline(edit self, subject: Str) {
   claim @declined.includes(old @declined)
 
   prompt = @prompt()
-  @declined.add_wording(prompt.wording)
-  @declined.add_subject(subject)
-  for at, quote in prompt.quotes {
-    invariant every done in prompt.quotes[..at] { @declined.has_all_in(@circle.lines[done.line]) }
+  quotes = prompt.quotes.map(quote => PassedQuote {
+    text: quote.text,
+    source: @circle.lines[quote.line],
+    line: quote.line,
+  })
 
-    @declined.add_quote(quote, @circle.lines)
-  }
+  @apply(:pass(Pass { question: prompt.wording, subject, quotes }))
 }
 
 fn Session.turn(edit self) -> Notice {
   if @circle.lines.is_empty() { return :too_soon }
   if @circle.has_turned() { return :already_back }
-  @circle.turn()
+  @apply(:turn)
   :turning(:asked)
 }

@@ -377,3 +377,14 @@ test "a refusal gets its promise, and then the reason, whatever turns the circle
   expect sitting.hear(replies.read(refusal), elapsed) is some(notice)
     and notice.text() == "Of course. I won't come back to that.\n\n{reason.text}"
 }
+
+test "an entry's changes are enough to take it up again" (acts: List<Act>) {
+  var sitting = Session.new()
+  for act in acts {
+    if not sitting.is_over() { _ = sitting.hear(replies.read(act.typing().keys), 0s) }
+  }
+
+  var again = Session.new()
+  for change in sitting.changes { again.apply(change) }
+  expect again == sitting
+}

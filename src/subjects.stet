@@ -1,4 +1,5 @@
 // What the writer has declined. It only ever grows.
+import ./changes { Pass, PassedQuote }
 import ./phrases
 import ./quotes { Quote }
 import ./refusals
@@ -52,18 +53,42 @@ pub fn Declined.add_subject(edit self, subject: Str) {
   @stems.extend(phrases.subjects_in(subject))
 }
 
+pub spec fn Declined.has_pass(self, pass: Pass) -> Bool {
+  @wordings.has(pass.question)
+    and @has_subject(pass.subject)
+    and every quote in pass.quotes { @has_quote(quote) }
+}
+
+// If the prompt had two quotes, there's no telling which one was meant, so both are declined.
+pub fn Declined.add_pass(edit self, pass: Pass) {
+  claim @includes(old self) and @has_pass(pass)
+
+  @add_wording(pass.question)
+  @add_subject(pass.subject)
+  for at, quote in pass.quotes {
+    invariant every done in pass.quotes[..at] { @has_quote(done) }
+
+    @add_quote(quote)
+  }
+}
+
+pub spec fn Declined.has_quote(self, quote: PassedQuote) -> Bool {
+  @has_subject(quote.text)
+    and @has_all_in(quote.source)
+    and if quote.line is some(line) { @lines.has(line) }
+}
+
 // Every person and thing in the quote's line goes with it. A writer who declines "cold egg
 // sandwiches" may well mean the funeral that they were served at.
-pub fn Declined.add_quote(edit self, quote: Quote, lines: [Text]) {
-  claim @includes(old self) and @has_subject(quote.text) and @lines.has(quote.line)
-  claim @has_all_in(lines[quote.line])
+fn Declined.add_quote(edit self, quote: PassedQuote) {
+  claim @includes(old self) and @has_quote(quote)
 
   @add_subject(quote.text)
-  @add_subject(refusals.named_in(lines[quote.line]))
+  @add_subject(refusals.named_in(quote.source))
 
   // A capital can make a person of a word that would otherwise be idle, as in "Skip, come here".
-  @add_subject(phrases.people_in(lines[quote.line]).join(", "))
-  @lines.add(quote.line)
+  @add_subject(phrases.people_in(quote.source).join(", "))
+  if quote.line is some(line) { @lines.add(line) }
 }
 
 pub fn Declined.add_line(edit self, line: Size) {
@@ -73,7 +98,7 @@ pub fn Declined.add_line(edit self, line: Size) {
   @lines.add(line)
 }
 
-pub fn Declined.add_wording(edit self, wording: Str) {
+fn Declined.add_wording(edit self, wording: Str) {
   claim @includes(old self) and @wordings.has(wording)
 
   @wordings.add(wording)
