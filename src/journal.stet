@@ -1,0 +1,56 @@
+// The writer's entries, as they're built up from what each sitting saved.
+import json { Json }
+import time { Date }
+import ./changes { Change }
+import ./entry
+import ./session { Session }
+
+// What one reply did. It's saved whole or not at all.
+pub data Record { place: Place, changes: List<Change> }
+
+pub Record is Json { is_saved = true }
+
+pub type Place =
+  | no_entry         // The sitting has no line yet, so these are passes.
+  | new_entry(Date)  // The first line, after any passes that led up to it.
+  | entry(Int)       // The entry with this number goes on.
+
+pub data Entry { date: Date, sitting: Session }
+
+pub type Journal { pub readonly entries: List<Entry> = [] }
+
+pub fn Journal.new() -> Journal { Journal {} }
+
+// No sitting could have saved this record at this point.
+pub data Misfit {}
+
+pub fn Journal.add(edit self, record: Record) {
+  match record.place {
+    :no_entry => if not record.changes.all(change => change is :pass(_)) { fail Misfit {} }
+    :new_entry(date) => {
+      var sitting = Session.new()
+      replay(edit sitting, record.changes)
+      if sitting.circle.lines.is_empty() { fail Misfit {} }
+      @entries.push(Entry { date, sitting })
+    }
+    :entry(number) => {
+      if not (1 <= number <= @entries.size) { fail Misfit {} }
+      replay(edit @entries[number - 1].sitting, record.changes)
+    }
+  }
+}
+
+fn replay(edit sitting: Session, saved: [Change]) {
+  for change in saved {
+    if not change.fits(sitting.circle) { fail Misfit {} }
+    sitting.apply(change)
+  }
+}
+
+pub fn Entry.is_finished(self) -> Bool { @sitting.circle.is_closed() }
+
+// Returns the entry's heading, and its rows as they are on the page.
+pub fn Entry.text(self, number: Int) -> Text {
+  state = if @is_finished() { "" } else { ", unfinished" }
+  "Entry {number}, {@date}{state}\n{entry.rows(@sitting.circle).join("\n")}"
+}

@@ -1,0 +1,97 @@
+import time { Date }
+import ./changes { Change, Line, Pass }
+import ./journal { Place }
+
+const date = Date { year: 2027, month: 1, day: 4 }
+
+fn line(text: Str) -> Change { :line(Line { text, question: "" }) }
+
+fn pass(subject: Str) -> Change { :pass(Pass { question: "", subject, quotes: [] }) }
+
+fn file_of(records: [Record]) -> List<u8> {
+  var file = copy header.bytes, previous: u32 = 0
+  for record in records {
+    (text, checksum) = line_for(record, previous)
+    file.extend(text)
+    previous = checksum
+  }
+
+  file
+}
+
+fn sample() -> List<Record> {
+  [
+    Record { place: :no_entry, changes: [pass("my father")] },
+    Record { place: :new_entry(date), changes: [pass("my father"), line("a teapot")] },
+    Record { place: :new_entry(date), changes: [line("a \"café\"")] },
+    Record { place: :entry(1), changes: [line("a fern"), :turn] },
+    Record { place: :entry(1), changes: [line("a frond")] },
+    Record { place: :entry(1), changes: [line("two cups")] },
+  ]
+}
+
+test "entries are put together from their records, whatever came between" {
+  entries = read(file_of(sample())).journal.entries
+  expect entries.size == 2
+  expect entries[0].text(1)
+    == "Entry 1, 2027-01-04\n╭ a teapot\n│ ╭ a fern\n│ ╰ a frond\n╰ two cups"
+  expect entries[1].text(2) == "Entry 2, 2027-01-04, unfinished\n╭ a \"café\""
+}
+
+test "any line reads back unchanged" (text: Text) {
+  file = file_of([Record { place: :new_entry(date), changes: [line(text)] }])
+  expect read(file).journal.entries[0].sitting.circle.lines == [text]
+}
+
+test "an empty file is an empty journal, and so is a header that was cut short" {
+  file = each(copy header.bytes[..each(0..header.size)], List.filled(header.size, u8(0)))
+  expect read(file) == Contents { journal: Journal.new(), end: End {} }
+}
+
+test "a save that's cut short at any byte, or has zeros from any byte, loses only itself" {
+  count = each(0..sample().size)
+  before = file_of(sample()[..count])
+  whole = file_of(sample()[..count + 1])
+  expect read(before).end.size == before.size
+  for size in before.size..whole.size {
+    expect read(whole[..size]) == read(before)
+    expect read(concat([whole[..size], List.filled(whole.size - size, u8(0))])) == read(before)
+    if size > before.size {
+      expect read(concat([before, List.filled(size - before.size, u8(0)), whole[size..]]))
+        == read(before)
+    }
+  }
+}
+
+test "another kind of file isn't taken for a journal" {
+  text =
+    each("\n", "W", "Writing in a Circle\n", "╭ a teapot\n", "\{}", "\u{0}", "\u{0}".repeat(4096))
+  expect read(text) fails Unreadable.not_a_journal
+}
+
+test "a changed byte is noticed in any whole line" {
+  whole = file_of(sample())
+  for at in header.size..whole.size - 1 {
+    var file = copy whole
+    file[at] ^= 1
+    expect read(file) fails Unreadable.damaged(1 + whole[..at].count(byte => byte == '\n'))
+  }
+}
+
+test "a line that's missing is noticed" {
+  var lines = file_of(sample()).utf8_lossy().lines().map(text => "{text}\n")
+  at = each(1..lines.size - 1)
+  _ = lines.remove(at)
+  expect read(lines.join("")) fails Unreadable.damaged(at + 1)
+}
+
+test "a record that no sitting could have saved is damage" {
+  record = each(
+    Record { place: :no_entry, changes: [line("a gull")] },
+    Record { place: :new_entry(date), changes: [] },
+    Record { place: :new_entry(date), changes: [:turn] },
+    Record { place: :entry(each(0, 1, 3)), changes: [line("a gull")] },
+    Record { place: :entry(2), changes: [:turn, :turn] },
+  )
+  expect read(file_of(sample() + [record])) fails Unreadable.damaged(8)
+}
