@@ -15,6 +15,15 @@ pub data Contents { journal: Journal, end: End }
 
 pub type Unreadable = not_a_journal | damaged(line_number: Int)
 
+pub Unreadable is Shown {
+  fn text(self) -> LogLine {
+    match self {
+      :not_a_journal => "it isn't a journal"
+      :damaged(line_number) => "line {line_number} of the journal is damaged"
+    }
+  }
+}
+
 // Returns the line that saves a record after one with this checksum, and its own checksum.
 pub fn line_for(record: Record, previous: u32) -> (Text, u32) {
   encoded = json.encode(record)

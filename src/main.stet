@@ -2,15 +2,26 @@
 import cli
 import io
 import sockets
+import system
+import time { Date }
+import zone
 import ./entry
+import ./layout { Unreadable }
 import ./remark
 import ./replies
+import ./saving { Calendar, NotSaved, Saver }
 import ./session { Notice, Session }
 
 // A journaling guide that leads you outward from one sentence, and back through your own images.
-data Options {}
+data Options {
+  journal: cli.File?,  // save the sitting in this file
+  date: Date?,         // give a new entry this date, in place of today's
+  read: Bool,          // print every entry of the journal
+}
+  where journal is not none or (date is none and not read), "that option needs --journal",
+    date is none or not read, "--date is only for a new entry"
 
-Options is cli.Cli
+Options is cli.Cli { journal as "--journal FILE", date as "--date YYYY-MM-DD" }
 
 // After `circle >> journal.txt`, the writer still has to see the guide, and the file should get
 // only the page.
@@ -24,7 +35,7 @@ fn say(text: Str) {
   }
 }
 
-fn converse(edit sitting: Session) {
+fn converse(edit sitting: Session, edit saver: Saver?) {
   // The guide goes on asking until the sitting is over, or the input ends or can't be read.
   claim if succeeds { sitting.is_over() or last io.Reader.read_line returned none }
   claim if fails { io.Reader.read_line failed _ }
@@ -61,9 +72,9 @@ fn converse(edit sitting: Session) {
   while not sitting.is_over() {
     say("\n{sitting.prompt().text()}")
     typed = input.read_line() else return
-    if sitting.hear(replies.read(typed), Clock.monotonic() - began) is some(notice) {
-      say("\n{notice.text()}")
-    }
+    answer = sitting.hear(replies.read(typed), Clock.monotonic() - began)
+    if edit saver is some(journal) { journal.save(sitting) }
+    if answer is some(notice) { say("\n{notice.text()}") }
   }
 }
 
@@ -91,29 +102,67 @@ fn page(sitting: Session) -> Text {
 }
 
 // Whatever ends the sitting, the writer gets what they've written.
-fn hold(edit sitting: Session) -> u8 {
+fn hold(edit sitting: Session, edit saver: Saver?) -> u8 {
   claim (old sitting.circle.lines).is_prefix_of(sitting.circle.lines)
   claim if not sitting.circle.lines.is_empty() {
     last Console.print(text) returned _ and text == page(sitting)
   }
 
   var exit_code: u8 = 0
-  converse(edit sitting) catch e {
-    if e.reason is not :canceled { exit_code = io.report(1, "circle: {e}") }
+  converse(edit sitting, edit saver) catch e {
+    match e {
+      NotSaved(unsaved) =>
+        exit_code = io.report(1, "circle: your last reply couldn't be saved: {unsaved.cause}")
+      io.Error(unread) => if unread.reason is not :canceled {
+        exit_code = io.report(1, "circle: {unread}")
+      }
+    }
   }
 
   if not sitting.circle.lines.is_empty() { Console.print(page(sitting)) }
   exit_code
 }
 
-fn run() -> u8 {
-  var sitting = Session.new()
-  hold(edit sitting)
+fn run(take sitting: Session, take saver: Saver?) -> u8 {
+  (exit_code, received) =
+    sockets.until_signal([:int, :term, :hup], 5s, () => hold(edit sitting, edit saver))
+  if received is some(signal) { Signals.exit_with_signal(signal) }
+  exit_code
+}
+
+fn print_entries(path: Path) {
+  for at, written in saving.read(path).entries {
+    if at > 0 { Console.print("") }
+    Console.print(written.text(at + 1))
+  }
+}
+
+fn run_with_journal(path: Path, options: Options) -> u8 {
+  if options.read {
+    print_entries(path)
+    return 0
+  }
+
+  calendar: Calendar = if options.date is some(date) {
+    :given(date)
+  } else {
+    :local(zone.local(system.time_zone()))
+  }
+
+  (book, log) = saving.open(path)
+  run(Session.new(), Saver.for_new_entry(log, book, calendar))
 }
 
 fn main() -> u8 {
-  _ = cli.read<Options>("circle") catch e { return cli.report(e) }
-  (exit_code, received) = sockets.until_signal([:int, :term, :hup], 5s, run)
-  if received is some(signal) { Signals.exit_with_signal(signal) }
-  exit_code
+  options = cli.read<Options>("circle") catch e { return cli.report(e) }
+  file = options.journal else return run(Session.new(), none)
+  run_with_journal(file.path(), options) catch e {
+    match e {
+      io.Error(error) if error.reason is :busy =>
+        io.report(1, "circle: {file}: another sitting is using it")
+      io.Error(error) => io.report(1, "circle: {error}")
+      Unreadable(problem) => io.report(1, "circle: {file}: {problem}")
+      zone.UnknownZone(unknown) => io.report(2, "circle: {unknown}")
+    }
+  }
 }

@@ -1,6 +1,10 @@
 // These tests run the real main on a simulated machine.
+import file_details
 import tasks
-import server/scenarios { HostProcess, becomes_true, run_command, start_command }
+import server/scenarios {
+  CommandResult, HostProcess, becomes_true, main_host, read_file, run_command, set_disk_fault,
+  start_command, write_file,
+}
 import ./writer { Act, Draft, Memory }
 
 fn with_tool(scene: fn()) { scenarios.run(main, autostart: false, scene) }
@@ -38,7 +42,7 @@ test "a writer who leaves early gets what they wrote" with scenarios {
   })
 }
 
-test "there are no options but --help" with scenarios {
+test "there's help, and there are no operands" with scenarios {
   with_tool(() => {
     expect run_command("--help").stdout.contains("usage")
     expect run_command("file").exit_code == 2
@@ -849,5 +853,137 @@ test "any sitting of generated lines keeps the rules, however it ends" (
     (above, some(below)) = printed.cut_text(rule) else panic("there was no page")
     expect above.ends_with("\n\n" + memory.entry())
     for quote in quotes_in(below) { expect memory.may_quote(quote) }
+  })
+}
+
+// Holds a sitting with the journal, and returns all that the program prints.
+fn sit(options: Str, lines: [Str]) -> Text {
+  result = run_command("--journal circles {options}", input: lines.join("\n"))
+  expect result.exit_code == 0 and result.stderr == ""
+  result.stdout
+}
+
+fn journal_text() -> Text { sit("--read", []) }
+
+// Starts a sitting with the journal, and waits for its first prompt.
+fn start_sitting(options: Str) -> HostProcess {
+  process = start_command("--journal circles {options}")
+  _ = tasks.sleep(100ms)
+  process
+}
+
+// The command prints only a message that has these words, and leaves the journal as it was.
+fn expect_refusal(arguments: Str, exit_code: Int, words: Str) {
+  before = read_file("circles")
+  result = run_command(arguments, input: "a gull\n")
+  expect result.exit_code == exit_code and result.stdout == "" and result.stderr.contains(words)
+  expect read_file("circles") == before
+}
+
+test "a sitting with a journal is like one without, and its entry can be read" with scenarios {
+  with_tool(() => {
+    lines = ["/pass", "a teapot", "No", "", "I can't discuss Dad", "/turn", "a frond", "two cups"]
+    expect sit("--date 2027-01-05", lines) == transcript(lines)
+    _ = sit("--date 2027-01-01", ["/pass money", "/turn"])
+    _ = sit("--date 2027-01-04", ["a gull"])
+    expect journal_text() == """
+      Entry 1, 2027-01-05
+      ╭ a teapot
+      │ ╭ I can't discuss Dad
+      │ ╰ a frond
+      ╰ two cups
+
+      Entry 2, 2027-01-04, unfinished
+      ╭ a gull
+
+      """
+  })
+}
+
+test "a journal is private, even if it began as my own empty file" with scenarios {
+  with_tool(() => {
+    if each(false, true) {
+      write_file("circles", "")
+      expect journal_text() == ""
+      _ = sit("", ["a teapot"])
+    } else {
+      _ = sit("", [])
+    }
+
+    expect main_host().run_function(() => file_details.metadata("circles", true)?.mode) == 0o600
+  })
+}
+
+test "an entry has the local date of its first line" with scenarios {
+  with_tool(() => {
+    (rule_text, offset) = each(("EAST-14", 14h), ("WEST12", -12h))
+    process = start_command("TZ={rule_text} --journal circles")
+    _ = tasks.sleep(24h)
+    began = main_host().run_function(() => Clock.now()) + offset
+    _ = exchange(process, "a teapot")
+    _ = tasks.sleep(24h)
+    _ = exchange(process, "a fern")
+    expect journal_text().starts_with("Entry 1, {time.date(began)}, unfinished\n")
+  })
+}
+
+test "a wrong command line exits with 2, and makes no file" with scenarios {
+  with_tool(() => {
+    arguments = each(
+      "--date 2027-01-04",
+      "--read",
+      "--journal circles --read --date 2027-01-04",
+      "--journal circles --date {each("2027-02-29", "2027-13-01", "2027-1-4", "today", "''")}",
+      "TZ=No/Where --journal circles",
+    )
+    expect_refusal(arguments, 2, "circle")
+  })
+}
+
+test "a file that's missing, isn't a journal or is damaged is named, and left alone"
+    with scenarios {
+  with_tool(() => {
+    expect_refusal("--journal circles --read", 1, "circles")
+    expect_refusal("--journal nowhere/circles", 1, "nowhere/circles")
+
+    _ = sit("", ["a teapot", "a fern"])
+    saved = read_file("circles") else panic("there's no journal")
+    command = "--journal circles {each("", "--read")}"
+    write_file("circles", saved.replace("a fern", "a gull"))
+    expect_refusal(command, 1, "circles: line 3 of the journal is damaged")
+    write_file("circles", transcript(["a teapot"]))
+    expect_refusal(command, 1, "circles: it isn't a journal")
+  })
+}
+
+test "a second sitting is refused while the first goes on, but --read works" with scenarios {
+  with_tool(() => {
+    first = start_sitting("--date 2027-01-04")
+    expect_refusal("--journal circles", 1, "circles: another sitting is using it")
+    _ = exchange(first, "a teapot")
+    expect_refusal("--journal circles", 1, "circles: another sitting is using it")
+    expect journal_text() == "Entry 1, 2027-01-04, unfinished\n╭ a teapot\n"
+
+    first.signal(each(:kill, :int, :hup))
+    expect first.wait_for_exit(1s) is not none
+    _ = sit("", ["a gull"])
+    expect entry_in(journal_text()) == ["╭ a teapot", "╭ a gull"]
+  })
+}
+
+test "if a save fails, the guide says so and prints the page" with scenarios {
+  with_tool(() => {
+    (reply, rows) =
+      each(("a fern", "╭ a teapot\n│ ╭ a fern"), ("/pass", "╭ a teapot"), ("/turn", "╭ a teapot"))
+    process = start_sitting("")
+    _ = exchange(process, "a teapot")
+    set_disk_fault(each(:full, :error))
+    expect exchange(process, reply).starts_with("\n{rows}\n{rule}")
+    expect process.wait_for_exit(1s) == 1
+    expect process.stderr().contains("couldn't be saved: \"circles\"")
+
+    set_disk_fault(:ok)
+    _ = sit("", ["a gull"])
+    expect entry_in(journal_text()) == ["╭ a teapot", "╭ a gull"]
   })
 }

@@ -1,0 +1,89 @@
+// A journal's file. A sitting locks it from start to end, and only ever adds to it.
+import file_details
+import io
+import system
+import time { Date }
+import zone { Zone }
+import ./journal { Journal, Place, Record }
+import ./layout { End }
+import ./session { Session }
+
+// This takes no lock, so it works during a sitting.
+pub fn read(path: Path) -> Journal {
+  layout.read(file_details.open_regular_file(path).read_all()).journal
+}
+
+pub unique type Log { path: Path, appender: io.Appender, end: End }
+
+// Fails with :busy if another sitting has the file. It changes nothing in one that's there.
+pub fn open(path: Path) -> (Journal, Log) {
+  system.private_file_modes()
+  appender = io.open_appender(path, wait: 0s)
+  contents = layout.read(appender.file.read_all())
+  (contents.journal, Log { path, end: contents.end, appender })
+}
+
+fn Log.add(edit self, record: Record) {
+  // Each step is on disk before the next, so a power cut can only tear the last.
+  if @appender.size > @end.size {
+    @appender.cut_to(@end.size)
+    @appender.sync()
+  }
+
+  if @end.size == 0 {
+    file_details.chmod(@path, 0o600)  // The writer may have made the empty file themselves.
+    @append(layout.header, 0)
+  }
+
+  (line, checksum) = layout.line_for(record, @end.checksum)
+  @append(line, checksum)
+}
+
+fn Log.append(edit self, text: Str, checksum: u32) {
+  @appender.add(text)
+  @appender.sync()
+  @end = End { size: @appender.size, checksum }
+}
+
+// Where a new entry gets its date.
+pub type Calendar = given(Date) | local(Zone)
+
+fn Calendar.today(self) -> Date {
+  match self {
+    :given(date) => date
+    :local(here) => here.to_local(Clock.now()).date
+  }
+}
+
+// Saves one sitting as it goes.
+pub unique type Saver {
+  log: Log,
+  number: Int,                     // The entry's number, or the one that it will have.
+  calendar: Calendar?,             // This is none once the entry has begun.
+  pub readonly saved_count: Size,  // How many of the sitting's changes are on disk.
+}
+
+pub fn Saver.for_new_entry(take log: Log, book: Journal, take calendar: Calendar) -> Saver {
+  Saver { log, number: book.entries.size + 1, calendar, saved_count: 0 }
+}
+
+pub data NotSaved { cause: io.Error }
+
+// Saves whatever has happened since the last call, as one record.
+pub fn Saver.save(edit self, sitting: Session) {
+  if @saved_count == sitting.changes.size { return }
+
+  record = @record_for(sitting)
+
+  // Ctrl-C mustn't come between a line and its place in the journal.
+  as_cleanup(() => @log.add(record)) catch cause { fail NotSaved { cause } }
+  if record.place is :new_entry(_) { @calendar = none }
+  @saved_count = sitting.changes.size
+}
+
+fn Saver.record_for(self, sitting: Session) -> Record {
+  unsaved = sitting.changes[@saved_count..]
+  calendar = @calendar else return Record { place: :entry(@number), changes: unsaved }
+  if sitting.circle.lines.is_empty() { return Record { place: :no_entry, changes: unsaved } }
+  Record { place: :new_entry(calendar.today()), changes: sitting.changes }
+}
