@@ -1,6 +1,7 @@
 // How a journal is laid out in its file: a header, and then a line for each record. That has a
 // checksum, a space and the record as JSON. The checksum covers all the records so far, so a line
-// that's gone missing is noticed too.
+// that's gone missing is noticed too. Whatever follows the last newline is a save that was cut
+// short.
 import crc
 import json
 import ./journal { Journal, Record }
@@ -41,9 +42,6 @@ pub fn read(file: [u8]) -> Contents {
   contents.end.size = header.size
   var line_number = 1
   while file[contents.end.size..].cut('\n') is (line, some(rest)) {
-    // A power cut can leave zeros in the last line, which JSON never has.
-    if rest.is_empty() and line.has(0) { break }
-
     line_number += 1
     (record, checksum) =
       record_in(line, contents.end.checksum) else fail Unreadable.damaged(line_number)
@@ -54,9 +52,9 @@ pub fn read(file: [u8]) -> Contents {
   contents
 }
 
-// The header is saved by itself. A power cut can leave zeros for any part of it.
+// The header is saved by itself, and then its newline. A power cut can leave zeros for either.
 fn is_torn_header(file: [u8]) -> Bool {
-  if file.size != header.size { return header.bytes.starts_with(file) }
+  if not (header.size - 1 <= file.size <= header.size) { return header.bytes.starts_with(file) }
   for at, byte in file {
     if byte != 0 and byte != header[at] { return false }
   }

@@ -44,7 +44,8 @@ test "any line reads back unchanged" (text: Text) {
 }
 
 test "an empty file is an empty journal, and so is a header that was cut short" {
-  file = each(copy header.bytes[..each(0..header.size)], List.filled(header.size, u8(0)))
+  file =
+    each(copy header.bytes[..each(0..header.size)], List.filled(header.size - each(0, 1), u8(0)))
   expect read(file) == Contents { journal: Journal.new(), end: End {} }
 }
 
@@ -57,8 +58,8 @@ test "a save that's cut short at any byte, or has zeros from any byte, loses onl
     expect read(whole[..size]) == read(before)
     expect read(concat([whole[..size], List.filled(whole.size - size, u8(0))])) == read(before)
     if size > before.size {
-      expect read(concat([before, List.filled(size - before.size, u8(0)), whole[size..]]))
-        == read(before)
+      zeros = List.filled(size - before.size, u8(0))
+      expect read(concat([before, zeros, whole[size..whole.size - 1]])) == read(before)
     }
   }
 }

@@ -1,5 +1,6 @@
 // These tests run the real main on a simulated machine.
 import file_details
+import sim
 import tasks
 import server/scenarios {
   CommandResult, HostProcess, becomes_true, main_host, read_file, run_command, set_disk_fault,
@@ -985,5 +986,83 @@ test "if a save fails, the guide says so and prints the page" with scenarios {
     set_disk_fault(:ok)
     _ = sit("", ["a gull"])
     expect entry_in(journal_text()) == ["╭ a teapot", "╭ a gull"]
+  })
+}
+
+fn lines_in(printed: Str) -> List<Text> {
+  entry_in(printed).map(row => "{row.cut_text("╭ ").1 else row.cut_text("╰ ").1 else row}")
+}
+
+test "whatever fails, a line that got a response is in the journal, which still works"
+    with scenarios {
+  set_time_limit(120s)
+  with_tool(() => {
+    // The journal is new, or has an entry, or has a torn save after that entry.
+    past = each(0..3)
+    earlier: List<Text> = if past > 0 { ["a gull"] } else { [] }
+    if past > 0 { _ = sit("", ["a gull"]) }
+    if past > 1 {
+      write_file("circles", "{read_file("circles") else ""}0123abcd \{\"pla")
+    }
+
+    typed: List<Text> = ["a teapot", "a fern"]
+    result = simulate(() => run_command("--journal circles", input: typed.join("\n")))
+    prompts = result.stdout.cut_text("╭").0
+    answered = typed.count(line => prompts.contains("“{line}”"))
+    if result.exit_code == 0 { expect answered == 2 }
+    if each(false, true) { scenarios.power_loss() }
+
+    _ = sit("", ["salt"])
+    scenarios.power_loss()
+
+    // The reply that was being saved may be there too.
+    kept = lines_in(journal_text())
+    expect [answered, answered + 1].any(
+      count => kept == earlier + typed.first_items(count).list() + ["salt"]
+    )
+  })
+}
+
+test "Ctrl-C during a slow save doesn't lose the line" with scenarios {
+  with_tool(() => {
+    process = start_sitting("")
+    set_disk_fault(:slow(500ms))
+    _ = exchange(process, "a teapot")
+    process.signal(:int)
+    expect process.wait_for_exit(5s) == 130 and process.stderr() == ""
+    expect entry_in(process.stdout()) == ["╭ a teapot"]
+      and entry_in(journal_text()) == ["╭ a teapot"]
+  })
+}
+
+test "sittings that start together never mix their entries" with scenarios {
+  with_tool(() => {
+    names = ["teapot", "fern", "gull"]
+    results = simulate(only: [], () => tasks.map_index(3, at => {
+      run_command("--journal circles", input: "a {names[at]}\n/turn\nthe {names[at]}\n")
+    }))
+
+    entries = journal_text().split_text("\n\n").map(text => entry_in(text).join(" "))
+    expect entries.size == results.count(result => result.exit_code == 0) and entries.size >= 1
+    for at, result in results {
+      if result.exit_code == 0 {
+        expect entries.has("╭ a {names[at]} ╰ the {names[at]}")
+      } else {
+        expect result == CommandResult {
+          exit_code: 1,
+          stderr: "circle: circles: another sitting is using it\n",
+        }
+      }
+    }
+  })
+}
+
+test "a journal that's removed during a sitting isn't taken for saved" with scenarios {
+  with_tool(() => {
+    process = start_sitting("")
+    _ = exchange(process, "a teapot")
+    scenarios.remove_file("circles")
+    expect entry_in(exchange(process, "a fern")) == ["╭ a teapot", "│ ╭ a fern"]
+    expect process.wait_for_exit(1s) == 1
   })
 }

@@ -39,8 +39,12 @@ fn Log.add(edit self, record: Record) {
   @append(line, checksum)
 }
 
-fn Log.append(edit self, text: Str, checksum: u32) {
-  @appender.add(text)
+// A line only counts once it has its newline, which isn't written until the rest is on disk. Bytes
+// whose sync has failed can still read back, and a later sitting mustn't build on those.
+fn Log.append(edit self, line: Str, checksum: u32) {
+  @appender.add(line.trim_suffix("\n"))
+  @appender.sync()
+  @appender.add("\n")
   @appender.sync()
   @end = End { size: @appender.size, checksum }
 }
