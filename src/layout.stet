@@ -9,7 +9,8 @@ import ./journal { Journal, Record }
 // Any start of this is taken for a save that was cut short, so it opens with a rare character.
 pub const header = "◯ Writing in a Circle, journal 1\n"
 
-// Where the last whole record ends, and its checksum. The size is 0 until there's a whole header.
+// Where the last whole line ends, and the last checksum. The size is 0 until there's a whole
+// header.
 pub data End { size: Size = 0, checksum: u32 = 0 }
 
 pub data Contents { journal: Journal, end: End }
@@ -43,10 +44,13 @@ pub fn read(file: [u8]) -> Contents {
   var line_number = 1
   while file[contents.end.size..].cut('\n') is (line, some(rest)) {
     line_number += 1
+    contents.end.size = file.size - rest.size
+    if is_stray(line) { continue }
+
     (record, checksum) =
       record_in(line, contents.end.checksum) else fail Unreadable.damaged(line_number)
     contents.journal.add(record) catch _ { fail Unreadable.damaged(line_number) }
-    contents.end = End { size: file.size - rest.size, checksum }
+    contents.end.checksum = checksum
   }
 
   contents
@@ -60,6 +64,13 @@ fn is_torn_header(file: [u8]) -> Bool {
   }
 
   true
+}
+
+// After `--journal circles >> circles`, the file has a page in it, which mustn't shut the writer
+// out. A record has two signs, so that damage to one of them isn't taken for that.
+fn is_stray(line: [u8]) -> Bool {
+  has_checksum = line.size >= 8 and line[..8].parse_digits(16) is not none
+  not has_checksum and not line[min(9, line.size)..].starts_with(`{"place":`)
 }
 
 fn record_in(line: [u8], previous: u32) -> (Record, u32)? {

@@ -1066,3 +1066,12 @@ test "a journal that's removed during a sitting isn't taken for saved" with scen
     expect process.wait_for_exit(1s) == 1
   })
 }
+
+test "a page that's sent to the journal's own file does it no harm" with scenarios {
+  with_tool(() => {
+    printed = sit("", ["a teapot"])
+    write_file("circles", "{read_file("circles") else ""}{printed}")
+    _ = sit("", ["a gull"])
+    expect entry_in(journal_text()) == ["╭ a teapot", "╭ a gull"]
+  })
+}
