@@ -86,7 +86,9 @@ pub fn is_small(plain: Str) -> Bool {
   fixed_role(plain) is not none and not ["will", "may"].has(plain)
 }
 
-pub fn is_day(plain: Str) -> Bool { ["today", "tonight", "tomorrow", "yesterday"].has(plain) }
+pub const days = ["today", "tonight", "tomorrow", "yesterday"]
+
+pub fn is_day(plain: Str) -> Bool { days.has(plain) }
 
 pub fn is_sometimes_noun(plain: Str) -> Bool {
   ["back", "past", "will", "can", "well", "inside"].has(plain)

@@ -4,6 +4,7 @@ import time { Date }
 import ./changes { Change }
 import ./entry
 import ./session { Session }
+import ./subjects { Declined }
 
 // What one reply did. It's saved whole or not at all.
 pub data Record { place: Place, changes: List<Change> }
@@ -15,11 +16,15 @@ pub type Place =
   | new_entry(Date)  // The first line, after any passes that led up to it.
   | entry(Int)       // The entry with this number goes on.
 
+// The sitting has only the entry's own passes.
 pub data Entry { date: Date, sitting: Session }
 
-pub type Journal { pub readonly entries: List<Entry> = [] }
+pub type Journal {
+  pub readonly entries: List<Entry> = [],
+  pub readonly declined: Declined,  // What's declined throughout the journal.
+}
 
-pub fn Journal.new() -> Journal { Journal {} }
+pub fn Journal.new() -> Journal { Journal { declined: Declined.new() } }
 
 // No sitting could have saved this record at this point.
 pub data Misfit {}
@@ -38,6 +43,16 @@ pub fn Journal.add(edit self, record: Record) {
       replay(edit @entries[number - 1].sitting, record.changes)
     }
   }
+
+  for change in record.changes {
+    if change is :pass(pass) { @declined.add_lasting_part(pass) }
+  }
+}
+
+pub fn Journal.begin(self) -> Session {
+  var sitting = Session.new()
+  sitting.heed(@declined)
+  sitting
 }
 
 fn replay(edit sitting: Session, saved: [Change]) {

@@ -150,7 +150,7 @@ fn run_with_journal(path: Path, options: Options) -> u8 {
   }
 
   (book, log) = saving.open(path)
-  run(Session.new(), Saver.for_new_entry(log, book, calendar))
+  run(book.begin(), Saver.for_new_entry(log, book, calendar))
 }
 
 fn main() -> u8 {

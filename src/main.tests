@@ -1075,3 +1075,11 @@ test "a page that's sent to the journal's own file does it no harm" with scenari
     expect entry_in(journal_text()) == ["╭ a teapot", "╭ a gull"]
   })
 }
+
+test "a pass counts in the next sitting, even if its own made no entry" with scenarios {
+  with_tool(() => {
+    _ = sit("", ["/pass my father"])
+    expect journal_text() == ""
+    expect quotes_in(sit("", ["Dad's boots", "a gull"])) == ["a gull"]
+  })
+}

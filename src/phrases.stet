@@ -46,6 +46,11 @@ pub fn subjects_in(subject: Str) -> List<Text> {
     .flat_map(name => words.stems(name.lower_ascii()) + [name, name.upper_ascii()])
 }
 
+const day_stems: List<Text> = grammar.days.flat_map(day => words.stems(day))
+
+// Tests for what `subjects_in` returns for today, tonight, tomorrow or yesterday.
+pub fn is_day_stem(stem: Str) -> Bool { day_stems.has(stem) or grammar.is_day(stem.lower_ascii()) }
+
 // Returns the stems of all that a line might be about, to compare with those that were declined.
 pub fn mentions_in(line: Str) -> List<Text> {
   split = words.split(line)

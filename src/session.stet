@@ -60,6 +60,13 @@ pub fn Session.new() -> Session {
   Session { circle: Circle.new(), declined: Declined.new() }
 }
 
+// Leaves alone the subjects that are declined throughout a journal.
+pub fn Session.heed(edit self, lasting: Declined) {
+  claim every stem in lasting.stems { @declined.stems.has(stem) }
+
+  @declined.add_stems_of(lasting)
+}
+
 pub fn Session.is_over(self) -> Bool { @is_stopped or @circle.is_closed() }
 
 pub fn Session.prompt(self) -> Saying {

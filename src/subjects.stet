@@ -91,6 +91,35 @@ fn Declined.add_quote(edit self, quote: PassedQuote) {
   if quote.line is some(line) { @lines.add(line) }
 }
 
+pub spec fn Declined.has_lasting_part(self, pass: Pass) -> Bool {
+  @has_all_but_days(pass.subject) and every quote in pass.quotes { @has_all_but_days(quote.text) }
+}
+
+pub spec fn Declined.has_all_but_days(self, subject: Str) -> Bool {
+  every stem in phrases.subjects_in(subject) { @stems.has(stem) or phrases.is_day_stem(stem) }
+}
+
+// Adds what outlasts the pass's entry: what was quoted, and what the writer named.
+pub fn Declined.add_lasting_part(edit self, pass: Pass) {
+  claim @includes(old self) and @has_lasting_part(pass)
+
+  @add_all_but_days(pass.subject)
+  for quote in pass.quotes { @add_all_but_days(quote.text) }
+}
+
+// In another entry, "today" is another day.
+fn Declined.add_all_but_days(edit self, subject: Str) {
+  claim @includes(old self) and @has_all_but_days(subject)
+
+  @stems.extend(phrases.subjects_in(subject).filter(stem => not phrases.is_day_stem(stem)))
+}
+
+pub fn Declined.add_stems_of(edit self, other: Declined) {
+  claim @includes(old self) and every stem in other.stems { @stems.has(stem) }
+
+  @stems.add_all(other.stems)
+}
+
 pub fn Declined.add_line(edit self, line: Size) {
   claim @includes(old self) and @lines.has(line)
   claim identical(@stems, old @stems)

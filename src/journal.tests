@@ -1,0 +1,78 @@
+import ./replies
+import ./writer { Mention, Subject }
+
+const date = Date { year: 2027, month: 1, day: 4 }
+
+fn hear_all(take sitting: Session, typed: [Str]) -> Session {
+  for line in typed { _ = sitting.hear(replies.read(line), 0s) }
+  sitting
+}
+
+// Returns the journal after a sitting for each of these, whose lines are apart by |.
+fn journal_of(sittings: [Str]) -> Journal {
+  var book = Journal.new()
+  for typed in sittings {
+    sitting = hear_all(book.begin(), typed.split('|').list())
+    place: Place = if sitting.circle.lines.is_empty() { :no_entry } else { :new_entry(date) }
+    book.add(Record { place, changes: sitting.changes })
+  }
+
+  book
+}
+
+fn is_quoted(book: Journal, line: Str) -> Bool {
+  not hear_all(book.begin(), [line]).prompt().quotes.is_empty()
+}
+
+test "what a passed prompt quoted stays declined, and the rest of its line doesn't" {
+  book =
+    journal_of(["Sarah and I ate cold egg sandwiches after the funeral.|{each("/pass", "No")}"])
+  expect not is_quoted(book, "The sandwiches were stale.")
+  expect is_quoted(book, "I keep thinking of the funeral.") and is_quoted(book, "A fern for Sarah")
+}
+
+test "both quotes of a passed prompt stay declined" {
+  book = journal_of(["a teapot|a fern|/turn|a wing|/pass"])
+  expect not is_quoted(book, "my teapot") and not is_quoted(book, "ferns")
+  expect is_quoted(book, "a wing")
+}
+
+test "what the writer names stays declined in every form, even with no entry" {
+  subject = each(Subject.all)
+  forms = List.filled_by(subject.forms.count("/") + 1, form => Mention { subject, form: u8(form) })
+  for named in forms {
+    for refusal in ["/pass {named.text()}", "I don't want to talk about {named.text()}."] {
+      book = journal_of([refusal, "a gull"])
+      expect forms.all(again => not is_quoted(book, "A fern for {again.text()}"))
+      expect is_quoted(book, "A fern")
+    }
+  }
+}
+
+test "a day is only declined in its own entry, but what was named with it lasts" {
+  day = each("today", "tonight", "tomorrow", "yesterday")
+  spelled = each("{day}", day.upper_ascii(), "{day[..1].upper_ascii()}{day[1..]}")
+  book = journal_of([
+    each(
+      "/pass {spelled} and the exam",
+      "/pass {spelled}'s exam",
+      "I can't talk about {spelled} or the exam",
+      "I sat {spelled}'s exam|/pass",
+    ),
+  ])
+  expect not is_quoted(book, "the exam")
+  for line in ["{spelled} the vet", "The vet, {day}", "{spelled}'s vet"] {
+    expect is_quoted(book, line)
+  }
+}
+
+test "a passed question is asked again in another entry, unless it has a declined word" {
+  expect journal_of(["/pass|a teapot"]).begin().prompt().text()
+    == "Write one sentence about your day."
+
+  var sitting = journal_of(["/pass the sky"]).begin()
+  for _ in 0..6 {
+    expect not sitting.prompt().text().contains("sky")
+    _ = sitting.hear(:pass(""), 0s)
+  }
+}
