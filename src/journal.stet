@@ -55,6 +55,45 @@ pub fn Journal.begin(self) -> Session {
   sitting
 }
 
+// An entry's number as the writer gave it, however large.
+pub type Number = Text
+  where it.bytes.all(byte => byte.is_digit()) and it.bytes.any(byte => byte != '0'),
+    "must be a whole number from 1 up"
+
+pub type Unavailable = no_entry(Number) | finished(Number) | unfinished(Number)
+
+pub Unavailable is Shown {
+  fn text(self) -> LogLine {
+    match self {
+      :no_entry(number) => "there's no entry {number}"
+      :finished(number) => "entry {number} is already finished"
+      :unfinished(number) => "entry {number} is unfinished"
+    }
+  }
+}
+
+// Returns the position of an entry, which has to be finished or not, as asked.
+pub fn Journal.find(self, number: Number, is_finished: Bool) -> Size {
+  claim if succeeds {
+    number.to_int() == result + 1
+      and result < @entries.size
+      and @entries[result].is_finished() == is_finished
+  }
+
+  value = number.to_int() else fail Unavailable.no_entry(number)
+  found = @entries.get(value - 1) else fail Unavailable.no_entry(number)
+  if found.is_finished() and not is_finished { fail Unavailable.finished(number) }
+  if is_finished and not found.is_finished() { fail Unavailable.unfinished(number) }
+  value - 1
+}
+
+// Returns an entry as it was left, but with all that's now declined throughout the journal.
+pub fn Journal.resume(self, at: Size) -> Session {
+  var sitting = @entries[at].sitting
+  sitting.heed(@declined)
+  sitting
+}
+
 fn replay(edit sitting: Session, saved: [Change]) {
   for change in saved {
     if not change.fits(sitting.circle) { fail Misfit {} }

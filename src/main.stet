@@ -6,6 +6,7 @@ import system
 import time { Date }
 import zone
 import ./entry
+import ./journal { Number, Unavailable }
 import ./layout { Unreadable }
 import ./remark
 import ./replies
@@ -17,11 +18,16 @@ data Options {
   journal: cli.File?,  // save the sitting in this file
   date: Date?,         // give a new entry this date, in place of today's
   read: Bool,          // print every entry of the journal
+  resume: Number?,     // go on with unfinished entry N
 }
-  where journal is not none or (date is none and not read), "that option needs --journal",
-    date is none or not read, "--date is only for a new entry"
+  where journal is not none or (date is none and not read and resume is none),
+    "that option needs --journal",
+    not read or resume is none, "only one of --read and --resume can be given",
+    date is none or (not read and resume is none), "--date is only for a new entry"
 
-Options is cli.Cli { journal as "--journal FILE", date as "--date YYYY-MM-DD" }
+Options is cli.Cli {
+  journal as "--journal FILE", date as "--date YYYY-MM-DD", resume as "--resume N"
+}
 
 // After `circle >> journal.txt`, the writer still has to see the guide, and the file should get
 // only the page.
@@ -35,7 +41,8 @@ fn say(text: Str) {
   }
 }
 
-fn converse(edit sitting: Session, edit saver: Saver?) {
+// `recap` is the entry so far, if it's being resumed.
+fn converse(edit sitting: Session, edit saver: Saver?, recap: Text?) {
   // The guide goes on asking until the sitting is over, or the input ends or can't be read.
   claim if succeeds { sitting.is_over() or last io.Reader.read_line returned none }
   claim if fails { io.Reader.read_line failed _ }
@@ -69,11 +76,12 @@ fn converse(edit sitting: Session, edit saver: Saver?) {
   began = Clock.monotonic()
   say("Writing in a Circle\n\nTen quiet minutes, and nothing can be erased.")
   say(Notice.help.text())
+  if recap is some(so_far) { say("\n{so_far}") }
   while not sitting.is_over() {
     say("\n{sitting.prompt().text()}")
     typed = input.read_line() else return
     answer = sitting.hear(replies.read(typed), Clock.monotonic() - began)
-    if edit saver is some(journal) { journal.save(sitting) }
+    if edit saver is some(to_journal) { to_journal.save(sitting) }
     if answer is some(notice) { say("\n{notice.text()}") }
   }
 }
@@ -102,14 +110,14 @@ fn page(sitting: Session) -> Text {
 }
 
 // Whatever ends the sitting, the writer gets what they've written.
-fn hold(edit sitting: Session, edit saver: Saver?) -> u8 {
+fn hold(edit sitting: Session, edit saver: Saver?, recap: Text?) -> u8 {
   claim (old sitting.circle.lines).is_prefix_of(sitting.circle.lines)
   claim if not sitting.circle.lines.is_empty() {
     last Console.print(text) returned _ and text == page(sitting)
   }
 
   var exit_code: u8 = 0
-  converse(edit sitting, edit saver) catch e {
+  converse(edit sitting, edit saver, recap) catch e {
     match e {
       NotSaved(unsaved) =>
         exit_code = io.report(1, "circle: your last reply couldn't be saved: {unsaved.cause}")
@@ -123,9 +131,9 @@ fn hold(edit sitting: Session, edit saver: Saver?) -> u8 {
   exit_code
 }
 
-fn run(take sitting: Session, take saver: Saver?) -> u8 {
+fn run(take sitting: Session, take saver: Saver?, recap: Text? = none) -> u8 {
   (exit_code, received) =
-    sockets.until_signal([:int, :term, :hup], 5s, () => hold(edit sitting, edit saver))
+    sockets.until_signal([:int, :term, :hup], 5s, () => hold(edit sitting, edit saver, recap))
   if received is some(signal) { Signals.exit_with_signal(signal) }
   exit_code
 }
@@ -143,13 +151,19 @@ fn run_with_journal(path: Path, options: Options) -> u8 {
     return 0
   }
 
+  if options.resume is some(number) {
+    (book, log) = saving.open(path, create: false)
+    at = book.find(number, is_finished: false)
+    return run(book.resume(at), Saver.for_entry(log, book, at), book.entries[at].text(at + 1))
+  }
+
   calendar: Calendar = if options.date is some(date) {
     :given(date)
   } else {
     :local(zone.local(system.time_zone()))
   }
 
-  (book, log) = saving.open(path)
+  (book, log) = saving.open(path, create: true)
   run(book.begin(), Saver.for_new_entry(log, book, calendar))
 }
 
@@ -162,6 +176,7 @@ fn main() -> u8 {
         io.report(1, "circle: {file}: another sitting is using it")
       io.Error(error) => io.report(1, "circle: {error}")
       Unreadable(problem) => io.report(1, "circle: {file}: {problem}")
+      Unavailable(problem) => io.report(1, "circle: {file}: {problem}")
       zone.UnknownZone(unknown) => io.report(2, "circle: {unknown}")
     }
   }

@@ -933,6 +933,9 @@ test "a wrong command line exits with 2, and makes no file" with scenarios {
     arguments = each(
       "--date 2027-01-04",
       "--read",
+      "--resume 1",
+      "--journal circles --resume 1 {each("--read", "--date 2027-01-04")}",
+      "--journal circles --resume={each("0", "00", "-1", "1.0", "one", "")}",
       "--journal circles --read --date 2027-01-04",
       "--journal circles --date {each("2027-02-29", "2027-13-01", "2027-1-4", "today", "''")}",
       "TZ=No/Where --journal circles",
@@ -944,12 +947,12 @@ test "a wrong command line exits with 2, and makes no file" with scenarios {
 test "a file that's missing, isn't a journal or is damaged is named, and left alone"
     with scenarios {
   with_tool(() => {
-    expect_refusal("--journal circles --read", 1, "circles")
+    expect_refusal("--journal circles {each("--read", "--resume 1")}", 1, "circles")
     expect_refusal("--journal nowhere/circles", 1, "nowhere/circles")
 
     _ = sit("", ["a teapot", "a fern"])
     saved = read_file("circles") else panic("there's no journal")
-    command = "--journal circles {each("", "--read")}"
+    command = "--journal circles {each("", "--read", "--resume 1")}"
     write_file("circles", saved.replace("a fern", "a gull"))
     expect_refusal(command, 1, "circles: line 3 of the journal is damaged")
     write_file("circles", transcript(["a teapot"]))
@@ -963,6 +966,7 @@ test "a second sitting is refused while the first goes on, but --read works" wit
     expect_refusal("--journal circles", 1, "circles: another sitting is using it")
     _ = exchange(first, "a teapot")
     expect_refusal("--journal circles", 1, "circles: another sitting is using it")
+    expect_refusal("--journal circles --resume 1", 1, "circles: another sitting is using it")
     expect journal_text() == "Entry 1, 2027-01-04, unfinished\n╭ a teapot\n"
 
     first.signal(each(:kill, :int, :hup))
@@ -1081,5 +1085,70 @@ test "a pass counts in the next sitting, even if its own made no entry" with sce
     _ = sit("", ["/pass my father"])
     expect journal_text() == ""
     expect quotes_in(sit("", ["Dad's boots", "a gull"])) == ["a gull"]
+  })
+}
+
+test "only an unfinished entry can be resumed" with scenarios {
+  with_tool(() => {
+    _ = sit("", ["a teapot", "/turn", "a cup"])
+    expect_refusal("--journal circles --resume 1", 1, "circles: entry 1 is already finished")
+    for number in ["2", "99999999999999999999"] {
+      expect_refusal("--journal circles --resume {number}", 1, "circles: there's no entry {number}")
+    }
+  })
+}
+
+test "a resumed entry keeps its own passes, and heeds what's been declined since" with scenarios {
+  with_tool(() => {
+    _ = sit("", ["/pass today", "After the funeral we ate cold egg sandwiches.", "/pass", "a gull"])
+    _ = sit("", ["Sarah brought a cold mushroom risotto", "/pass gulls"])
+    printed = sit("--resume 1", ["the funeral", "a fern today", "a harp for Sarah"])
+    expect quotes_in(printed).size == 1 and "a harp for Sarah".contains(quotes_in(printed)[0])
+  })
+}
+
+test "the five minutes start afresh in a resumed entry" with scenarios {
+  with_tool(() => {
+    _ = sit("", ["a teapot"])
+    _ = tasks.sleep(1h)
+    process = start_sitting("--resume 1")
+    _ = tasks.sleep(4m)
+    expect not exchange(process, "a fern").contains("Here the circle turns.")
+    _ = tasks.sleep(1m)
+    expect exchange(process, "a gull").contains("Half of the ten minutes has gone.")
+  })
+}
+
+// The model is one sitting with no journal, which is given the same replies.
+test "however often an entry is broken off, the guide goes on as if it hadn't been" (
+  steps: [(Act, Ending); 14],
+) with scenarios {
+  set_time_limit(120s)
+  with_tool(() => {
+    unbroken = start_command("")
+    var process = start_sitting("--date 2027-01-04"), said = "", has_entry = false
+    for (act, ending) in steps {
+      typing = act.typing()
+      said = exchange(unbroken, typing.keys)
+      expect exchange(process, typing.keys) == said
+      if unbroken.exit_code() is not none { break }
+
+      has_entry = has_entry or typing.kept is not none
+      if not has_entry { continue }
+      match ending {
+        :write_on => continue
+        :stop => process.type_text("/stop\n")
+        :end_of_input => process.close_input()
+        :interrupt => process.signal(:kill)
+      }
+
+      expect process.wait_for_exit(1s) is not none
+      process = start_sitting("--resume 1")
+      prompt = said.lines().last() else panic("there was no prompt")
+      expect process.stdout().ends_with("what you have\n\n{journal_text()}\n{prompt}\n")
+    }
+
+    if unbroken.exit_code() is none { said = exchange(unbroken, "/stop") }
+    expect entry_in(journal_text()) == entry_in(said)
   })
 }

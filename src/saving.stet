@@ -16,7 +16,9 @@ pub fn read(path: Path) -> Journal {
 pub unique type Log { path: Path, appender: io.Appender, end: End }
 
 // Fails with :busy if another sitting has the file. It changes nothing in one that's there.
-pub fn open(path: Path) -> (Journal, Log) {
+pub fn open(path: Path, create: Bool) -> (Journal, Log) {
+  if not create and not io.exists(path) { fail io.error(path, :missing) }
+
   system.private_file_modes()
   appender = io.open_appender(path, wait: 0s)
   contents = layout.read(appender.file.read_all())
@@ -69,6 +71,10 @@ pub unique type Saver {
 
 pub fn Saver.for_new_entry(take log: Log, book: Journal, take calendar: Calendar) -> Saver {
   Saver { log, number: book.entries.size + 1, calendar, saved_count: 0 }
+}
+
+pub fn Saver.for_entry(take log: Log, book: Journal, at: Size) -> Saver {
+  Saver { log, number: at + 1, calendar: none, saved_count: book.entries[at].sitting.changes.size }
 }
 
 pub data NotSaved { cause: io.Error }
