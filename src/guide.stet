@@ -87,12 +87,34 @@ pub fn next_prompt(circle: Circle, declined: Declined, asked: Set<Text>) -> Sayi
   Saying { wording: choose_wording(plan, circle, declined, asked), quotes: plan.quotes }
 }
 
+// The first prompt of an entry that begins from a quote of an earlier one.
+pub fn reopening_prompt(quote: Quote, declined: Declined) -> Saying {
+  claim result.quotes == [quote] and result.is_well_formed()
+  claim result.wording
+    == if may_ask(wordings.reopening, declined) {
+      wordings.reopening
+    } else {
+      wordings.last_resort(1)
+    }
+
+  wording = if is_allowed(wordings.reopening, declined) {
+    wordings.reopening
+  } else {
+    wordings.last_resort(1)
+  }
+
+  Saying { wording, quotes: [quote] }
+}
+
+fn is_allowed(wording: Str, declined: Declined) -> Bool {
+  not declined.wordings.has(wording) and not declined.is_named_in(wording)
+}
+
 fn choose_wording(plan: Plan, circle: Circle, declined: Declined, asked: Set<Text>) -> Text {
   claim result == wordings.last_resort(plan.quotes.size)
     or (plan.choices.has(result) and may_ask(result, declined))
 
-  choices = in_turn(plan.choices, circle)
-    .filter(wording => not declined.wordings.has(wording) and not declined.is_named_in(wording))
+  choices = in_turn(plan.choices, circle).filter(wording => is_allowed(wording, declined))
   choices.first_where(choice => not asked.has(choice))
     else choices.first()
     else wordings.last_resort(plan.quotes.size)

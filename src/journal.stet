@@ -3,7 +3,8 @@ import json { Json }
 import time { Date }
 import ./changes { Change }
 import ./entry
-import ./session { Session }
+import ./remark
+import ./session { Origin, Session }
 import ./subjects { Declined }
 
 // What one reply did. It's saved whole or not at all.
@@ -92,6 +93,14 @@ pub fn Journal.resume(self, at: Size) -> Session {
   var sitting = @entries[at].sitting
   sitting.heed(@declined)
   sitting
+}
+
+// Begins a new entry where the remark on this one would now say that it remains open, if anywhere.
+pub fn Journal.begin_from(self, at: Size) -> Session {
+  earlier = @resume(at)
+  open = remark.on(earlier.circle, earlier.declined).open
+  quote = open.quotes.first() else return @begin()
+  Session.from(Origin { circle: earlier.circle, quote }, @declined)
 }
 
 fn replay(edit sitting: Session, saved: [Change]) {

@@ -76,3 +76,49 @@ test "a passed question is asked again in another entry, unless it has a decline
     _ = sitting.hear(:pass(""), 0s)
   }
 }
+
+// Its remark says that it remains open at “her red accordion”.
+const finished = "an old waltz|Sarah had her red accordion|/turn|a cousin|a step"
+
+fn asked_from(book: Journal, typed: [Str] = []) -> Text {
+  hear_all(book.begin_from(0), typed).prompt().text()
+}
+
+fn reopening_at(quote: Str) -> Text {
+  "You left a circle open at “{quote}”. Write one sentence from there."
+}
+
+test "a new entry begins where the remark would now say that the circle is open" {
+  expect asked_from(journal_of([finished])) == reopening_at("her red accordion")
+  expect asked_from(journal_of([finished]), ["", "/turn", "/help"])
+    == reopening_at("her red accordion")
+  expect asked_from(journal_of([finished, "/pass Sarah"])) == reopening_at("an old waltz")
+  expect asked_from(journal_of([finished, "Sarah made a cold mushroom risotto|/pass"]))
+    == reopening_at("her red accordion")
+  expect asked_from(journal_of(["a fern today?|/turn|/pass today|a step"]))
+    == reopening_at("a step")
+  expect asked_from(journal_of(["a teapot|/turn|a teapot"])) == "Write one sentence about your day."
+}
+
+test "what only the earlier entry declined isn't declined in the new one" {
+  book = journal_of(["/pass today|{finished}"])
+  expect asked_from(book, ["a fern today"]).contains("“a fern”")
+}
+
+test "a pass on that prompt declines its quote for good, and its line in the new entry" {
+  var book = journal_of([finished])
+  expect asked_from(book, ["/pass"]) == "Write one sentence about your day."
+  expect not asked_from(book, ["/pass", each("my accordion", "a fern for Sarah")]).contains("“")
+
+  // The quote was from a second line, which says nothing about this entry's.
+  expect asked_from(book, ["/pass", "a fern", "a gull"]).contains("“a gull”")
+
+  book.add(Record { place: :no_entry, changes: hear_all(book.begin_from(0), ["/pass"]).changes })
+  expect asked_from(book) == reopening_at("an old waltz")
+  expect is_quoted(book, "a fern for Sarah")
+}
+
+test "that prompt's own words avoid a declined subject" {
+  expect asked_from(journal_of([finished, "/pass his prison sentence"]))
+    == "“her red accordion”. And what else?"
+}

@@ -19,14 +19,19 @@ data Options {
   date: Date?,         // give a new entry this date, in place of today's
   read: Bool,          // print every entry of the journal
   resume: Number?,     // go on with unfinished entry N
+  from: Number?,       // begin a new entry where finished entry N remains open
 }
-  where journal is not none or (date is none and not read and resume is none),
-    "that option needs --journal",
-    not read or resume is none, "only one of --read and --resume can be given",
+  where journal is not none or (date is none and not read and resume is none and from is none),
+    "--date, --read, --resume and --from need --journal",
+    [read, resume is not none, from is not none].count(is_given => is_given) <= 1,
+    "only one of --read, --resume and --from can be given",
     date is none or (not read and resume is none), "--date is only for a new entry"
 
 Options is cli.Cli {
-  journal as "--journal FILE", date as "--date YYYY-MM-DD", resume as "--resume N"
+  journal as "--journal FILE",
+  date as "--date YYYY-MM-DD",
+  resume as "--resume N",
+  from as "--from N"
 }
 
 // After `circle >> journal.txt`, the writer still has to see the guide, and the file should get
@@ -163,8 +168,14 @@ fn run_with_journal(path: Path, options: Options) -> u8 {
     :local(zone.local(system.time_zone()))
   }
 
-  (book, log) = saving.open(path, create: true)
-  run(book.begin(), Saver.for_new_entry(log, book, calendar))
+  (book, log) = saving.open(path, create: options.from is none)
+  sitting = if options.from is some(number) {
+    book.begin_from(book.find(number, is_finished: true))
+  } else {
+    book.begin()
+  }
+
+  run(sitting, Saver.for_new_entry(log, book, calendar))
 }
 
 fn main() -> u8 {

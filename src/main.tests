@@ -934,8 +934,10 @@ test "a wrong command line exits with 2, and makes no file" with scenarios {
       "--date 2027-01-04",
       "--read",
       "--resume 1",
+      "--from 1",
+      "--journal circles --from 1 {each("--read", "--resume 1")}",
       "--journal circles --resume 1 {each("--read", "--date 2027-01-04")}",
-      "--journal circles --resume={each("0", "00", "-1", "1.0", "one", "")}",
+      "--journal circles {each("--resume", "--from")}={each("0", "00", "-1", "1.0", "one", "")}",
       "--journal circles --read --date 2027-01-04",
       "--journal circles --date {each("2027-02-29", "2027-13-01", "2027-1-4", "today", "''")}",
       "TZ=No/Where --journal circles",
@@ -947,12 +949,12 @@ test "a wrong command line exits with 2, and makes no file" with scenarios {
 test "a file that's missing, isn't a journal or is damaged is named, and left alone"
     with scenarios {
   with_tool(() => {
-    expect_refusal("--journal circles {each("--read", "--resume 1")}", 1, "circles")
+    expect_refusal("--journal circles {each("--read", "--resume 1", "--from 1")}", 1, "circles")
     expect_refusal("--journal nowhere/circles", 1, "nowhere/circles")
 
     _ = sit("", ["a teapot", "a fern"])
     saved = read_file("circles") else panic("there's no journal")
-    command = "--journal circles {each("", "--read", "--resume 1")}"
+    command = "--journal circles {each("", "--read", "--resume 1", "--from 1")}"
     write_file("circles", saved.replace("a fern", "a gull"))
     expect_refusal(command, 1, "circles: line 3 of the journal is damaged")
     write_file("circles", transcript(["a teapot"]))
@@ -1150,5 +1152,13 @@ test "however often an entry is broken off, the guide goes on as if it hadn't be
 
     if unbroken.exit_code() is none { said = exchange(unbroken, "/stop") }
     expect entry_in(journal_text()) == entry_in(said)
+  })
+}
+
+test "a new entry can only begin from a finished one" with scenarios {
+  with_tool(() => {
+    _ = sit("", ["a teapot"])
+    expect_refusal("--journal circles --from 1", 1, "circles: entry 1 is unfinished")
+    expect_refusal("--journal circles --from 2", 1, "circles: there's no entry 2")
   })
 }

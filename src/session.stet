@@ -2,6 +2,7 @@
 import ./changes { Change, Line, Pass, PassedQuote }
 import ./circle { Circle }
 import ./guide { Saying }
+import ./quotes { Quote }
 import ./replies { Reply }
 import ./subjects { Declined }
 import ./turning
@@ -42,13 +43,19 @@ pub fn Notice.text(self) -> Text {
   }
 }
 
+// An earlier entry, and the quote from it that a new one begins at.
+pub data Origin { circle: Circle, quote: Quote }
+
 pub type Session {
   pub readonly circle: Circle,
   pub readonly declined: Declined,
   pub readonly changes: List<Change> = [],  // All that has happened to the entry, in order.
-  asked: Set<Text> = Set(),                 // The wordings of the prompts that have been answered.
+  pub readonly origin: Origin? = none,  // This lasts until the first prompt is answered or passed.
+  asked: Set<Text> = Set(),  // The wordings of the prompts that have been answered.
   is_stopped: Bool = false,
 }
+  claim if @origin is some(origin) { guide.may_say(origin.quote, origin.circle, @declined) }
+
   // No method, even one that's added later, takes back a line or anything that was declined.
   claim every method {
     (old @circle.lines).is_prefix_of(@circle.lines) and @declined.includes(old @declined)
@@ -60,8 +67,19 @@ pub fn Session.new() -> Session {
   Session { circle: Circle.new(), declined: Declined.new() }
 }
 
+pub fn Session.from(take origin: Origin, lasting: Declined) -> Session {
+  proved require origin.quote.is_from(origin.circle.lines)
+  proved require not lasting.is_named_in(origin.circle.lines[origin.quote.line])
+
+  var sitting = Session.new()
+  sitting.heed(lasting)
+  sitting.origin = origin
+  sitting
+}
+
 // Leaves alone the subjects that are declined throughout a journal.
 pub fn Session.heed(edit self, lasting: Declined) {
+  require @origin is none
   claim every stem in lasting.stems { @declined.stems.has(stem) }
 
   @declined.add_stems_of(lasting)
@@ -69,13 +87,19 @@ pub fn Session.heed(edit self, lasting: Declined) {
 
 pub fn Session.is_over(self) -> Bool { @is_stopped or @circle.is_closed() }
 
+// Returns the entry that the next prompt quotes from.
+pub fn Session.quoted(self) -> read Circle {
+  if @origin is some(origin) { origin.circle } else { @circle }
+}
+
 pub fn Session.prompt(self) -> Saying {
   require not @is_over()
-  claim every quote in result.quotes { guide.may_say(quote, @circle, @declined) }
+  claim every quote in result.quotes { guide.may_say(quote, @quoted(), @declined) }
   claim result.is_well_formed()
   claim guide.may_ask(result.wording, @declined)
     or result.wording == wordings.last_resort(result.quotes.size)
 
+  if @origin is some(origin) { return guide.reopening_prompt(origin.quote, @declined) }
   guide.next_prompt(@circle, @declined, @asked)
 }
 
@@ -98,13 +122,13 @@ pub fn Session.hear(edit self, reply: Reply, elapsed: Duration) -> Notice? {
 
   // A pass declines the question and all that it quoted, and nothing is ever taken off that list.
   claim if reply.declined() is some(subject) {
-    @declined.has_subject(subject) and has_declined(self, (old self).prompt())
+    @declined.has_subject(subject) and has_declined(self, old self, (old self).prompt())
   }
 
   // It also declines all that's named in the lines that those quotes are from.
   claim if reply.declined() is not none {
     every quote in (old self).prompt().quotes {
-      @declined.has_all_in((old @circle.lines)[quote.line])
+      @declined.has_all_in((old self).quoted().lines[quote.line])
     }
   }
 
@@ -148,6 +172,7 @@ pub fn Session.hear(edit self, reply: Reply, elapsed: Duration) -> Notice? {
 pub fn Session.apply(edit self, take change: Change) {
   require change.fits(@circle)
 
+  @origin = none
   match change {
     :line(line) => {
       @asked.add(line.question)
@@ -170,28 +195,30 @@ fn Session.write(edit self, text: Str, elapsed: Duration, is_refusal: Bool) -> N
   :turning(reason)
 }
 
-spec fn has_declined(sitting: Session, prompt: Saying) -> Bool {
+// A line of an earlier entry has no position in this one.
+spec fn has_declined(sitting: Session, asker: Session, prompt: Saying) -> Bool {
   sitting.declined.wordings.has(prompt.wording) and every quote in prompt.quotes {
-    sitting.declined.lines.has(quote.line) and sitting.declined.has_subject(quote.text)
+    sitting.declined.has_subject(quote.text)
+      and if asker.origin is none { sitting.declined.lines.has(quote.line) }
   }
 }
 
 fn Session.decline(edit self, subject: Str) {
-  claim @declined.has_subject(subject) and has_declined(self, (old self).prompt())
+  claim @declined.has_subject(subject) and has_declined(self, old self, (old self).prompt())
   claim every quote in (old self).prompt().quotes {
-    @declined.has_all_in(@circle.lines[quote.line])
+    @declined.has_all_in((old self).quoted().lines[quote.line])
   }
 
   claim @declined.includes(old @declined)
 
   prompt = @prompt()
-  quotes = prompt.quotes.map(quote => PassedQuote {
+  passed = prompt.quotes.map(quote => PassedQuote {
     text: quote.text,
-    source: @circle.lines[quote.line],
-    line: quote.line,
+    source: @quoted().lines[quote.line],
+    line: if @origin is none { quote.line } else { none },
   })
 
-  @apply(:pass(Pass { question: prompt.wording, subject, quotes }))
+  @apply(:pass(Pass { question: prompt.wording, subject, quotes: passed }))
 }
 
 fn Session.turn(edit self) -> Notice {

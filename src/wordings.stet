@@ -12,6 +12,9 @@ pub spec fn suits(wording: [u8], quote_count: Int) -> Bool {
 
 pub const opening = "Write one sentence about your day."
 
+// For an entry that begins where an earlier one remains open.
+pub const reopening = "You left a circle open at _. Write one sentence from there."
+
 pub fn outward(kind: Kind, reach: Reach) -> List<Text> {
   claim every wording in result { suits(wording, 1) }
 
