@@ -24,6 +24,8 @@ pub type Journal {
   pub readonly entries: List<Entry> = [],
   pub readonly declined: Declined,  // What's declined throughout the journal.
 }
+  // A line's position only means something in its own entry.
+  claim @declined.lines.is_empty()
 
 pub fn Journal.new() -> Journal { Journal { declined: Declined.new() } }
 

@@ -48,9 +48,10 @@ fn say(text: Str) {
 
 // `recap` is the entry so far, if it's being resumed.
 fn converse(edit sitting: Session, edit saver: Saver?, recap: Text?) {
-  // The guide goes on asking until the sitting is over, or the input ends or can't be read.
+  // The guide goes on asking until the sitting is over, or the input ends or can't be read, or a
+  // save fails.
   claim if succeeds { sitting.is_over() or last io.Reader.read_line returned none }
-  claim if fails { io.Reader.read_line failed _ }
+  claim if fails { io.Reader.read_line failed _ or Saver.save failed _ }
 
   // Each line that's typed is heard once, just as it was read, and nothing else is.
   claim before Session.hear(_, reply, _) {
@@ -67,8 +68,10 @@ fn converse(edit sitting: Session, edit saver: Saver?, recap: Text?) {
 
   claim after io.Reader.read_line(_, _) returned some(_) { Session.hear called }
 
-  // Whatever the guide has to say about a reply is shown.
-  claim after Session.hear(_, _, _) returned some(said) { say(text: "\n" + said.text()) called }
+  // Whatever the guide has to say about a reply is shown, unless the reply couldn't be saved.
+  claim after Session.hear(_, _, _) returned some(said) {
+    say(text: "\n" + said.text()) called or Saver.save failed _
+  }
 
   // What the writer sees before each line is the text of the latest prompt.
   claim before io.Reader.read_line(_, _) {

@@ -68,13 +68,9 @@ pub fn Session.new() -> Session {
 }
 
 pub fn Session.from(take origin: Origin, lasting: Declined) -> Session {
-  proved require origin.quote.is_from(origin.circle.lines)
-  proved require not lasting.is_named_in(origin.circle.lines[origin.quote.line])
+  proved require guide.may_say(origin.quote, origin.circle, lasting)
 
-  var sitting = Session.new()
-  sitting.heed(lasting)
-  sitting.origin = origin
-  sitting
+  Session { circle: Circle.new(), declined: lasting, origin }
 }
 
 // Leaves alone the subjects that are declined throughout a journal.

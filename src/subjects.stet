@@ -102,6 +102,7 @@ pub spec fn Declined.has_all_but_days(self, subject: Str) -> Bool {
 // Adds what outlasts the pass's entry: what was quoted, and what the writer named.
 pub fn Declined.add_lasting_part(edit self, pass: Pass) {
   claim @includes(old self) and @has_lasting_part(pass)
+  claim identical(@lines, old @lines)
 
   @add_all_but_days(pass.subject)
   for quote in pass.quotes { @add_all_but_days(quote.text) }
