@@ -22,6 +22,10 @@ pub data PassedQuote {
   line: Size?,   // That line's position, if it's in the same entry.
 }
 
+pub spec fn Change.words(self) -> Text? {
+  if self is :line(line) { line.text } else { none }
+}
+
 // Tests for a change that could come next in this circle.
 pub fn Change.fits(self, circle: Circle) -> Bool {
   match self {

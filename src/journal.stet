@@ -3,6 +3,7 @@ import json { Json }
 import time { Date }
 import ./changes { Change }
 import ./entry
+import ./guide
 import ./remark
 import ./session { Origin, Session }
 import ./subjects { Declined }
@@ -33,6 +34,18 @@ pub fn Journal.new() -> Journal { Journal { declined: Declined.new() } }
 pub data Misfit {}
 
 pub fn Journal.add(edit self, record: Record) {
+  // No record takes back anything that was declined, and each of its passes counts from now on.
+  claim @declined.includes(old @declined)
+  claim if succeeds {
+    every change in record.changes {
+      if change is :pass(pass) { @declined.has_lasting_part(pass) }
+    }
+  }
+
+  // Nor does it renumber or redate an entry, or change a line that's already there.
+  claim old @entries.size <= @entries.size
+    and every at in 0..old @entries.size { @entries[at].continues((old @entries)[at]) }
+
   match record.place {
     :no_entry => if not record.changes.all(change => change is :pass(_)) { fail Misfit {} }
     :new_entry(date) => {
@@ -47,12 +60,26 @@ pub fn Journal.add(edit self, record: Record) {
     }
   }
 
-  for change in record.changes {
+  for at, change in record.changes {
+    invariant every done in record.changes[..at] {
+      if done is :pass(pass) { @declined.has_lasting_part(pass) }
+    }
+
     if change is :pass(pass) { @declined.add_lasting_part(pass) }
   }
 }
 
+spec fn Entry.continues(self, earlier: Entry) -> Bool {
+  @date == earlier.date and earlier.sitting.circle.lines.is_prefix_of(@sitting.circle.lines)
+}
+
+spec fn Journal.is_heeded_by(self, sitting: Session) -> Bool {
+  every stem in @declined.stems { sitting.declined.stems.has(stem) }
+}
+
 pub fn Journal.begin(self) -> Session {
+  claim @is_heeded_by(result) and result.circle.lines.is_empty()
+
   var sitting = Session.new()
   sitting.heed(@declined)
   sitting
@@ -92,6 +119,9 @@ pub fn Journal.find(self, number: Number, is_finished: Bool) -> Size {
 
 // Returns an entry as it was left, but with all that's now declined throughout the journal.
 pub fn Journal.resume(self, at: Size) -> Session {
+  claim @is_heeded_by(result) and result.declined.includes(@entries[at].sitting.declined)
+  claim result.circle == @entries[at].sitting.circle
+
   var sitting = @entries[at].sitting
   sitting.heed(@declined)
   sitting
@@ -99,6 +129,11 @@ pub fn Journal.resume(self, at: Size) -> Session {
 
 // Begins a new entry where the remark on this one would now say that it remains open, if anywhere.
 pub fn Journal.begin_from(self, at: Size) -> Session {
+  claim @is_heeded_by(result) and result.circle.lines.is_empty()
+  claim if result.origin is some(origin) {
+    guide.may_say(origin.quote, @entries[at].sitting.circle, @entries[at].sitting.declined)
+  }
+
   earlier = @resume(at)
   open = remark.on(earlier.circle, earlier.declined).open
   quote = open.quotes.first() else return @begin()
@@ -106,6 +141,8 @@ pub fn Journal.begin_from(self, at: Size) -> Session {
 }
 
 fn replay(edit sitting: Session, saved: [Change]) {
+  claim (old sitting.circle.lines).is_prefix_of(sitting.circle.lines)
+
   for change in saved {
     if not change.fits(sitting.circle) { fail Misfit {} }
     sitting.apply(change)

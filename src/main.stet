@@ -68,6 +68,14 @@ fn converse(edit sitting: Session, edit saver: Saver?, recap: Text?) {
 
   claim after io.Reader.read_line(_, _) returned some(_) { Session.hear called }
 
+  // With a journal, the guide says nothing until each reply that it has heard is saved.
+  claim before Saver.save(_, _) { Saver.save.calls.size < Session.hear.calls.size }
+  claim before say(_) {
+    if (old saver) is not none {
+      Saver.save.calls.size == Session.hear.calls.size and not (Saver.save failed _)
+    }
+  }
+
   // Whatever the guide has to say about a reply is shown, unless the reply couldn't be saved.
   claim after Session.hear(_, _, _) returned some(said) {
     say(text: "\n" + said.text()) called or Saver.save failed _

@@ -26,6 +26,13 @@ pub fn open(path: Path, create: Bool) -> (Journal, Log) {
 }
 
 fn Log.add(edit self, record: Record) {
+  // Only what follows the last whole line is ever cut off.
+  claim before io.Appender.cut_to(_, size) { size == old @end.size }
+  claim if succeeds {
+    last Log.append(_, line, _) returned _
+      and line == layout.line_for(record, if old @end.size == 0 { 0 } else { old @end.checksum }).0
+  }
+
   // Each step is on disk before the next, so a power cut can only tear the last.
   if @appender.size > @end.size {
     @appender.cut_to(@end.size)
@@ -44,6 +51,12 @@ fn Log.add(edit self, record: Record) {
 // A line only counts once it has its newline, which isn't written until the rest is on disk. Bytes
 // whose sync has failed can still read back, and a later sitting mustn't build on those.
 fn Log.append(edit self, line: Str, checksum: u32) {
+  claim if succeeds {
+    @appender.added == old @appender.added + line.trim_suffix("\n") + "\n"
+      and @appender.synced_size == @appender.size
+      and @end.size == @appender.size
+  }
+
   @appender.add(line.trim_suffix("\n"))
   @appender.sync()
   @appender.add("\n")
@@ -81,6 +94,13 @@ pub data NotSaved { cause: io.Error }
 
 // Saves whatever has happened since the last call, as one record.
 pub fn Saver.save(edit self, sitting: Session) {
+  claim if succeeds { @saved_count == sitting.changes.size }
+  claim if succeeds and old @saved_count < sitting.changes.size {
+    last Log.add(_, record) returned _
+      and (record.changes == sitting.changes[old @saved_count..]
+        or record.changes == sitting.changes)
+  }
+
   if @saved_count == sitting.changes.size { return }
 
   record = @record_for(sitting)

@@ -56,10 +56,15 @@ pub type Session {
 }
   claim if @origin is some(origin) { guide.may_say(origin.quote, origin.circle, @declined) }
 
+  // The changes are what's saved, so no line may be missing from them.
+  claim @circle.lines == @changes.filter_map(change => change.words())
+
   // No method, even one that's added later, takes back a line or anything that was declined.
   claim every method {
     (old @circle.lines).is_prefix_of(@circle.lines) and @declined.includes(old @declined)
   }
+
+  claim every method { (old @changes).is_prefix_of(@changes) }
 
 pub fn Session.new() -> Session {
   claim result.circle.lines.is_empty() and not result.is_over()
@@ -128,6 +133,14 @@ pub fn Session.hear(edit self, reply: Reply, elapsed: Duration) -> Notice? {
     }
   }
 
+  // The pass is among the changes to be saved, with all that was named and quoted.
+  claim if reply.declined() is some(subject) {
+    @changes.get(old @changes.size) is some(:pass(pass))
+      and pass.subject == subject
+      and pass.quotes.map(quote => quote.text)
+        == (old self).prompt().quotes.map(quote => quote.text)
+  }
+
   // Every pass is answered first with the promise, and nothing else is.
   claim (reply.declined() is not none)
     == (result is some(said) and said.text().starts_with("Of course. I won't come back to that."))
@@ -167,6 +180,9 @@ pub fn Session.hear(edit self, reply: Reply, elapsed: Duration) -> Notice? {
 // Every change to the entry is made here, whether it's new or was saved by an earlier sitting.
 pub fn Session.apply(edit self, take change: Change) {
   require change.fits(@circle)
+  claim @changes == old @changes + [old change]
+  claim if (old @circle).has_turned() { @circle.outward_count == old @circle.outward_count }
+  claim if (old change) is :pass(pass) { @declined.has_pass(pass) }
 
   @origin = none
   match change {
