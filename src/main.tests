@@ -996,7 +996,11 @@ test "if a save fails, the guide says so and prints the page" with scenarios {
 }
 
 fn lines_in(printed: Str) -> List<Text> {
-  entry_in(printed).map(row => "{row.cut_text("╭ ").1 else row.cut_text("╰ ").1 else row}")
+  entry_in(printed).map(row => {
+    var rest = row
+    while rest.strip_prefix("│ ") is some(inner) { rest = inner }
+    "{rest["╭ ".size..]}"
+  })
 }
 
 test "whatever fails, a line that got a response is in the journal, which still works"
@@ -1413,5 +1417,58 @@ test "a file of pages isn't a journal" with scenarios {
     write_file("pages.txt", pages)
     expect_refusal("--journal pages.txt", 1, "pages.txt")
     expect read_file("pages.txt") == pages
+  })
+}
+
+// A sitting that resumes or begins from the chosen entry, if there's one, and is then killed.
+data Visit { choice: u8, acts: [Act; 5] }
+
+// The model remembers only what the ticket says outlasts an entry, and reads what a writer sees.
+test "over any sittings, no line is lost, and nothing declined for good comes back" (
+  visits: [Visit; 5],
+) with scenarios {
+  set_time_limit(120s)
+  with_tool(() => {
+    var memory = Memory {}, entries = List<List<Text>>(), finished = Set<Int>()
+    for visit in visits {
+      chosen = Int(visit.choice) % (entries.size + 1)
+      is_resumed = chosen < entries.size and not finished.has(chosen)
+      at = if is_resumed { chosen } else { entries.size }
+      option = if is_resumed { "--resume" } else { "--from" }
+      process = start_sitting(if chosen < entries.size { "{option} {chosen + 1}" } else { "" })
+      var said: Text = process.stdout().lines().last() else panic("there was no prompt")
+      for quote in quotes_in(said) { expect memory.may_quote(quote) }
+
+      for act in visit.acts {
+        typing = act.typing()
+        if typing.declines {
+          memory.declined.extend(typing.subjects)
+          memory.passed_quotes.extend(quotes_in(said).map(quote => "{quote}"))
+        }
+
+        if typing.kept is some(line) {
+          memory.written.push(typing)
+          if at == entries.size { entries.push([]) }
+          entries[at].push(line)
+        }
+
+        answer = exchange(process, typing.keys)
+        said = answer.cut_text(rule).1 else answer
+        for quote in quotes_in(said) { expect memory.may_quote(quote) }
+        if process.exit_code() is not none {
+          finished.add(at)
+          break
+        }
+      }
+
+      if not finished.has(at) { process.signal(:kill) }
+      expect process.wait_for_exit(1s) is not none
+    }
+
+    printed = journal_text().split_text("\n\n").filter(text => not text.is_empty())
+    expect printed.map(text => lines_in(text)) == entries
+    for at, text in printed {
+      expect text.lines()[0].ends_with(", unfinished") == not finished.has(at)
+    }
   })
 }
