@@ -5,12 +5,13 @@ most distinctive phrase and asks a question that leads outward, line after line,
 point. Then it takes you back through your own images in reverse, and prints the entry as nested
 pairs, with a remark on what changed and where the circle remains open. Nothing can be erased.
 
-    stet build              # writes tmp/main
+    stet build                 # writes tmp/main
     tmp/main
-    tmp/main >> journal.txt # the prompts stay on the terminal, and the page goes in the file
+    tmp/main >> pages.txt      # the prompts stay on the terminal, and the page goes in the file
+    tmp/main --journal circles # saves the sitting, and remembers what you decline
 
-It saves nothing by itself, and uses no network. It knows English only, from word lists, so it will
-sometimes pick a dull phrase.
+It saves nothing without `--journal`, and uses no network. It knows English only, from word lists,
+so it will sometimes pick a dull phrase.
 
 ## A sitting
 
@@ -50,7 +51,7 @@ sometimes pick a dull phrase.
 | Type | To |
 |-|-|
 | `/pass`, or words such as `I'd rather not` | leave the question's subject alone for good |
-| `/pass my father` | do that, and decline a subject by name, without writing it down |
+| `/pass my father` | do that, and decline a subject by name, without putting it in the entry |
 | `/turn` | start the way back now |
 | `/stop`, Ctrl-D or Ctrl-C | end early, and print what you have |
 | `/help` | list the commands |
@@ -85,6 +86,35 @@ book. `I'd rather not go into it.` and `Don't go there.` are bare.
 Any pass declines what the prompt quoted, and every person and thing in each line that it quoted
 from. Everyday verbs such as "brought", and "today", are declined only if they were in the quote.
 
+## Keeping a journal
+
+`--journal FILE` saves each line, pass and turn before the guide responds to it. The file is created
+if need be, and only you can read it. Entries are numbered from 1 as they begin. A sitting with no
+lines makes no entry, but its passes count.
+
+| Add | To |
+|-|-|
+| `--date YYYY-MM-DD` | give a new entry that date, in place of the local one |
+| `--read` | print every entry |
+| `--resume N` | go on with unfinished entry N, with a fresh five minutes before the turn |
+| `--from N` | begin a new entry where finished entry N remains open, or as usual if there's nothing to quote |
+
+**Two things stay declined throughout the journal:** what a passed prompt quoted, and what you name
+yourself, after `/pass` or in a refusal that's kept.
+
+**Three things stay declined only within their own entry,** or the guide would soon have little to
+ask about: the rest of a quoted line, a passed question, and the days today, tonight, tomorrow and
+yesterday. Say that you write "After the funeral we ate cold egg sandwiches", and pass on “cold egg
+sandwiches”. The guide never asks about sandwiches again, but another entry may get a question about
+the funeral. `/pass the funeral` declines that for good.
+
+Only one sitting can use a journal at a time, though `--read` works meanwhile. If a save fails, the
+guide says so, prints the page and exits 1. A save that's cut short loses only that reply. A wrong
+option exits 2, and a file or an entry that can't be used exits 1. Neither changes the file.
+
+The file is text, and isn't encrypted. It holds the subjects that you decline, though `--read`
+doesn't show them. Don't edit it, as its lines have checksums. src/layout.stet describes it.
+
 ## What's proved
 
 **What you type is what's kept.**
@@ -97,8 +127,8 @@ from. Everyday verbs such as "brought", and "today", are declined only if they w
   and punctuation. Splitting it into words is only tested. So is keeping a line that says something
   in just those words, such as "I can't go there anymore" or "I don't want to talk about IT".
 
-**A sitting ends** only at `/stop` (or `/quit`), at the line that closes the circle, or when the
-input ends or can't be read, as after Ctrl-C. The clock never ends it.
+**A sitting ends** only at `/stop` (or `/quit`), at the line that closes the circle, when a save
+fails, or when the input ends or can't be read, as after Ctrl-C. The clock never ends it.
 
 **The page** is then printed, if you wrote anything.
 - Above its rule are the entry's rows, and nothing else. Each row is one of your lines behind
@@ -110,15 +140,24 @@ input ends or can't be read, as after Ctrl-C. The clock never ends it.
 - Each prompt starts from the image of the line that's due, if that line has one that you haven't
   declined. On the way back, that's the latest line without a partner.
 - Each quote is an exact piece of one of your lines, and stands unchanged between quotation marks
-  in the prompt that's shown, or in the remark on the page. Their own words have no “ or ”.
-- After you pass, no quote is chosen from a line that the passed prompt quoted, or from a line in
-  which the guide finds a stem of those quotes, or of the people and things that were found in their
-  lines or in your reply. A refusal that's kept as a line is never quoted either. Nothing that's
-  declined is ever taken back.
+  in the prompt that's shown, or in the remark on the page. Their own words have no “ or ”. The line
+  is in the same entry, except for the first prompt of `--from`.
+- After you pass, and for the rest of the entry, no quote is chosen from a line that the passed
+  prompt quoted, or from a line in which the guide finds a stem of those quotes, or of the people and
+  things that were found in their lines or in your reply. A refusal that's kept as a line is never
+  quoted either. Nothing that's declined is ever taken back.
 - Each reply that's taken as a pass gets an answer that opens "Of course. I won't come back to
-  that.", even if it turns or closes the circle. No other reply gets that answer.
-- A question isn't asked if you've passed it, or if the guide finds a declined stem in its own
-  words, apart from three last resorts such as "What else is there?".
+  that.", even if it turns or closes the circle, unless it can't be saved. No other reply gets that
+  answer.
+- A question isn't asked if you've passed it in that entry, or if the guide finds a declined stem in
+  its own words, apart from three last resorts such as "What else is there?".
+
+**With a journal,**
+- The guide doesn't respond to a reply until its save has succeeded. A line or a pass is then in a
+  record that has been added to the file and synced. Reading that back is only tested.
+- As the records are read, none renumbers or redates an entry, or changes one of its lines.
+- Each pass in those records declines the stems of what it quoted and what you named, apart from the
+  four days. A new or resumed entry starts with all of those declined.
 
 The proofs begin at the line that Stet's library reads, and end at the call that prints. They cover
 runs that don't crash.
@@ -132,10 +171,15 @@ runs that don't crash.
 - What the remark says outside its quotes, and that this leaves declined lines alone.
 - That Ctrl-C leads to the page, that prompts stay on the terminal, and that no typing crashes the
   guide.
+- That a journal reads back as it was saved, after a kill, a power cut or a failing disk, and that
+  damage is noticed. The same goes for its lock, its mode, its dates and the options.
+- That a resumed entry goes on as if you'd never stopped, that `--from` picks the remark's quote, and
+  that the rest of a quoted line, a passed question and the days are free again in another entry.
 
 Generated sittings are run through the whole program, and what it prints is compared with a model of
 the rules in NOTES.md. Their lines are put together from subjects, sentences, refusals, control keys
-and random text, and they pause and end in every way.
+and random text, and they pause and end in every way. Others are broken off and resumed, and
+compared with a sitting that never stopped.
 
 The guide knows a subject by its words, their forms and a few synonyms, such as "Dad" for "father".
 It can't tell that "the old man" is the same person. It knows "the US", "IT" and "my friend An" for
