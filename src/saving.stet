@@ -40,12 +40,19 @@ fn Log.add(edit self, record: Record) {
   }
 
   if @end.size == 0 {
-    file_details.chmod(@path, 0o600)  // The writer may have made the empty file themselves.
+    @make_private()
     @append(layout.header, 0)
   }
 
   (line, checksum) = layout.line_for(record, @end.checksum)
   @append(line, checksum)
+}
+
+// The writer may have made the empty file themselves. This goes by a handle, since the limits don't
+// let a mode be changed through a link.
+fn Log.make_private(self) {
+  if (file_details.metadata_of(@appender.file).mode & 0o077) == 0 { return }
+  file_details.set_metadata(io.open_to_write(@path, create: false), mode: 0o600)
 }
 
 // A line only counts once it has its newline, which isn't written until the rest is on disk. Bytes

@@ -43,6 +43,15 @@ assert lines_in(cut.stdout) == ["a teapot", "a teapot", "a fern"]
 sit(["/turn", "a cup"], "--resume", "1")
 assert lines_in(sit([], "--read")) == ["a teapot", "a cup"]
 
+# A journal may be named by a link, to a file that's missing or empty.
+os.mkdir("drawer")
+open("drawer/empty", "w").close()
+for name in ["missing", "empty"]:
+    os.symlink(f"drawer/{name}", name)
+    sit(["a gull"], "--journal", name)
+    assert lines_in(sit([], "--journal", name, "--read")) == ["a gull"]
+    assert os.path.islink(name) and os.stat(name).st_mode & 0o777 == 0o600
+
 # Nothing limits a line's length or the number of passes.
 lines = [" ".join(f"sarah{i} and my dentist brought a fern{i} today." for i in range(10_000)),
          "x" * 500_000]
