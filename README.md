@@ -153,8 +153,9 @@ fails, or when the input ends or can't be read, as after Ctrl-C. The clock never
   its own words, apart from three last resorts such as "What else is there?".
 
 **With a journal,**
-- The guide doesn't respond to a reply until its save has succeeded. A line or a pass is then in a
-  record that has been added to the file and synced. Reading that back is only tested.
+- The guide doesn't respond to a reply until its save has succeeded. Each line and pass is among the
+  entry's changes, and a save that succeeds has written and synced those that it counts as new.
+  Where that count starts, and reading the changes back, are only tested.
 - As the records are read, none renumbers or redates an entry, or changes one of its lines.
 - Each pass in those records declines the stems of what it quoted and what you named, apart from the
   four days. A new or resumed entry starts with all of those declined.
