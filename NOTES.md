@@ -1,9 +1,10 @@
 # Notes
 
 ## Open questions about the spec
-- **What should `--from` ask if I've declined a word of its own question,** such as "circle" or
-  "sentence"? The ticket gives the question's exact words, but rule 11 forbids them. Here the rule
-  wins, and the guide asks `“X”. And what else?`
+- **May a title in `--list` name a subject that I've declined?** The ticket doesn't say, and `--read`
+  prints such lines. But a title is the guide's own choice of quote, so here rules 4 and 11 cover it.
+  A line that's declined in its entry or throughout the journal has nothing to quote, and the title
+  comes from the next. So a later pass can change an entry's title, or leave it with none.
 
 ## Rules that must always hold
 1. Nothing that I've written is erased, changed or moved.
@@ -24,6 +25,8 @@
     however the sitting ends.
 11. No later sitting brings up what's declined throughout my journal. That's what a passed prompt
     quoted, and what I named myself, apart from today, tonight, tomorrow and yesterday.
+12. A title is words that I wrote in that entry, just as I wrote them.
+13. Listing never creates or changes a file.
 
 ## Other rules that a writer would notice
 - From the third line on, the circle turns at a line that shows a shift (such as "I realise" or an
@@ -82,6 +85,8 @@
   yesterday is declined. "I saw Mum yesterday" only says when, and leaves the day alone.
 - An entry begins with its first line, and takes that moment's date. Passes made earlier in the
   sitting belong to it. If the time zone can't be found, a new entry needs `--date` (exit 2).
+- If I've declined a word of `--from`'s own question, such as "circle" or "sentence", the guide asks
+  `“X”. And what else?`
 - A pass on the first prompt of `--from N` declines the rest of N's line within the new entry only.
 - A sitting creates its journal as it starts, even if I then write nothing. An empty file that I
   made myself becomes private at the first save.
