@@ -4,6 +4,7 @@ import time { Date }
 import ./changes { Change }
 import ./entry
 import ./guide
+import ./quotes { Quote }
 import ./remark
 import ./session { Origin, Session }
 import ./subjects { Declined }
@@ -140,6 +141,25 @@ pub fn Journal.begin_from(self, at: Size) -> Session {
   Session.from(Origin { circle: earlier.circle, quote }, @declined)
 }
 
+// Returns the image of an entry's earliest line that the guide could quote now. This doesn't go
+// through `resume`, which would copy all that the journal declines for each entry of a list.
+fn Journal.title(self, at: Size) -> Quote? {
+  sitting = @entries[at].sitting
+  for line, text in sitting.circle.lines {
+    if @declined.is_named_in(text) { continue }
+    if sitting.declined.allowed_image(sitting.circle.lines, line) is some(image) { return image }
+  }
+
+  none
+}
+
+// Returns an entry's row in the table of contents.
+pub fn Journal.listing(self, at: Size) -> Text {
+  heading = @entries[at].heading(at + 1)
+  title = @title(at) else return heading
+  "{heading}: {title.in_marks()}"
+}
+
 fn replay(edit sitting: Session, saved: [Change]) {
   claim (old sitting.circle.lines).is_prefix_of(sitting.circle.lines)
 
@@ -151,8 +171,12 @@ fn replay(edit sitting: Session, saved: [Change]) {
 
 pub fn Entry.is_finished(self) -> Bool { @sitting.circle.is_closed() }
 
+fn Entry.heading(self, number: Int) -> Text {
+  state = if @is_finished() { "" } else { ", unfinished" }
+  "Entry {number}, {@date}{state}"
+}
+
 // Returns the entry's heading, and its rows as they are on the page.
 pub fn Entry.text(self, number: Int) -> Text {
-  state = if @is_finished() { "" } else { ", unfinished" }
-  "Entry {number}, {@date}{state}\n{entry.rows(@sitting.circle).join("\n")}"
+  "{@heading(number)}\n{entry.rows(@sitting.circle).join("\n")}"
 }

@@ -122,3 +122,42 @@ test "that prompt's own words avoid a declined subject" {
   expect asked_from(journal_of([finished, "/pass his prison sentence"]))
     == "“her red accordion”. And what else?"
 }
+
+// Returns the title of each entry after these sittings, or "" if it has none.
+fn titles_of(sittings: [Str]) -> List<Text> {
+  book = journal_of(sittings)
+  List.filled_by(book.entries.size, at => book.title(at)?.text else "")
+}
+
+test "an entry is listed by its heading, and its title if it has one" {
+  book = journal_of([finished, "an old waltz", "Oh well."])
+  expect book.listing(0) == "Entry 1, 2027-01-04: “an old waltz”"
+  expect book.listing(1) == "Entry 2, 2027-01-04, unfinished: “an old waltz”"
+  expect book.listing(2) == "Entry 3, 2027-01-04, unfinished"
+}
+
+test "the title is from the earliest line with something to quote, even on the way back" {
+  expect titles_of(["Oh well.|a fern|a gull"]) == ["a fern"]
+  expect titles_of(["Oh well.|Me too.|/turn|Oh well.|a gull"]) == ["a gull"]
+  expect titles_of(["Oh well.|/turn|Me too."]) == [""]
+}
+
+test "a line that's declined in its entry gives no title" {
+  expect titles_of(["a teapot|/pass|a fern"]) == ["a fern"]
+  expect titles_of(["I don't want to talk about my father.|a fern"]) == ["a fern"]
+  expect titles_of(["I can't go there anymore|a fern"]) == ["a fern"]
+  expect titles_of(["Sarah ate cold egg sandwiches|/pass|a harp for Sarah|a fern"]) == ["a fern"]
+  expect titles_of(["a teapot|/pass"]) == [""]
+}
+
+test "nor does one that's declined throughout the journal, before or since" {
+  refusal = each("/pass my father", "Oh well.|I can't talk about my father", "my father|/pass")
+  titles = titles_of(["Dad's boots|a fern", refusal, "a harp for Dad|a gull"])
+  expect titles.filter(title => not title.is_empty()) == ["a fern", "a gull"]
+}
+
+test "what only one entry declined can be the title of another" {
+  expect titles_of(["After the funeral we ate cold egg sandwiches.|/pass", "the funeral"])
+    == ["", "the funeral"]
+  expect titles_of(["/pass today|a fern today|a gull", "a fern today"]) == ["a gull", "a fern"]
+}
