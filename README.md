@@ -96,8 +96,17 @@ lines makes no entry, but its passes count.
 |-|-|
 | `--date YYYY-MM-DD` | give a new entry that date, in place of the local one |
 | `--read` | print every entry |
+| `--list` | print a row for each entry, with its number, date and title |
 | `--resume N` | go on with unfinished entry N, with a fresh five minutes before the turn |
 | `--from N` | begin a new entry where finished entry N remains open, or as usual if there's nothing to quote |
+
+A title is the phrase that the guide picks from the entry's first line. If it has nothing to quote
+there, or you've declined what that line is about, it tries the second, and so on. If no line will
+do, the heading stands alone.
+
+    Entry 1, 2027-02-01: “Porthcurno”
+    Entry 2, 2027-02-03, unfinished: “the weir”
+    Entry 3, 2027-01-30, unfinished
 
 **Two things stay declined throughout the journal:** what a passed prompt quoted, and what you name
 yourself, after `/pass` or in a refusal that's kept.
@@ -108,9 +117,10 @@ yesterday. Say that you write "After the funeral we ate cold egg sandwiches", an
 sandwiches”. The guide never asks about sandwiches again, but another entry may get a question about
 the funeral. `/pass the funeral` declines that for good.
 
-Only one sitting can use a journal at a time, though `--read` works meanwhile. If a save fails, the
-guide says so, prints the page and exits 1. A save that's cut short loses only that reply. A wrong
-option exits 2, and a file or an entry that can't be used exits 1. Neither changes the file.
+Only one sitting can use a journal at a time, though `--read` and `--list` work meanwhile. If a save
+fails, the guide says so, prints the page and exits 1. A save that's cut short loses only that
+reply. A wrong option exits 2, and a file or an entry that can't be used exits 1. Neither changes
+the file.
 
 The file is text, and isn't encrypted. It holds the subjects that you decline, though `--read`
 doesn't show them. Don't edit it, as its lines have checksums. src/layout.stet describes it.

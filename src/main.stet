@@ -18,14 +18,16 @@ data Options {
   journal: cli.File?,  // save the sitting in this file
   date: Date?,         // give a new entry this date, in place of today's
   read: Bool,          // print every entry of the journal
+  list: Bool,          // print each entry's number, date and title
   resume: Number?,     // go on with unfinished entry N
   from: Number?,       // begin a new entry where finished entry N remains open
 }
-  where journal is not none or (date is none and not read and resume is none and from is none),
-    "--date, --read, --resume and --from need --journal",
-    [read, resume is not none, from is not none].count(is_given => is_given) <= 1,
-    "only one of --read, --resume and --from can be given",
-    date is none or (not read and resume is none), "--date is only for a new entry"
+  where journal is not none
+      or (date is none and not read and not list and resume is none and from is none),
+    "--date, --read, --list, --resume and --from need --journal",
+    [read, list, resume is not none, from is not none].count(is_given => is_given) <= 1,
+    "only one of --read, --list, --resume and --from can be given",
+    date is none or (not read and not list and resume is none), "--date is only for a new entry"
 
 Options is cli.Cli {
   journal as "--journal FILE",
@@ -161,9 +163,19 @@ fn print_entries(path: Path) {
   }
 }
 
+fn list_entries(path: Path) {
+  book = saving.read(path)
+  for at in 0..book.entries.size { Console.print(book.listing(at)) }
+}
+
 fn run_with_journal(path: Path, options: Options) -> u8 {
   if options.read {
     print_entries(path)
+    return 0
+  }
+
+  if options.list {
+    list_entries(path)
     return 0
   }
 

@@ -46,6 +46,7 @@ test "a writer who leaves early gets what they wrote" with scenarios {
 test "there's help, and there are no operands" with scenarios {
   with_tool(() => {
     expect run_command("--help").stdout.contains("usage")
+    expect run_command("--help").stdout.contains("--list")
     expect run_command("file").exit_code == 2
   })
 }
@@ -866,6 +867,8 @@ fn sit(options: Str, lines: [Str]) -> Text {
 
 fn journal_text() -> Text { sit("--read", []) }
 
+fn contents_text() -> Text { sit("--list", []) }
+
 // Starts a sitting with the journal, and waits for its first prompt.
 fn start_sitting(options: Str) -> HostProcess {
   process = start_command("--journal circles {options}")
@@ -933,12 +936,14 @@ test "a wrong command line exits with 2, and makes no file" with scenarios {
     arguments = each(
       "--date 2027-01-04",
       "--read",
+      "--list",
       "--resume 1",
       "--from 1",
       "--journal circles --from 1 {each("--read", "--resume 1")}",
       "--journal circles --resume 1 {each("--read", "--date 2027-01-04")}",
       "--journal circles {each("--resume", "--from")}={each("0", "00", "-1", "1.0", "one", "")}",
       "--journal circles --read --date 2027-01-04",
+      "--journal circles --list {each("--date 2027-01-04", "--read", "--resume 1", "--from 1")}",
       "--journal circles --date {each("2027-02-29", "2027-13-01", "2027-1-4", "today", "''")}",
       "TZ=No/Where --journal circles",
     )
@@ -949,12 +954,13 @@ test "a wrong command line exits with 2, and makes no file" with scenarios {
 test "a file that's missing, isn't a journal or is damaged is named, and left alone"
     with scenarios {
   with_tool(() => {
-    expect_refusal("--journal circles {each("--read", "--resume 1", "--from 1")}", 1, "circles")
+    option = each("--read", "--list", "--resume 1", "--from 1")
+    expect_refusal("--journal circles {option}", 1, "circles")
     expect_refusal("--journal nowhere/circles", 1, "nowhere/circles")
 
     _ = sit("", ["a teapot", "a fern"])
     saved = read_file("circles") else panic("there's no journal")
-    command = "--journal circles {each("", "--read", "--resume 1", "--from 1")}"
+    command = "--journal circles {each("", option)}"
     write_file("circles", saved.replace("a fern", "a gull"))
     expect_refusal(command, 1, "circles: line 3 of the journal is damaged")
     write_file("circles", transcript(["a teapot"]))
@@ -962,7 +968,8 @@ test "a file that's missing, isn't a journal or is damaged is named, and left al
   })
 }
 
-test "a second sitting is refused while the first goes on, but --read works" with scenarios {
+test "a second sitting is refused while the first goes on, but --read and --list work"
+    with scenarios {
   with_tool(() => {
     first = start_sitting("--date 2027-01-04")
     expect_refusal("--journal circles", 1, "circles: another sitting is using it")
@@ -970,6 +977,7 @@ test "a second sitting is refused while the first goes on, but --read works" wit
     expect_refusal("--journal circles", 1, "circles: another sitting is using it")
     expect_refusal("--journal circles --resume 1", 1, "circles: another sitting is using it")
     expect journal_text() == "Entry 1, 2027-01-04, unfinished\n╭ a teapot\n"
+    expect contents_text() == "Entry 1, 2027-01-04, unfinished: “a teapot”\n"
 
     first.signal(each(:kill, :int, :hup))
     expect first.wait_for_exit(1s) is not none
@@ -1417,6 +1425,155 @@ test "a file of pages isn't a journal" with scenarios {
     write_file("pages.txt", pages)
     expect_refusal("--journal pages.txt", 1, "pages.txt")
     expect read_file("pages.txt") == pages
+  })
+}
+
+fn swim_at_porthcurno() {
+  printed = sit("--date 2027-02-01", [
+    "We swam at Porthcurno before breakfast.",
+    "The water was bottle green.",
+    "/turn",
+    "I can still taste salt.",
+    "My towel is drying on the gate.",
+  ])
+  expect printed == greeting + """
+    Write one sentence about your day.
+
+    What's the first thing you see when you say “Porthcurno”?
+
+    You wrote “The water was bottle green”. Who else does that touch?
+
+    Here the circle turns.
+
+    Turn “The water was bottle green” over. What haven't you said about it?
+
+    One last stroke. Here is “Porthcurno”, after “The water was bottle green”. What's true of today now?
+
+    ╭ We swam at Porthcurno before breakfast.
+    │ ╭ The water was bottle green.
+    │ ╰ I can still taste salt.
+    ╰ My towel is drying on the gate.
+
+    ────────────────────────────────────────
+    What changed
+      Where you had “Porthcurno”, you now have “the gate”.
+    Where the circle remains open
+      At “The water was bottle green”, which you didn't name again. Another circle could start there.
+
+    """
+}
+
+fn open_with_nothing_to_quote() {
+  printed = sit("--date 2027-02-03", ["Me too.", "A heron stood in the weir.", "/stop"])
+  expect printed == greeting + """
+    Write one sentence about your day.
+
+    What's the sky doing?
+
+    Where have you met something like “the weir” before?
+
+    ╭ Me too.
+    │ ╭ A heron stood in the weir.
+
+    ────────────────────────────────────────
+    What changed
+      It's too soon to tell.
+    Where the circle remains open
+      This entry is unfinished, with 2 lines still to come back to.
+
+    """
+}
+
+fn write_nothing_to_quote() {
+  printed = sit("--date 2027-01-30", ["Oh well.", "/stop"])
+  expect printed == greeting + """
+    Write one sentence about your day.
+
+    Name a place you passed today. What was going on there?
+
+    ╭ Oh well.
+
+    ────────────────────────────────────────
+    What changed
+      It's too soon to tell.
+    Where the circle remains open
+      This entry is unfinished, with 1 line still to come back to.
+
+    """
+}
+
+fn find_words_on_the_way_back() {
+  printed = sit("--resume 3", ["/turn", "I never opened the brown envelope."])
+  expect printed == greeting + """
+    Entry 3, 2027-01-30, unfinished
+    ╭ Oh well.
+
+    Name a place you passed today. What was going on there?
+
+    Here the circle turns.
+
+    What would you like to keep?
+
+    ╭ Oh well.
+    ╰ I never opened the brown envelope.
+
+    ────────────────────────────────────────
+    What changed
+      You wrote 1 line on the way back, and only you can say.
+    Where the circle remains open
+      At “never opened the brown envelope”, which only came up on the way back. Another circle could start there.
+
+    """
+}
+
+test "a table of contents, word for word" with scenarios {
+  with_tool(() => {
+    swim_at_porthcurno()
+    open_with_nothing_to_quote()
+    write_nothing_to_quote()
+    expect contents_text() == """
+      Entry 1, 2027-02-01: “Porthcurno”
+      Entry 2, 2027-02-03, unfinished: “the weir”
+      Entry 3, 2027-01-30, unfinished
+
+      """
+
+    find_words_on_the_way_back()
+    expect contents_text() == """
+      Entry 1, 2027-02-01: “Porthcurno”
+      Entry 2, 2027-02-03, unfinished: “the weir”
+      Entry 3, 2027-01-30: “never opened the brown envelope”
+
+      """
+
+    expect_refusal("--journal circles --list --read", 2, "--list")
+    expect_refusal("--journal nowhere --list", 1, "nowhere")
+    expect read_file("nowhere") is none
+  })
+}
+
+test "a journal with no entries lists nothing" with scenarios {
+  with_tool(() => {
+    if each(false, true) { write_file("circles", "") } else { _ = sit("", ["/pass my father"]) }
+    expect contents_text() == ""
+  })
+}
+
+test "listing leaves a torn save as it is" with scenarios {
+  with_tool(() => {
+    _ = sit("--date 2027-01-04", ["a teapot"])
+    torn = "{read_file("circles") else ""}0123abcd \{\"pla"
+    write_file("circles", torn)
+    expect contents_text() == "Entry 1, 2027-01-04, unfinished: “a teapot”\n"
+    expect read_file("circles") == torn
+  })
+}
+
+test "an entry that began from another has a title in its own words" with scenarios {
+  with_tool(() => {
+    _ = sit("--date 2027-01-04", ["a teapot", "/turn", "a cup"])
+    expect quotes_in(sit("--from 1 --date 2027-01-05", ["Oh well."])) == ["a teapot"]
+    expect contents_text() == "Entry 1, 2027-01-04: “a teapot”\nEntry 2, 2027-01-05, unfinished\n"
   })
 }
 
