@@ -1,5 +1,5 @@
 import ./replies
-import ./writer { Mention, Subject }
+import ./writer { Act, Draft, Mention, Subject }
 
 const date = Date { year: 2027, month: 1, day: 4 }
 
@@ -160,4 +160,11 @@ test "what only one entry declined can be the title of another" {
   expect titles_of(["After the funeral we ate cold egg sandwiches.|/pass", "the funeral"])
     == ["", "the funeral"]
   expect titles_of(["/pass today|a fern today|a gull", "a fern today"]) == ["a gull", "a fern"]
+}
+
+test "a title is what the guide quoted in its question after that line" (draft: Draft) {
+  earlier = each("", "Oh well.|", "I don't want to talk about the trombone|")
+  typed = "{earlier}{Act.write(draft).typing().keys}"
+  asked = hear_all(Session.new(), typed.split('|').list()).prompt()
+  expect titles_of(["{typed}|a harp"]) == [asked.quotes[0].text]
 }

@@ -1627,5 +1627,14 @@ test "over any sittings, no line is lost, and nothing declined for good comes ba
     for at, text in printed {
       expect text.lines()[0].ends_with(", unfinished") == not finished.has(at)
     }
+
+    rows = contents_text().lines()
+    expect rows.size == entries.size
+    for at, row in rows {
+      expect row.cut(':').0 == printed[at].lines()[0]
+      for title in quotes_in(row) {
+        expect memory.may_quote(title) and entries[at].any(line => line.contains(title))
+      }
+    }
   })
 }

@@ -22,6 +22,13 @@ def lines_in(printed):
     return [row.lstrip("╭│╰ ") for row in printed.split("\n") if row.startswith(("╭", "│", "╰"))]
 
 
+def titles():
+    before = os.stat("circles").st_ctime_ns, os.listdir()
+    rows = sit([], "--list").splitlines()
+    assert (os.stat("circles").st_ctime_ns, os.listdir()) == before
+    return [row.partition(": ")[2].strip("“”") for row in rows]
+
+
 os.umask(0)
 with subprocess.Popen(COMMAND, stdin=subprocess.PIPE, stdout=subprocess.PIPE) as first:
     first.stdin.write(b"a teapot\n")
@@ -30,6 +37,7 @@ with subprocess.Popen(COMMAND, stdin=subprocess.PIPE, stdout=subprocess.PIPE) as
     second = run(["a gull"])
     assert (second.returncode, second.stdout) == (1, "") and "circles" in second.stderr
     assert lines_in(sit([], "--read")) == ["a teapot"]
+    assert titles() == ["a teapot"]
     first.kill()
 
 assert os.stat("circles").st_mode & 0o777 == 0o600
@@ -59,3 +67,4 @@ sit([lines[0], "/pass", *[f"/pass subject{n}x" for n in range(500)], "/turn"])
 sit([lines[1]], "--resume", "2")
 assert "“subject499x”" not in sit(["subject499x"], "--from", "2")
 assert lines_in(sit([], "--read")) == ["a teapot", "a cup", *lines, "subject499x"]
+assert titles() == ["a teapot", lines[1], ""]
