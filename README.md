@@ -170,6 +170,15 @@ fails, or when the input ends or can't be read, as after Ctrl-C. The clock never
 - Each pass in those records declines the stems of what it quoted and what you named, apart from the
   four days. A new or resumed entry starts with all of those declined.
 
+**`--list`**
+- It only reads files, and never creates or changes one.
+- It prints one row for each entry that it read, in order. A row is the heading, and then any title,
+  unchanged between quotation marks.
+- A title is an exact piece of a line of that entry. That line isn't declined, and the guide finds
+  no stem in it that's declined in the entry or throughout the journal.
+- It's the guide's phrase from the earliest such line that has one. An entry has no title only if
+  there's no such line.
+
 The proofs begin at the line that Stet's library reads, and end at the call that prints. They cover
 runs that don't crash.
 
@@ -186,6 +195,7 @@ runs that don't crash.
   damage is noticed. The same goes for its lock, its mode, its dates and the options.
 - That a resumed entry goes on as if you'd never stopped, that `--from` picks the remark's quote, and
   that the rest of a quoted line, a passed question and the days are free again in another entry.
+- What an entry's heading says, in `--read` and `--list`.
 
 Generated sittings are run through the whole program, and what it prints is compared with a model of
 the rules in NOTES.md. Their lines are put together from subjects, sentences, refusals, control keys

@@ -141,9 +141,28 @@ pub fn Journal.begin_from(self, at: Size) -> Session {
   Session.from(Origin { circle: earlier.circle, quote }, @declined)
 }
 
+// Nothing in this line is declined, either in its own entry or throughout the journal.
+spec fn Journal.allows(self, sitting: Session, line: Size) -> Bool {
+  not sitting.declined.rules_out(sitting.circle.lines, line)
+    and not @declined.rules_out(sitting.circle.lines, line)
+}
+
 // Returns the image of an entry's earliest line that the guide could quote now. This doesn't go
 // through `resume`, which would copy all that the journal declines for each entry of a list.
 fn Journal.title(self, at: Size) -> Quote? {
+  spec written = @entries[at].sitting
+
+  // The harms to rule out: words that aren't this entry's own, and a subject that was declined.
+  claim if result is some(title) {
+    title.is_from(written.circle.lines) and @allows(written, title.line)
+  }
+
+  // It's the phrase that the guide picks from its line, and no earlier line had one to offer.
+  claim if result is some(title) { result == quotes.image_of(written.circle.lines, title.line) }
+  claim every line in 0..(result?.line else written.circle.lines.size) {
+    if @allows(written, line) { quotes.image_of(written.circle.lines, line) is none }
+  }
+
   sitting = @entries[at].sitting
   for line, text in sitting.circle.lines {
     if @declined.is_named_in(text) { continue }
@@ -155,6 +174,12 @@ fn Journal.title(self, at: Size) -> Quote? {
 
 // Returns an entry's row in the table of contents.
 pub fn Journal.listing(self, at: Size) -> Text {
+  claim if @title(at) is some(title) {
+    result == @entries[at].heading(at + 1) + ": “" + title.text + "”"
+  } else {
+    result == @entries[at].heading(at + 1)
+  }
+
   heading = @entries[at].heading(at + 1)
   title = @title(at) else return heading
   "{heading}: {title.in_marks()}"

@@ -164,11 +164,26 @@ fn print_entries(path: Path) {
 }
 
 fn list_entries(path: Path) {
+  claim never uses files except [files.read]
+
+  // There's one row for each entry, in order, and nothing else.
+  claim if succeeds {
+    last saving.read(_) returned book and Console.print.calls.size == book.entries.size
+  }
+
+  claim before Console.print(row) {
+    last saving.read(_) returned book and row == book.listing(Console.print.calls.size)
+  }
+
   book = saving.read(path)
   for at in 0..book.entries.size { Console.print(book.listing(at)) }
 }
 
 fn run_with_journal(path: Path, options: Options) -> u8 {
+  // Only a sitting opens the journal for writing.
+  claim never uses files except [files.read, saving.open, run]
+  claim if options.list { saving.open never called and run never called }
+
   if options.read {
     print_entries(path)
     return 0
