@@ -127,65 +127,70 @@ doesn't show them. Don't edit it, as its lines have checksums. src/layout.stet d
 
 ## What's proved
 
+The proofs run from a line as it's read to the call that prints, in runs that don't crash. They show
+that the guide respects what it *finds* in your words. Finding a refusal, a subject or a phrase to
+quote is only tested. So they don't rule out missing a refusal, or staying silent about more than
+you declined.
+
 **What you type is what's kept.**
-- Each line that's read is heard once. It goes on the end of the entry, unless it's blank, a
-  command, not UTF-8, or a bare refusal. It loses only its control keys and the spaces at its ends,
-  and a tab becomes a space.
+- Each line that you type goes on the end of the entry, once, unless it's blank, a command, not
+  UTF-8, or a bare refusal. It loses only its control keys and the spaces at its ends, and a tab
+  becomes a space.
 - No reply adds anything else, or changes an earlier line, or moves the turning point.
 - A line only counts as a bare refusal if it has a word that refuses, such as "no" or "can't", all
   its words are among the hundred or so in src/bare.stet, and it has nothing else but spaces
-  and punctuation. Splitting it into words is only tested. So is keeping a line that says something
-  in just those words, such as "I can't go there anymore" or "I don't want to talk about IT".
+  and punctuation. Splitting it into words is only tested. A sentence that says something in just
+  those words can still be left out, as "I won't ask about him again" is.
 
 **A sitting ends** only at `/stop` (or `/quit`), at the line that closes the circle, when a save
 fails, or when the input ends or can't be read, as after Ctrl-C. The clock never ends it.
 
 **The page** is then printed, if you wrote anything.
-- Above its rule are the entry's rows, and nothing else. Each row is one of your lines behind
-  bracket marks.
+- Above its dividing line are your own lines, each behind bracket marks, and nothing else.
 - A finished entry has as many returning lines as outward ones, and partners are at the same depth,
   in reverse order.
 
 **Prompts and the remark.**
-- Each prompt starts from the image of the line that's due, if that line has one that you haven't
-  declined. On the way back, that's the latest line without a partner.
-- Each quote is an exact piece of one of your lines, and stands unchanged between quotation marks
-  in the prompt that's shown, or in the remark on the page. Their own words have no “ or ”. The line
-  is in the same entry, except for the first prompt of `--from`.
-- After you pass, and for the rest of the entry, no quote is chosen from a line that the passed
-  prompt quoted, or from a line in which the guide finds a stem of those quotes, or of the people and
-  things that were found in their lines or in your reply. A refusal that's kept as a line is never
-  quoted either. Nothing that's declined is ever taken back.
-- Each reply that's taken as a pass gets an answer that opens "Of course. I won't come back to
-  that.", even if it turns or closes the circle, unless it can't be saved. No other reply gets that
-  answer.
-- A question isn't asked if you've passed it in that entry, or if the guide finds a declined stem in
-  its own words, apart from three last resorts such as "What else is there?".
+- The guide chooses its prompt from your latest line on the way out, and from the latest outward
+  line without a partner on the way back, unless that line is declined or has no phrase to quote.
+- Whatever stands between “ and ” is an exact piece of one of your lines. That line is in the same
+  entry, except for the first prompt of `--from`. That the piece keeps your meaning is only tested.
+
+**After a pass,** and for the rest of the entry,
+- The guide doesn't quote a line that the passed prompt quoted, or a refusal that's kept as a line.
+- Nor does it quote any line in which it finds a declined word. Those are the words that it finds in
+  the passed quotes, and the people and things that it finds in their lines or in your reply.
+- It doesn't ask the passed question again, or one in which it finds a declined word, apart from
+  three last resorts such as "What else is there?".
+- Nothing that's declined is taken back.
+
+Each reply that's taken as a pass gets an answer that opens "Of course. I won't come back to that.",
+unless the pass can't be saved. No other reply gets that answer.
 
 **With a journal,**
-- The guide doesn't respond to a reply until its save has succeeded. Each line and pass is among the
-  entry's changes, and a save that succeeds has written and synced those that it counts as new.
-  Where that count starts, and reading the changes back, are only tested.
-- As the records are read, none renumbers or redates an entry, or changes one of its lines.
-- Each pass in those records declines the stems of what it quoted and what you named, apart from the
-  four days. A new or resumed entry starts with all of those declined.
+- The guide doesn't respond to a reply until its save has succeeded, and a save has only succeeded
+  once what it wrote is synced to disk. That it writes just the new replies, under the right entry,
+  is only tested.
+- As the journal is read, no saved reply renumbers or redates an entry, or changes an earlier line.
+- Each pass that's read back declines the words that the guide finds in what it quoted and in what
+  you named, apart from today, tonight, tomorrow and yesterday. A new or resumed entry starts with
+  all of those declined.
+- It isn't proved that every saved line and pass is read back, or that you're told if one is lost.
+  Damage at the end of the file can go unnoticed.
 
 **`--list`**
-- It only reads files, and never creates or changes one.
+- It never creates or changes a file.
 - It prints one row for each entry that it read, in order. A row is the heading, and then any title,
   unchanged between quotation marks.
 - A title is an exact piece of a line of that entry. That line isn't declined, and the guide finds
-  no stem in it that's declined in the entry or throughout the journal.
+  no word in it that's declined in the entry or throughout the journal.
 - It's the guide's phrase from the earliest such line that has one. An entry has no title only if
   there's no such line.
-
-The proofs begin at the line that Stet's library reads, and end at the call that prints. They cover
-runs that don't crash.
 
 ## What's only tested
 
 - Recognizing a refusal, and finding the people and things that it, a quoted line or a later line
-  names. That includes stems, and names that are spelled like small words.
+  names. That includes a word's other forms, and names that are spelled like small words.
 - Choosing phrases, so that a quote keeps its "not" and doesn't start in the middle of "M&S".
 - Spotting a turning point in your words, and saying why the circle turns.
 - What the remark says outside its quotes, and that this leaves declined lines alone.
