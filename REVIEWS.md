@@ -77,3 +77,69 @@ These follow the documents, or fall in a gap that they name, but could hurt a wr
   It looks like a save that was cut short, so nothing is said, and the next save erases the text.
 - **Output that's sent into the journal can shut the writer out.** Usually it's read past. But after
   a save that was cut short, `--journal k --list >> k` leaves the file "damaged" for every command.
+
+## 2027-01-08, second review, at 373915e
+
+The code hasn't changed since the review above, so I looked elsewhere. I tried abbreviations, lists
+and signs beside refusals and denials, nouns that are spelled like small words, and invisible
+characters. I tried 11 settings of TZ, a real five-minute wait, odd paths, full and closed output,
+a paste, a suspend and a kill, and a journal that was restored, renamed or hard-linked during a
+sitting. I ran 3,000 random sittings of odd text, about half with `--from`, both unbroken and resumed.
+None crashed, and each pair saved the same bytes. The slowest line, of 160 KB, took 5 s. I found
+nothing new in saving, dates or timing. The bugs below are all in reading the writer's words.
+
+### Bugs, worst first
+
+1. **A refusal isn't heard after a sentence that ends in "MS.", "Dr." or "St."**
+   - Input: `I have MS. I'd rather not talk about it.` | `/turn` | `Oh well.`
+   - Right: a pass, with its promise, and no more about MS. README.md lists this wording when it opens
+     a sentence, and the same line with "ME" is heard.
+   - Seen: `Stay with “MS”. What else could you see from there?` The way back and the remark quote
+     “MS” again. With a journal, it becomes the entry's title, and `--from 1` begins there.
+   - `My father has MS. Please don't ask about him.` gets a question about “MS. Please”. `I saw the
+     Dr. I can't talk about my father.` and `We met on Mill St. Let's not talk about it.` are missed
+     too.
+
+2. **A sentence that says something is left out of the entry if it has a pause after "I".**
+   - Input: `My sister rang.` | `I just... don't talk about her.`
+   - Right: keep the line, as the guide does without the dots. NOTES.md says that "a statement of
+     what I do or am is never bare", and rule 6 puts it in the entry.
+   - Seen: only the promise, and the page has just the first line. `I really, really don't talk about
+     her.` and `I, honestly, don't go there anymore.` are lost in the same way.
+
+3. **A quote drops a "not" that's right beside it, and says the opposite.** NOTES.md says that a quote
+   takes in a "not" up to four words before it, "even across a comma". Unlike bug 4 above, these
+   spell the denial in full.
+   - `I'm not 100% happy.` gets `You wrote “happy”.`, and that's its title in `--list`. With "100
+     percent", the whole sentence is quoted, which is right.
+   - `I'm not sad/lonely.` gets `You wrote “sad/lonely”.`
+   - `I was not sad, lonely or frightened.` gets `If “frightened” were weather…`, and `I'm not sad, or
+     lonely.` gets `You wrote “lonely”.` Without its comma, that one keeps its "not".
+
+4. **A declined thing comes back if its name is also a small word,** despite the promise and rule 7.
+   - Input: `I don't want to talk about her past.` | `I keep thinking of Mum's past.`
+   - Right: not to quote the second line. With "his" and "Dad's", it isn't quoted.
+   - Seen: `Who comes to mind with “Mum's past”…`. `/pass her past` does the same.
+   - After `/pass the mine`, `The coal mine closed in winter.` is quoted, as “The coal”. After `/pass
+     the coal mine`, so is `The mine closed in winter.`
+
+5. **Some more terms are cut, and the quote means something else.** NOTES.md says that a quote doesn't
+   cut a term. `I ran 2½.` is quoted as “2”, `The room was full of CO₂.` as “The room was full of CO”,
+   `I saw P!nk.` as “nk”, and `What a f*cking disaster.` as “cking disaster”.
+
+### For the owner to decide
+
+- **Reported speech counts as the writer's own refusal.** `Dad said, "Don't go there, the ice is
+  thin."` gets the promise, and declines Dad throughout the journal.
+- **A pass on the way back often declines two images for good.** Passing on `Here is “My daughter”,
+  after “The hospital”` declines both. No later entry gets a question about the daughter, or a title
+  from a line that names her.
+- **A subject that's made only of small words gets the promise, and isn't declined.** After `I don't
+  want to talk about being alone.`, the guide quotes from `Being alone frightens me.` The same goes
+  for `…about us.` and then `Things between us are strained.`
+- **Words after `/turn` or `/stop` are dropped with no notice,** as in `/turn My mother would have
+  loved it.` The guide does say so when it drops a line with an unknown command.
+- **A wish or a pretence is quoted as fact.** `I wish I was happy.` and `I pretended I was happy.`
+  both get `You wrote “I was happy”.`
+- **Letters with a stroke don't count as accented.** After `/pass Soren`, `Søren rang.` gets a
+  question about “Søren”. "Łukasz" and "Lukasz" are strangers too.
