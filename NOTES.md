@@ -1,10 +1,7 @@
 # Notes
 
 ## Open questions about the spec
-- **May a title in `--list` name a subject that I've declined?** The ticket doesn't say, and `--read`
-  prints such lines. But a title is the guide's own choice of quote, so here rules 4 and 11 cover it.
-  A line that's declined in its entry or throughout the journal has nothing to quote, and the title
-  comes from the next. So a later pass can change an entry's title, or leave it with none.
+None.
 
 ## Rules that must always hold
 1. Nothing that I've written is erased, changed or moved.
@@ -25,7 +22,8 @@
     however the sitting ends.
 11. No later sitting brings up what's declined throughout my journal. That's what a passed prompt
     quoted, and what I named myself, apart from today, tonight, tomorrow and yesterday.
-12. A title is words that I wrote in that entry, just as I wrote them.
+12. A title is words that I wrote in that entry, just as I wrote them. It never names a subject
+    that's declined in that entry or throughout the journal.
 13. Listing never creates or changes a file.
 
 ## Other rules that a writer would notice
@@ -88,6 +86,7 @@
 - If I've declined a word of `--from`'s own question, such as "circle" or "sentence", the guide asks
   `“X”. And what else?`
 - A pass on the first prompt of `--from N` declines the rest of N's line within the new entry only.
+- A later pass can change an entry's title, or leave it with none.
 - A sitting creates its journal as it starts, even if I then write nothing. An empty file that I
   made myself becomes private at the first save.
 - If a journal has been edited or damaged, other than by a save that was cut short, the guide names
