@@ -1638,3 +1638,37 @@ test "over any sittings, no line is lost, and nothing declined for good comes ba
     }
   })
 }
+
+test "a refusal after \"MS.\" declines MS, which is then no title" with scenarios {
+  with_tool(() => {
+    lines = [
+      "I have MS. I'd rather not talk about it.",
+      "My MS flared up.",
+      "A heron stood in the weir.",
+      "/stop",
+    ]
+    expect sit("--date 2027-02-01", lines).ends_with("""
+      Write one sentence about your day.
+
+      Of course. I won't come back to that.
+
+      What's the sky doing?
+
+      What's one sound that you heard today?
+
+      Where have you met something like “the weir” before?
+
+      ╭ I have MS. I'd rather not talk about it.
+      │ ╭ My MS flared up.
+      │ │ ╭ A heron stood in the weir.
+
+      ────────────────────────────────────────
+      What changed
+        It's too soon to tell.
+      Where the circle remains open
+        This entry is unfinished, with 3 lines still to come back to.
+
+      """)
+    expect contents_text() == "Entry 1, 2027-02-01, unfinished: “the weir”\n"
+  })
+}

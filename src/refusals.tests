@@ -320,3 +320,9 @@ test "the same going is bare after any other wording, and so is other talk after
   )
   expect find(line) == :bare
 }
+
+test "a refusal can open after the stop of an abbreviation" {
+  expect is_kept_declining("I saw the Dr. I can't talk about my father.", "saw Dr, father")
+  expect is_kept_declining("We met on Mill St. Let's not talk about it.", "met Mill St")
+  expect is_kept_declining("The Dr. won't discuss it.", "Dr")
+}
