@@ -326,3 +326,36 @@ test "a refusal can open after the stop of an abbreviation" {
   expect is_kept_declining("We met on Mill St. Let's not talk about it.", "met Mill St")
   expect is_kept_declining("The Dr. won't discuss it.", "Dr")
 }
+
+// Any word of up to three letters, since an abbreviation is short.
+test "a refusal opens after a full stop, whatever word it follows" {
+  set_time_limit(120s)
+  letters = "abcdefghijklmnopqrstuvwxyz".char_list().map(letter => "{letter}")
+  start = "{letters[each(0..letters.size)]}"
+  for middle in letters + [""] {
+    for end in letters + [""] {
+      sentence = "We saw {start.upper_ascii()}{middle}{end}"
+      expect find("{sentence}. Don't ask about it.") is some(:telling(subject))
+        and find("{sentence}! Don't ask about it.") == :telling(subject)
+    }
+  }
+}
+
+test "every listed wording opens a sentence after an abbreviation, as after any other word" {
+  set_time_limit(120s)
+  sentence = each("I have MS", "I saw the Dr", "We met on Mill St", "I rang Mr. and Mrs")
+  lead = each("", "I ", "Please ", "Well ", "OK ", "Sorry I really ", "Still I ", "I definitely ")
+  for wording in listed_openings() {
+    said = "{lead}{wording} my father."
+    refusal = said[..1].upper_ascii() + said[1..]
+    expect find("{sentence}. {refusal}") is some(:telling(subject))
+      and find("{sentence}! {refusal}") == :telling(subject)
+  }
+}
+
+test "a title stays with its name, and with its sentence, where no refusal opens" {
+  expect find("The Dr won't discuss it.") is none
+  expect find("Dr. Patel won't discuss it.") is none
+  expect is_kept_declining("I can't talk about Dr. Who", "Dr Who")
+  expect is_kept_declining("I can't talk about the Dr. today. Don't ask about it.", "Dr")
+}
