@@ -25,6 +25,7 @@ None.
 12. A title is words that I wrote in that entry, just as I wrote them. It never names a subject
     that's declined in that entry or throughout the journal.
 13. Listing never creates or changes a file.
+14. A listed refusal is heard wherever README.md says that it counts.
 
 ## Other rules that a writer would notice
 - From the third line on, the circle turns at a line that shows a shift (such as "I realise" or an

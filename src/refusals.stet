@@ -233,7 +233,7 @@ fn disguised_names(heard: [Word], line: Str) -> List<Text> {
   unheard = stress.filter(plain => not heard.any(word => word.plain.starts_with(plain)))
   shouted = unheard.map(plain => plain.upper_ascii())
   spaced = with_dashes_spaced(line)
-  names.in_line(spaced, words.split(spaced)).filter(name => not shouted.has(name))
+  names.in_line(spaced, split_at_refusals(spaced)).filter(name => not shouted.has(name))
 }
 
 // Returns the everyday verbs, less any that this line has for a name or a noun, as in "I met Said",
@@ -346,7 +346,28 @@ fn without_stock_phrases(said: [Text]) -> List<Text> {
   own
 }
 
-fn words_of(line: Str) -> List<Word> { words.split(with_dashes_spaced(line.lower_ascii())) }
+fn words_of(line: Str) -> List<Word> { split_at_refusals(with_dashes_spaced(line.lower_ascii())) }
+
+// Splits a line into words. Nothing shows whether the stop in "MS." or "Dr." also ends a sentence,
+// so it's taken to wherever a refusal follows.
+fn split_at_refusals(line: Str) -> List<Word> {
+  var split = words.split(line)
+  if not split.any(word => words.is_title(word.plain)) { return split }
+
+  for (first, _) in wording_spans(split) {
+    var start = first
+    while split[start].is_joined
+        and (leads_up(split[start - 1].plain) or interjections.has(split[start - 1].plain)) {
+      start -= 1
+    }
+
+    if split[start].is_joined and line[split[start - 1].end..split[start].start].contains(".") {
+      split[start].is_joined = false
+    }
+  }
+
+  split
+}
 
 // Drops the words of stress that are inside a wording, or among the fillers that lead up to one.
 fn without_stress(split: [Word]) -> List<Word> {

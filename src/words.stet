@@ -54,13 +54,16 @@ fn first_char(text: Str) -> Char? {
 
 const titles: List<Text> = ["dr", "mr", "mrs", "ms", "st"]
 
+// A full stop after one of these doesn't part it from the next word, as in "Dr. Patel".
+pub fn is_title(plain: Str) -> Bool { titles.has(plain) }
+
 fn word_at(line: Str, start: Size, end: Size, previous: read Word?) -> Word {
   text = line[start..end]
   var is_joined = false
   if previous is some(before) {
     gap = unicode.trim(line[before.end..start])
     is_joined = gap.is_empty()
-      or (gap == "." and titles.has(before.plain))
+      or (gap == "." and is_title(before.plain))
       or ((gap == "'" or gap == "’")
         and before.plain.ends_with("s")
         and start > before.end + gap.size)
