@@ -1672,3 +1672,20 @@ test "a refusal after \"MS.\" declines MS, which is then no title" with scenario
     expect contents_text() == "Entry 1, 2027-02-01, unfinished: “the weir”\n"
   })
 }
+
+test "damage at the start of a saved line is named by every command" with scenarios {
+  with_tool(() => {
+    _ = sit("", ["A heron stood in the weir.", "/pass my father"])
+    saved = read_file("circles") else panic("there's no journal")
+    [header, first, last] = saved.lines() else panic("there aren't two records")
+    (lines, number) = each(
+      ("{first}\n {last}", 3),
+      ("{first}\n{last[1..]}", 3),
+      (" {first}\n {last}", 2),
+      ("{first[1..]}", 2),
+    )
+    write_file("circles", "{header}\n{lines}\n")
+    option = each("", "--read", "--list", "--resume 1", "--from 1")
+    expect_refusal("--journal circles {option}", 1, "line {number} of the journal is damaged")
+  })
+}
