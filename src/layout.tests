@@ -96,3 +96,41 @@ test "a record that no sitting could have saved is damage" {
   )
   expect read(file_of(sample() + [record])) fails Unreadable.damaged(8)
 }
+
+// What `--read` prints.
+const printed = "Entry 1, 2027-01-04, unfinished\n╭ a teapot\n"
+
+// Returns all that adding, removing or changing a character at `at` can make of a line.
+fn slips(text: Str, at: Size) -> List<Text> {
+  chars = text.char_list()
+  (before, after) = (Text.from_chars(chars[..at]), Text.from_chars(chars[at..]))
+  past = Text.from_chars(chars[min(at + 1, chars.size)..])
+  ["", " ", "\t", "\r", "\n", "\u{0}", "0", "A", "x", "\"", "}", "╭", "╭ ", "\u{feff}"]
+    .flat_map(typed => ["{before}{typed}{after}", "{before}{typed}{past}"].list())
+    .filter(slipped => slipped.trim_chars("\n") != text)
+}
+
+test "any slip within any saved line is named, whatever comes after it" {
+  set_time_limit(120s)
+  lines = file_of(sample()[..3]).utf8_lossy().lines().map(text => "{text}")
+  number = each(1..=lines.size)
+  before = lines[..number - 1].map(text => "{text}\n").join("")
+  after = lines[number..].map(text => "{text}\n").join("") + each("", printed, "0123abcd \{")
+  for at in 0..=lines[number - 1].char_count() {
+    for slipped in slips(lines[number - 1], at) {
+      // A blank line is no damage, so the first that's damaged is the one below it.
+      first = if number > 1 and slipped.starts_with("\n") { number + 1 } else { number }
+      expect read("{before}{slipped}\n{after}") fails Unreadable.damaged(first)
+    }
+  }
+}
+
+test "a saved line that's run into what's beside it is noticed" {
+  (earlier, whole) = (file_of(sample()[..5]), file_of(sample()))
+  expect read(concat([
+    earlier,
+    printed.trim_end(),
+    whole[earlier.size..],
+  ])) fails Unreadable.damaged(8)
+  expect read(concat([whole[..whole.size - 1], each(" ", "}", "╭")])) fails Unreadable.damaged(7)
+}

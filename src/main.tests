@@ -1689,3 +1689,22 @@ test "damage at the start of a saved line is named by every command" with scenar
     expect_refusal("--journal circles {option}", 1, "line {number} of the journal is damaged")
   })
 }
+
+test "nothing that the guide prints does harm at the end of a journal" (acts: [Act; 6])
+    with scenarios {
+  set_time_limit(120s)
+  with_tool(() => {
+    _ = sit("", ["a teapot"])
+    pasted = (read_file("circles") else panic("there's no journal")).lines()[1]
+    output = sit("", [pasted] + acts.map(act => act.typing().keys).map(keys => keys[..]))
+      + journal_text()
+      + contents_text()
+      + run_command("--help").stdout
+      + run_command("--journal nowhere --list").stderr
+    before = journal_text()
+    write_file("circles", "{read_file("circles") else ""}{output}")
+    expect journal_text() == before
+    _ = sit("--date 2027-01-04", ["a gull"])
+    expect journal_text() == "{before}\nEntry 3, 2027-01-04, unfinished\n╭ a gull\n"
+  })
+}
