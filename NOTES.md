@@ -26,6 +26,8 @@ None.
     that's declined in that entry or throughout the journal.
 13. Listing never creates or changes a file.
 14. A listed refusal is heard wherever README.md says that it counts.
+15. If a character is added, removed or changed within a saved line, I'm told, and the file is left
+    alone.
 
 ## Other rules that a writer would notice
 - From the third line on, the circle turns at a line that shows a shift (such as "I realise" or an
@@ -90,5 +92,5 @@ None.
 - A later pass can change an entry's title, or leave it with none.
 - A sitting creates its journal as it starts, even if I then write nothing. An empty file that I
   made myself becomes private at the first save.
-- If a journal has been edited or damaged, other than by a save that was cut short, the guide names
-  the line and exits 1. It doesn't change the file.
+- A line with no sign of a saved reply in it is taken for the guide's own output, and read past.
+  Output that lands straight after a save that was cut short can count as damage.

@@ -129,6 +129,11 @@ the file.
 The file is text, and isn't encrypted. It holds the subjects that you decline, though `--read`
 doesn't show them. Don't edit it, as its lines have checksums. src/layout.stet describes it.
 
+If a saved line is damaged, every command names the first such line, exits 1 and leaves the file
+alone. A journal still opens if its last save was cut short, or if the guide's own output was sent
+onto its end. Losing the end of the file, even just its last newline, looks like a save that was cut
+short or never made, so you aren't told of that.
+
 ## What's proved
 
 The proofs run from a line as it's read to the call that prints, in runs that don't crash. They show
@@ -180,7 +185,6 @@ unless the pass can't be saved. No other reply gets that answer.
   you named, apart from today, tonight, tomorrow and yesterday. A new or resumed entry starts with
   all of those declined.
 - It isn't proved that every saved line and pass is read back, or that you're told if one is lost.
-  Damage at the end of the file can go unnoticed.
 
 **`--list`**
 - It never creates or changes a file.

@@ -105,7 +105,7 @@ fn slips(text: Str, at: Size) -> List<Text> {
   chars = text.char_list()
   (before, after) = (Text.from_chars(chars[..at]), Text.from_chars(chars[at..]))
   past = Text.from_chars(chars[min(at + 1, chars.size)..])
-  ["", " ", "\t", "\r", "\n", "\u{0}", "0", "A", "x", "\"", "}", "╭", "╭ ", "\u{feff}"]
+  ["", " ", "\t", "\r", "\n", "\u{0}", "0", "A", "x", "\"", "}", "╭", "\u{feff}"]
     .flat_map(typed => ["{before}{typed}{after}", "{before}{typed}{past}"].list())
     .filter(slipped => slipped.trim_chars("\n") != text)
 }
@@ -127,10 +127,7 @@ test "any slip within any saved line is named, whatever comes after it" {
 
 test "a saved line that's run into what's beside it is noticed" {
   (earlier, whole) = (file_of(sample()[..5]), file_of(sample()))
-  expect read(concat([
-    earlier,
-    printed.trim_end(),
-    whole[earlier.size..],
-  ])) fails Unreadable.damaged(8)
+  (row, number) = each((printed.trim_end(), 8), ("╭ ", 7))
+  expect read(concat([earlier, row, whole[earlier.size..]])) fails Unreadable.damaged(number)
   expect read(concat([whole[..whole.size - 1], each(" ", "}", "╭")])) fails Unreadable.damaged(7)
 }
