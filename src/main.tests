@@ -1708,3 +1708,34 @@ test "nothing that the guide prints does harm at the end of a journal" (acts: [A
     expect journal_text() == "{before}\nEntry 3, 2027-01-04, unfinished\n╭ a gull\n"
   })
 }
+
+test "no and no comment are bare refusals with a courtesy beside them" with scenarios {
+  with_tool(() => {
+    first = each("No comment thank you.", "Sorry no comment.", "No comment right now.")
+    expect after_opening(["My father rang.", first, "Well, no.", "/turn", "Oh well."]) == """
+      Picture “My father”. What are their hands doing?
+
+      Of course. I won't come back to that.
+
+      What's one sound that you heard today?
+
+      Of course. I won't come back to that.
+
+      Name a place you passed today. What was going on there?
+
+      Here the circle turns.
+
+      What would you like to keep?
+
+      ╭ My father rang.
+      ╰ Oh well.
+
+      ────────────────────────────────────────
+      What changed
+        You wrote 1 line on the way back, and only you can say.
+      Where the circle remains open
+        Between your last line and your first, where the brush lifts.
+
+      """
+  })
+}
