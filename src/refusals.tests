@@ -359,3 +359,60 @@ test "a title stays with its name, and with its sentence, where no refusal opens
   expect is_kept_declining("I can't talk about Dr. Who", "Dr Who")
   expect is_kept_declining("I can't talk about the Dr. today. Don't ask about it.", "Dr")
 }
+
+// The last row of README.md's table, and the words that may lead up to any row.
+const listed_whole_lines = """
+  no, nope, pass, skip, skip it, skip that, skip this, not that, not now, not right now, not today,
+  no comment, leave it, leave that, rather not, rather not say, rather not answer, prefer not to,
+  prefer not to say, don't want to, don't want to say, don't want to answer, change the subject,
+  ask me something else
+  """
+
+const listed_leads = "I, I'd, well, sorry, really, please, oh"
+
+// Returns up to two of those words, each with or without a comma.
+fn each_lead() -> Text {
+  leads = [""] + items(listed_leads).flat_map(word => ["{word} ", "{word}, "].list())
+  leads[each(0..leads.size)] + leads[each(0..leads.size)]
+}
+
+test "every whole-line wording is a bare refusal, with any lead and any ending that's listed" {
+  set_time_limit(120s)
+  lead = each_lead()
+  for wording in items(listed_whole_lines) {
+    // "I skip it" and its like tell what the writer does.
+    is_deed = ["skip", "leave", "change"].any(verb => wording.starts_with(verb))
+    if is_deed and lead.replace(",", "").words().has("I") { continue }
+
+    for ending in ["", " thank you", ", thank you", " right now", ", right now"] {
+      line = "{lead}{wording}{ending}."
+      expect (line, find(line)) == (line, some(:bare))
+    }
+  }
+}
+
+test "every wording that opens a clause is heard after any lead that's listed" {
+  set_time_limit(120s)
+  lead = each_lead()
+  for wording in items(listed_starts) {
+    expect is_kept_declining("{lead}{wording} discuss my father.", "my father")
+  }
+}
+
+test "a line with no or well in it that says more is just a line" {
+  line = each(
+    "Well, no, I went home.",
+    "No well.",
+    "No, {each("I'm well", "I am well thank you", "really well", "really well thanks")}.",
+    "I'm well, pass.",
+    "No comment from Dad.",
+    "No please comment.",
+    "No thanks to you.",
+    "Sorry, comment.",
+    "Oh well, right now.",
+    "{each("Hmm,", "Anyway")} no.",
+  )
+  expect find(line) is none
+}
+
+expect find("I'm well thanks don't ask about it.") is not some(:bare)
