@@ -59,6 +59,8 @@ None.
 - "Still", "even", "ever" and "definitely" are just before a wording if only words that lead up to
   it come between, as in "Still I can't talk about her". An "ever" after the wording leaves a
   refusal bare. A mark inside a wording breaks it, apart from the one in "don't ever, ever".
+- "No" and "no comment" take the same courtesies as any whole-line refusal, such as "for now" or
+  "OK". "Well" isn't one in "I'm well", "No well" or "No, really well".
 - A statement of what I do or am is never bare. "I don't go there anymore" is kept, and still counts
   as a pass. "I change the subject" and "I'm not that" are just lines.
 - "I just can't go there" is kept like "I can't go there". With no "I", "Can't go there" is bare.

@@ -19,7 +19,7 @@ const emphasis = EmptyWords.of("really please")
 const stress = set_of("still even ever definitely")
 
 // The fillers that can come between "I" and its verb.
-const adverbs = set_of("really just honestly actually")
+const adverbs = set_of("really just honestly actually well")
 
 const unwilling = [
   "don't want to", "do not want to", "don't wanna", "rather not", "prefer not to", "not ready to",
@@ -120,6 +120,8 @@ const softeners: List<Text> = thanks_wordings + [
   "thanks", "sorry", "right now", "for now", "at the moment", "if that's ok", "if that's okay",
   "if you don't mind",
 ]
+
+const softening = Phrases.of(softeners)
 
 const short_refusals: Refusals =
   Phrases.of(short_wordings + combinations(short_wordings, softeners))
@@ -261,12 +263,18 @@ fn is_short_refusal(line: [List<Text>]) -> Bool {
   }
 
   if line.all(is_only_polite) { return line.any(clause => clause.has("no")) }
-  line.any(is_short)
-    and line.all(clause => is_only_polite(clause) or is_short(clause) or courtesies.has(clause))
+  last = line.find_last_where(is_short) else return false
+  line[..last].all(clause => is_only_fillers(clause) or adds_nothing(clause))
+    and line[last..].all(adds_nothing)
 }
 
+fn adds_nothing(clause: [Text]) -> Bool {
+  is_only_polite(clause) or is_short(clause) or courtesies.has(clause)
+}
+
+// Where it leads up to nothing, "well" may say something, as in "No, really well".
 fn is_only_polite(clause: [Text]) -> Bool {
-  is_only_fillers(clause) or thanks.has(without_fillers(clause))
+  not clause.has("well") and (is_only_fillers(clause) or thanks.has(without_fillers(clause)))
 }
 
 fn is_only_fillers(clause: [Text]) -> Bool {
@@ -278,13 +286,21 @@ fn is_only_fillers(clause: [Text]) -> Bool {
 fn is_short(clause: [Text]) -> Bool {
   claim if result { bare.are_empty(clause) and bare.refuse(clause) }
 
-  short_refusals.has(without_fillers(clause)) and not is_statement(clause)
+  is_no(clause) or (short_refusals.has(without_fillers(clause)) and not is_statement(clause))
+}
+
+// "No" is a filler too, so it's only the refusal itself if at most a softener follows.
+fn is_no(clause: [Text]) -> Bool {
+  claim if result { bare.are_empty(clause) and bare.refuse(clause) }
+
+  at = clause.find_last("no") else return false
+  rest = without_emphasis(clause[at + 1..])
+  is_only_fillers(clause[..at]) and (rest.is_empty() or softening.has(rest))
 }
 
 // Tells "I don't go there" and "I'm not that" from the requests "Don't go there" and "Not that".
 fn is_statement(clause: [Text]) -> Bool {
-  start = clause.find_where(word => not fillers.has(word)) else clause.size
-  subject = clause[..start].last_where(word => not adverbs.has(word)) else return false
+  subject = clause[..lead_size(clause)].last_where(word => not adverbs.has(word)) else return false
   said = without_fillers(clause)
   match subject {
     "i" => said.first() is some("don't" | "dont" | "do" | "stop" | "change" | "leave" | "skip")
@@ -478,9 +494,27 @@ fn without_fillers(clause: [Text]) -> List<Text> {
   claim if bare.are_empty(result) { bare.are_empty(clause) }
   claim if bare.refuse(result) { bare.refuse(clause) }
 
-  if clause == ["no", "comment"] { return clause }
-  start = clause.find_where(word => not fillers.has(word)) else return []
-  without_emphasis(clause[start..])
+  without_emphasis(clause[lead_size(clause)..])
+}
+
+// Returns how many fillers a clause opens with. "Well" is one, except in "I'm well", and the "no"
+// of "no comment" isn't.
+fn lead_size(clause: [Text]) -> Size {
+  claim result <= clause.size and bare.are_empty(clause[..result])
+
+  var follows_am = false
+  for at, word in clause {
+    is_filler = match word {
+      "well" => not follows_am
+      "no" => clause.get(at + 1) is not some("comment")
+      else => fillers.has(word)
+    }
+
+    if not is_filler { return at }
+    if word is "i'm" | "im" | "am" { follows_am = true }
+  }
+
+  clause.size
 }
 
 fn without_emphasis(clause: [Text]) -> List<Text> {
