@@ -1739,3 +1739,42 @@ test "no and no comment are bare refusals with a courtesy beside them" with scen
       """
   })
 }
+
+test "a statement with a pause after I is kept, and is still a pass" with scenarios {
+  with_tool(() => {
+    statement = each("I just... don't talk about her.", "I really, really don't talk about her.")
+    printed = after_opening([
+      "My sister rang.",
+      statement,
+      "I... don't want to talk about it.",
+      "I, honestly, don't go there anymore.",
+      "/stop",
+    ])
+    expect printed == """
+      Picture “My sister”. What are their hands doing?
+
+      Of course. I won't come back to that.
+
+      What's the sky doing?
+
+      Of course. I won't come back to that.
+
+      Look up. What's the first thing your eye rests on?
+
+      Of course. I won't come back to that.
+
+      Name a place you passed today. What was going on there?
+
+      ╭ My sister rang.
+      │ ╭ {statement}
+      │ │ ╭ I, honestly, don't go there anymore.
+
+      ────────────────────────────────────────
+      What changed
+        It's too soon to tell.
+      Where the circle remains open
+        This entry is unfinished, with 3 lines still to come back to.
+
+      """
+  })
+}
