@@ -416,3 +416,36 @@ test "a line with no or well in it that says more is just a line" {
 }
 
 expect find("I'm well thanks don't ask about it.") is not some(:bare)
+
+fn each_pause() -> Str { each("... ", "…", " . . . ", ", ", " - ", "--", "—", " – ") }
+
+fn listed_verbs() -> List<Text> {
+  items(listed_starts).flat_map(start => ["{start} talk about her", "{start} go there"].list())
+    + items(listed_whole_lines).map(wording => "{wording}")
+}
+
+test "a line with a pause between I and its verb is read as it is without" {
+  set_time_limit(120s)
+  pause = each_pause()
+  lead = each("I", "No. But I", "Don't ask about it, and I")
+  for gaps in ["_", " just_", "_honestly_", " really_really ", "_well_", "_I_"] {
+    for verb in listed_verbs() {
+      line = "{lead}{gaps.replace("_", pause)}{verb}."
+      unpaused = find("{lead}{gaps.replace("_", " ")}{verb}.")
+      expect (line, find(line) is some(:bare)) == (line, unpaused is some(:bare))
+      expect (line, find(line) is none) == (line, unpaused is none)
+    }
+  }
+}
+
+test "whatever comes between I and its verb, a pause loses neither the line nor its refusal" {
+  pause = each_pause()
+  aside = each("right now", "for now", "OK", "though", "again", "if you don't mind", "for one")
+  for verb in listed_verbs() {
+    line = "I{pause}{aside}{pause}{verb}."
+    expect (line, find(line) is some(:bare)) == (line, false)
+    if find("{aside}{pause}{verb}.") is not none {
+      expect (line, find(line) is none) == (line, false)
+    }
+  }
+}
