@@ -62,7 +62,8 @@ None.
 - "No" and "no comment" take the same courtesies as any whole-line refusal, such as "for now" or
   "OK". "Well" isn't one in "I'm well", "No well" or "No, really well".
 - A statement of what I do or am is never bare. "I don't go there anymore" is kept, and still counts
-  as a pass. "I change the subject" and "I'm not that" are just lines.
+  as a pass. "I change the subject" and "I'm not that" are just lines. A mark between "I" and its
+  verb never makes a kept line bare, so "I, for now, don't go there" is kept too, and is a pass.
 - "I just can't go there" is kept like "I can't go there". With no "I", "Can't go there" is bare.
 - A refusal that's kept declines any word of its line that might be a person or a thing, even
   "drinking" or "left". It doesn't decline its own wording, or an everyday verb before it ("came")

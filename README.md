@@ -87,6 +87,9 @@ A pronoun names nothing, so `I can't talk about her` is bare. But "I can't", "I 
 won't", followed by "go there", "go into" or "get into", never is, since you may mean a place or a
 book. `I'd rather not go into it.` and `Don't go there.` are bare.
 
+A statement of what you do is never bare, with or without a pause after "I". `I just... don't talk
+about her.` is kept, and is a pass. `I leave it.` and `I... change the subject.` are just lines.
+
 Any pass declines what the prompt quoted, and every person and thing in each line that it quoted
 from. Everyday verbs such as "brought", and "today", are declined only if they were in the quote.
 

@@ -200,6 +200,24 @@ fn find_among(heard: [Word], line: Str) -> Refusal? {
   }
 
   split = clauses(heard)
+  found = find_in_clauses(split, heard, line)
+  if found is not some(:bare) { return found }
+
+  // A pause makes "I just... don't go there" look like a request, so it has to be bare without one.
+  // If that hides the refusal, as in "I, for now, don't go there", it's still a pass.
+  unpaused = without_pauses(split)
+  find_in_clauses(unpaused, heard, line)
+    else if unpaused.any(is_statement) { none } else { Refusal.telling("") }
+}
+
+// `split` is the words that were heard, in clauses.
+fn find_in_clauses(split: [List<Text>], heard: [Word], line: Str) -> Refusal? {
+  claim if result is some(:bare) {
+    (any clause in split { bare.refuse(clause) })
+      and (every clause in split { bare.are_empty(clause) })
+      and every char in line.char_list() { bare.is_plain(char) }
+  }
+
   first = if is_short_refusal(split) { split.size } else { try split.find_where(is_refusal) }
   named = disguised_names(heard, line)
   if not split.any(says_more)
@@ -300,7 +318,7 @@ fn is_no(clause: [Text]) -> Bool {
 
 // Tells "I don't go there" and "I'm not that" from the requests "Don't go there" and "Not that".
 fn is_statement(clause: [Text]) -> Bool {
-  subject = clause[..lead_size(clause)].last_where(word => not adverbs.has(word)) else return false
+  subject = before_verb(clause) else return false
   said = without_fillers(clause)
   match subject {
     "i" => said.first() is some("don't" | "dont" | "do" | "stop" | "change" | "leave" | "skip")
@@ -309,6 +327,11 @@ fn is_statement(clause: [Text]) -> Bool {
     "would" => said.is_empty()
     else => false
   }
+}
+
+// Returns the last of a clause's opening fillers, adverbs aside, such as the "I" of "but I just".
+fn before_verb(clause: [Text]) -> Str? {
+  try clause[..lead_size(clause)].last_where(word => not adverbs.has(word))
 }
 
 fn may_be_literal(clause: [Text]) -> Bool {
@@ -451,6 +474,21 @@ fn clauses(split: [Word]) -> List<List<Text>> {
   }
 
   found
+}
+
+// Joins a clause that breaks off after "I" to those that follow, as far as the one that refuses.
+fn without_pauses(split: [List<Text>]) -> List<List<Text>> {
+  var joined = List<List<Text>>(), awaits_verb = false
+  for clause in split {
+    if awaits_verb { joined[joined.size - 1].extend(clause) } else { joined.push(clause) }
+    if is_refusal(clause) or is_short(clause) {
+      awaits_verb = false
+    } else if before_verb(clause) is some("i") {
+      awaits_verb = true
+    }
+  }
+
+  joined
 }
 
 // The word at `at` follows on from another.
