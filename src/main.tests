@@ -1778,3 +1778,17 @@ test "a statement with a pause after I is kept, and is still a pass" with scenar
       """
   })
 }
+
+test "a prompt and a title keep a denial across a sign or a list" with scenarios {
+  with_tool(() => {
+    (line, quote) = each(
+      ("I'm not 100% happy.", "not 100% happy"),
+      ("I'm not sad/lonely.", "not sad/lonely"),
+      ("I'm not sad, or lonely.", "not sad, or lonely"),
+      ("I was not sad, lonely or frightened.", "not sad, lonely or frightened"),
+      ("I'm not sad, just tired.", "tired"),
+    )
+    expect quotes_in(sit("--date 2027-02-01", [line, "/stop"])) == [quote]
+    expect contents_text() == "Entry 1, 2027-02-01, unfinished: “{quote}”\n"
+  })
+}
