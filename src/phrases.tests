@@ -123,3 +123,83 @@ test "a denial doesn't reach into the next thought" {
     "{each("No,", "I did not.", "Never!", "It was not warm,", "I can't sleep;")} the heronry"
   ) == "the heronry"
 }
+
+fn quotes_of(line: Str) -> List<Text> {
+  candidates(line, Set()).map(phrase => "{line[phrase.start..phrase.end]}")
+}
+
+fn each_denial() -> Str {
+  each("not", "never", "wasn't", "no", "hardly", "without", "neither")
+}
+
+// Tests that each phrase which has a word from just after the denial has a denial too.
+fn keeps_denial(denial: Str, denied: Str) -> Bool {
+  near = words.split(denied).first_items(4).map(word => word.plain)
+  quotes_of("It was {denial} {denied}.").all(quote => {
+    quoted = words.split(quote).map(word => word.plain)
+    quoted.has(denial) or not near.has(quoted[quoted.size - 1])
+  })
+}
+
+test "a denial reaches across any sign" {
+  sign = each("%", "/", "&", "+", "=", "°", "£", "#", "@", "~", "×", "‰", "℃", "½%", "★", "*", "\"")
+  gap = each("{sign}", "{sign} ", " {sign}", " {sign} ")
+  denied =
+    each("100{gap}happy", "sad{gap}lonely", "very sad{gap}cold{gap}lonely", "sad -5{gap}warm")
+  expect keeps_denial(each_denial(), denied)
+}
+
+test "a term is quoted with its denial, however many words it has" {
+  expect best("I'm not sad/cold/wet/ill/lonely.") == "not sad/cold/wet/ill/lonely"
+  expect best("I'm not really, 100% happy.") == "not really, 100% happy"
+}
+
+const list_items = [
+  "sad",
+  "lonely",
+  "a frightened heron",
+  "very cold",
+  "at school",
+  "sleep",
+  "play the piano",
+  "fish and chips",
+  "100% happy",
+  "Mum's cold cuts",
+  "you",
+  "feel guilty",
+  "coffee without milk",
+]
+
+test "a denial reaches across the commas of any list that has or or nor" (
+  picks: [u8; 4],
+  length: u8,
+) {
+  start =
+    picks[..1 + Int(length) % 4].map(pick => list_items[Int(pick) % list_items.size]).join(", ")
+  line = "It was {each("not", "never", "hardly")} {start}{each(" or", ", or", ", nor")} ferns."
+  split = words.split(line)
+  denial = split[2]
+
+  // "And" ends a denial, and "without" begins another.
+  reach = split.find_where(word => word.plain is "and" | "without") else split.size
+  for phrase in candidates(line, Set()) {
+    for word in split[3..min(min(7, reach), split.size)] {
+      if phrase.end == word.end { expect phrase.start <= denial.start }
+    }
+  }
+}
+
+test "a denial stops at any other comma, and after four words" {
+  line = each(
+    "I'm not sad, {each("", "just ", "only ")}lonely.",
+    "I'm not sad, just lonely or cold.",
+    "I'm not sad or cold, lonely.",
+    "I'm not 100%, lonely.",
+    "I'm not sad, lonely{each(".", ";", " -", ", but", " because")} tea or jam.",
+    "I'm not sad, lonely, I want tea or jam.",
+    "I'm not sad, lonely herons stand in the weir or the mill.",
+    "No, lonely or cold.",
+    "I'm not sad, cold, wet or lonely.",
+  )
+  expect quotes_of(line).any(quote => quote.trim_prefix("only ").starts_with("lonely"))
+}
