@@ -38,7 +38,11 @@ None.
 - The same lines get the same questions. The first line decides among the wordings.
 - A quote doesn't cut a term such as "M&S", "1/2", "-5°" or "£400".
 - A quote takes in a "not" or a "never" that comes up to four words before it in the same thought,
-  even across a comma. If a bracket or a quotation mark comes between, the phrase isn't quoted.
+  even across a comma, if it has yet to deny anything ("not, in truth, happy"). If a bracket or a
+  quotation mark comes between, the phrase isn't quoted.
+- Any symbol or emoji is a sign that a denial reaches across. A list's "or" may come after the
+  denial's four words. Commas aren't a list's if a new clause or a contrast comes before the "or",
+  as in "not sad, I want tea or jam" and "not sad, just tired or cold".
 - In a line that a passed prompt quoted, a word with a capital counts as a person, even if it only
   opens a sentence ("Skip", "Today's"), unless the guide knows it as a small word or a verb. So does
   one in capitals ("AJ").

@@ -56,6 +56,12 @@ so it will sometimes pick a dull phrase.
 | `/stop`, Ctrl-D or Ctrl-C | end early, and print what you have |
 | `/help` | list the commands |
 
+A quote takes in a denial such as "not" from up to four words before it. Within those, the denial
+reaches across a sign, as in “not 100% happy”, and across the commas of a list that has "or" or
+"nor", as in “not sad, lonely or frightened”. A comma alone can't show whether a denial goes on, so
+any other ends one that has found something to deny. `I'm not sad, just tired.` gives “tired”, and
+so does `I'm not sad, tired.`
+
 ## Declining in your own words
 
 `/pass` always works. The guide also takes these wordings as a pass, and any other as just a line.

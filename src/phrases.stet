@@ -1,4 +1,5 @@
 // Finds the phrases of a line that could be asked about, and picks the most distinctive.
+import ./gaps { Gap }
 import ./grammar { Role }
 import ./names
 import ./terms { Term }
@@ -10,6 +11,7 @@ pub data Phrase {
   end: Size,
   kind: Kind,
   score: Int,
+  position: Size,  // Its start, less any denial that it took in from across a sign or a list.
 }
 
 // The most nouns and adjectives in a row that are quoted. A longer run is cut from the front.
@@ -97,17 +99,19 @@ pub fn people_in(line: Str) -> List<Text> {
 // Returns the best phrase of a line. Words whose stems are `familiar` count for little, so that the
 // guide follows what's new. Of two equal phrases, the later wins, as a sentence leans on its end.
 pub fn most_distinctive(line: Str, familiar: Set<Text>) -> Phrase? {
-  candidates(line, familiar).max_by(phrase => (phrase.score, phrase.start))
+  candidates(line, familiar).max_by(phrase => (phrase.score, phrase.position))
 }
 
-type Sentence { line: Str, words: List<Word>, roles: List<Role>, terms: List<Term> }
+type Sentence { words: List<Word>, roles: List<Role>, terms: List<Term>, gaps: List<Gap> }
 
 fn candidates(line: Str, familiar: Set<Text>) -> List<Phrase> {
   split = words.split(line)
+  roles = grammar.roles(split)
+  around = terms.around(line, split)
   sentence = Sentence {
-    line,
-    roles: grammar.roles(split),
-    terms: terms.around(line, split),
+    gaps: gaps.before_each(line, split, roles, around),
+    roles,
+    terms: around,
     words: split,
   }
 
@@ -203,40 +207,55 @@ fn Sentence.action(self, verb: Int) -> Phrase {
 
 fn Sentence.phrase(self, first: Int, last: Int, kind: Kind, score: Int) -> Phrase {
   // To quote "happy" from "I was not happy" would be exact, and untrue.
-  negation = @negation_before(first)
+  term_start = @terms.partition_point(term => term.start < @terms[first].start)
+  negation = @negation_before(first) else @negation_before(term_start)
+  start = @terms[negation else first].start
+  has_crossed = negation is some(at)
+    and @runs_on(at, first)
+    and not @words[at + 1..first + 1].all(word => word.is_joined)
   Phrase {
-    start: @terms[negation else first].start,
+    start,
     end: @terms[last].end,
     kind: if negation is none or kind is :feeling { kind } else { :action },
     score,
+    position: if has_crossed { @terms[first].start } else { start },
   }
 }
 
 fn Sentence.negation_before(self, first: Int) -> Int? {
+  var nor: Int? = none
   for at in reverse max(first - negation_reach, 0)..first {
     plain = @words[at].plain[..]
-    if @ends_thought(at) or ["and", "but", "because"].has(plain) { return none }
-    if grammar.is_negative(plain) {
-      return if @denies(at, first) { at } else { none }
-    }
+    if @gaps[at + 1] is :stop or ["and", "but", "because"].has(plain) { break }
+    if not grammar.is_negative(plain) { continue }
+
+    // After the commas of a list, "nor" only carries on the denial that began it.
+    if nor is not none and not @gaps[at + 1..first + 1].has(:list_comma) { break }
+    if not @denies(at, first) { break }
+    if plain != "nor" { return at }
+    nor = at
   }
 
-  none
+  nor
 }
 
-// Tests for a full stop or its like after the word at `at`. An ellipsis is only a pause.
-fn Sentence.ends_thought(self, at: Int) -> Bool {
-  gap = @line[@words[at].end..@words[at + 1].start].replace("...", "")
-  not @words[at + 1].is_joined and gap.bytes.any(byte => ".!?;:".has(byte))
+// Tests for nothing between a denial and a word but signs, and the commas of a list that it begins.
+fn Sentence.runs_on(self, negation: Int, first: Int) -> Bool {
+  @gaps[negation + 1] is :open
+    and @gaps[negation + 2..first + 1].all(gap => gap is :open | :list_comma)
 }
 
-// A "not" reaches past a comma, as in "not, in truth, happy", unless it has already found something
-// to deny, as in "not warm, the heron".
+// A "not" reaches past other marks too, as in "not, in truth, happy", unless it has already found
+// something to deny, as in "not warm, the heron".
 fn Sentence.denies(self, negation: Int, first: Int) -> Bool {
-  if @words[negation + 1..first + 1].all(word => word.is_joined) { return true }
+  if @runs_on(negation, first) { return true }
+
+  // What's joined to the phrase by a sign is a part of it, as in "not really, 100% happy".
+  var start = first
+  while not @words[start].is_joined and @gaps[start] is :open { start -= 1 }
 
   plain = @words[negation].plain[..]
   is_spent = @words[negation + 1].is_joined
-    and @roles[negation + 1..first].any(role => role is :naming | :verb)
+    and @roles[negation + 1..start].any(role => role is :naming | :verb)
   (plain is "not" | "never" or plain.ends_with("n't")) and not is_spent
 }

@@ -198,8 +198,17 @@ test "a denial stops at any other comma, and after four words" {
     "I'm not sad, lonely{each(".", ";", " -", ", but", " because")} tea or jam.",
     "I'm not sad, lonely, I want tea or jam.",
     "I'm not sad, lonely herons stand in the weir or the mill.",
+    "I'm not sad, lonely herons flew or swam.",
     "No, lonely or cold.",
     "I'm not sad, cold, wet or lonely.",
   )
   expect quotes_of(line).any(quote => quote.trim_prefix("only ").starts_with("lonely"))
+}
+
+test "any signs, marks and lists leave every phrase a part of its line" (picks: List<u8>) {
+  stock = [
+    "not ", "nor ", " or ", "sad", "5", ", ", "%", "/", "-", ".", " ", "£", "\"", "(", "ran ",
+  ]
+  line = picks.map(pick => stock[Int(pick) % stock.size]).join("")
+  expect quotes_of(line).all(quote => not quote.is_empty())
 }
