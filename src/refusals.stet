@@ -11,6 +11,7 @@ pub type Refusal =
 // Words that can lead up to a refusal, or stand beside one, without adding to it.
 const fillers = EmptyWords.of("""
   i i'd id i'm im am would really just honestly actually please sorry thanks no oh and but so today
+  well
   """)
 
 const emphasis = EmptyWords.of("really please")
@@ -535,20 +536,16 @@ fn without_fillers(clause: [Text]) -> List<Text> {
   without_emphasis(clause[lead_size(clause)..])
 }
 
-// Returns how many fillers a clause opens with. "Well" is one, except in "I'm well", and the "no"
-// of "no comment" isn't.
+// Returns how many fillers a clause opens with. The "well" of "I'm well" isn't one, and nor is the
+// "no" of "no comment".
 fn lead_size(clause: [Text]) -> Size {
   claim result <= clause.size and bare.are_empty(clause[..result])
 
   var follows_am = false
   for at, word in clause {
-    is_filler = match word {
-      "well" => not follows_am
-      "no" => clause.get(at + 1) is not some("comment")
-      else => fillers.has(word)
-    }
-
-    if not is_filler { return at }
+    says_something =
+      (word == "well" and follows_am) or (word == "no" and clause.get(at + 1) is some("comment"))
+    if says_something or not fillers.has(word) { return at }
     if word is "i'm" | "im" | "am" { follows_am = true }
   }
 
