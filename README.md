@@ -80,9 +80,9 @@ It counts with "still", "even", "ever" or "definitely" just before it or inside 
 can't talk about her.` Such a word keeps the line in the entry, and isn't itself declined. That's
 the whole list.
 
-The guide can't tell whether the full stop of "MS.", "Dr." or "St." ends a sentence, so a refusal can
-always open after it. `I have MS. I'd rather not talk about it.` is a pass, and so is `The Dr. won't
-discuss it.`
+The guide can't tell whether the full stop of "MS.", "Dr." or "St." ends a sentence, so a refusal
+can always open after it. `I have MS. I'd rather not talk about it.` is a pass, and so is `The Dr.
+won't discuss it.`
 
 A bare refusal, which names nothing of its own, stays out of the entry: `No`, `I'd rather not,
 thanks.`, `I don't want to think about that right now.` Any other is kept whole as your next line,

@@ -32,3 +32,7 @@ assert entry_for([lines[0], "/turn", lines[1]]) == lines
 lines = [" ".join(f"sarah{i} and my dentist brought a fern{i} today." for i in range(10_000)),
          " ".join(["still"] * 50_000 + ["I don't ever, ever want to talk about it."] * 10_000)]
 assert entry_for([lines[0], "/pass", "/turn", lines[1]]) == lines
+
+lines = ["I was not sad, " * 20_000 + "or cold, and not " + "fern/" * 10_000 + "gull",
+         " ".join(["The Dr. won't discuss it."] * 10_000), "I, " * 100_000 + "don't go there"]
+assert entry_for([lines[0], lines[1], "well " * 100_000 + "no", lines[2]]) == lines
