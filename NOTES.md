@@ -4,30 +4,23 @@
 None.
 
 ## Rules that must always hold
-1. Nothing that I've written is erased, changed or moved.
+1. Nothing that I've written is erased, changed or moved. With a journal, once the guide has
+   responded to a line of mine, it's there for good, however the sitting ends.
 2. Each outward line of my finished entry has exactly one returning partner, in reverse order,
    however many sittings it took.
-3. When the guide quotes me, those are words that I wrote, just as I wrote them.
-4. Once I've declined a subject, the guide never brings it up again in that entry.
-5. My entry holds only my own words.
-6. A sentence of mine that says more than a bare refusal is in my entry, whole, whatever the guide
-   makes of it.
-7. Once the guide has taken a line of mine as a refusal, neither a prompt nor the remark quotes a
-   line about any person or thing that it named.
-8. Once I've passed on a prompt, neither a prompt nor the remark quotes a line about any person or
-   thing in the lines that it quoted, for the rest of that entry.
-9. Whenever the guide takes my reply as a pass, it tells me so, unless it has to tell me that the
+3. A quote is words that I wrote, just as I wrote them. A title is a quote from its own entry.
+4. My entry holds only my own words. A sentence of mine that says more than a bare refusal is in it,
+   whole, whatever the guide makes of it.
+5. The guide never brings up a subject that I've declined, and no prompt, remark or title quotes a
+   line about it. What a passed prompt quoted, and every person and thing that I named in declining,
+   stay declined throughout my journal. The other people and things in the quoted lines, and today,
+   tonight, tomorrow and yesterday, stay declined in that entry.
+6. A listed refusal is heard wherever README.md says that it counts.
+7. Whenever the guide takes my reply as a pass, it tells me so, unless it has to tell me that the
    pass couldn't be saved.
-10. With a journal, once the guide has responded to a line of mine, it's there for good, unchanged,
-    however the sitting ends.
-11. No later sitting brings up what's declined throughout my journal. That's what a passed prompt
-    quoted, and what I named myself, apart from today, tonight, tomorrow and yesterday.
-12. A title is words that I wrote in that entry, just as I wrote them. It never names a subject
-    that's declined in that entry or throughout the journal.
-13. Listing never creates or changes a file.
-14. A listed refusal is heard wherever README.md says that it counts.
-15. If a character is added, removed or changed within a saved line, I'm told, and the file is left
-    alone.
+8. Listing never creates or changes a file.
+9. If a character is added, removed or changed within a saved line, I'm told, and the file is left
+   alone.
 
 ## Other rules that a writer would notice
 - From the third line on, the circle turns at a line that shows a shift (such as "I realise" or an
@@ -36,7 +29,8 @@ None.
 - The turning point is the last outward line, and has a partner like the rest.
 - A refusal that turns the circle gets its promise first, then a blank line, and then the reason.
 - The same lines get the same questions. The first line decides among the wordings.
-- A quote doesn't cut a term such as "M&S", "1/2", "-5°" or "£400".
+- A quote keeps a term whole if its parts are joined by &, /, @ or a dot, or if it has a sign such as
+  £, %, ° or a minus, as in "M&S", "1/2", "-5°" and "£400". It can cut any other term.
 - A quote takes in a "not" or a "never" that comes up to four words before it in the same thought,
   even across a comma, if it has yet to deny anything ("not, in truth, happy"). If a bracket or a
   quotation mark comes between, the phrase isn't quoted.
@@ -50,8 +44,10 @@ None.
   is left.
 - A pass errs toward silence. It covers the whole of a line that was quoted, and every line that
   shares a word with what was declined.
-- A declined word is known with or without its accents, hyphens or dots, in the plural, and in
-  "Dad'll". Any of ' ’ ‘ ʼ ´ ` can be an apostrophe.
+- A declined word is known in a regular plural, in a few others such as "children" and "wives", and
+  in "Dad'll". It's known with or without its hyphens and its accents, though the stroke of "ø" isn't
+  an accent. Dots make no difference only between single letters, as in "A.A.". Any of ' ’ ‘ ʼ ´ `
+  can be an apostrophe.
 - Declined lines stay in the entry, but neither a prompt nor the remark quotes them, or says what
   they speak of. The writer still partners each one, to a prompt that doesn't point at it.
 - A refusal is bare only if the guide knows that each of its words names nothing. Any other word, an
