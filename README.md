@@ -136,7 +136,7 @@ reply. A wrong option exits 2, and a file or an entry that can't be used exits 1
 the file.
 
 The file is text, and isn't encrypted. It holds the subjects that you decline, though `--read`
-doesn't show them. Don't edit it, as its lines have checksums. src/layout.stet describes it.
+doesn't show them. Don't edit it, as its lines have checksums. src/journal_format.stet describes it.
 
 If a saved line is damaged, every command names the first such line, exits 1 and leaves the file
 alone. A journal still opens if its last save was cut short, or if the guide's own output was sent

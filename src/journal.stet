@@ -2,8 +2,8 @@
 import json { Json }
 import time { Date }
 import ./changes { Change }
-import ./entry
 import ./guide
+import ./page
 import ./quotes { Quote }
 import ./remark
 import ./session { Origin, Session }
@@ -203,5 +203,5 @@ fn Entry.heading(self, number: Int) -> Text {
 
 // Returns the entry's heading, and its rows as they are on the page.
 pub fn Entry.text(self, number: Int) -> Text {
-  "{@heading(number)}\n{entry.rows(@sitting.circle).join("\n")}"
+  "{@heading(number)}\n{page.rows(@sitting.circle).join("\n")}"
 }

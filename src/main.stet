@@ -5,10 +5,9 @@ import sockets
 import system
 import time { Date }
 import zone
-import ./entry
 import ./journal { Number, Unavailable }
-import ./layout { Unreadable }
-import ./remark
+import ./journal_format { Unreadable }
+import ./page
 import ./replies
 import ./saving { Calendar, NotSaved, Saver }
 import ./session { Notice, Session }
@@ -104,34 +103,11 @@ fn converse(edit sitting: Session, edit saver: Saver?, recap: Text?) {
   }
 }
 
-// The remark is set apart below a rule, so that it can't be taken for the writer's words.
-fn page(sitting: Session) -> Text {
-  // Above the rule are the entry's rows, each on its own line, and nothing else.
-  claim if remark.on(sitting.circle, sitting.declined) returns chosen {
-    above = "\n" + entry.rows(sitting.circle).join("\n") + "\n\n"
-    changed = "\nWhat changed\n  " + chosen.changed.text()
-    open = "\nWhere the circle remains open\n  " + chosen.open.text()
-    result == above + "─".repeat(40) + changed + open
-  }
-
-  said = remark.on(sitting.circle, sitting.declined)
-  """
-
-    {entry.rows(sitting.circle).join("\n")}
-
-    {"─".repeat(40)}
-    What changed
-      {said.changed.text()}
-    Where the circle remains open
-      {said.open.text()}
-    """
-}
-
 // Whatever ends the sitting, the writer gets what they've written.
 fn hold(edit sitting: Session, edit saver: Saver?, recap: Text?) -> u8 {
   claim (old sitting.circle.lines).is_prefix_of(sitting.circle.lines)
   claim if not sitting.circle.lines.is_empty() {
-    last Console.print(text) returned _ and text == page(sitting)
+    last Console.print(text) returned _ and text == page.text(sitting)
   }
 
   var exit_code: u8 = 0
@@ -145,7 +121,7 @@ fn hold(edit sitting: Session, edit saver: Saver?, recap: Text?) -> u8 {
     }
   }
 
-  if not sitting.circle.lines.is_empty() { Console.print(page(sitting)) }
+  if not sitting.circle.lines.is_empty() { Console.print(page.text(sitting)) }
   exit_code
 }
 

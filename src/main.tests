@@ -877,7 +877,7 @@ fn start_sitting(options: Str) -> HostProcess {
 }
 
 // The command prints only a message that has these words, and leaves the journal as it was.
-fn expect_refusal(arguments: Str, exit_code: Int, words: Str) {
+fn expect_failure(arguments: Str, exit_code: Int, words: Str) {
   before = read_file("circles")
   result = run_command(arguments, input: "a gull\n")
   expect result.exit_code == exit_code and result.stdout == "" and result.stderr.contains(words)
@@ -947,7 +947,7 @@ test "a wrong command line exits with 2, and makes no file" with scenarios {
       "--journal circles --date {each("2027-02-29", "2027-13-01", "2027-1-4", "today", "''")}",
       "TZ=No/Where --journal circles",
     )
-    expect_refusal(arguments, 2, "circle")
+    expect_failure(arguments, 2, "circle")
   })
 }
 
@@ -955,16 +955,16 @@ test "a file that's missing, isn't a journal or is damaged is named, and left al
     with scenarios {
   with_tool(() => {
     option = each("--read", "--list", "--resume 1", "--from 1")
-    expect_refusal("--journal circles {option}", 1, "circles")
-    expect_refusal("--journal nowhere/circles", 1, "nowhere/circles")
+    expect_failure("--journal circles {option}", 1, "circles")
+    expect_failure("--journal nowhere/circles", 1, "nowhere/circles")
 
     _ = sit("", ["a teapot", "a fern"])
     saved = read_file("circles") else panic("there's no journal")
     command = "--journal circles {each("", option)}"
     write_file("circles", saved.replace("a fern", "a gull"))
-    expect_refusal(command, 1, "circles: line 3 of the journal is damaged")
+    expect_failure(command, 1, "circles: line 3 of the journal is damaged")
     write_file("circles", transcript(["a teapot"]))
-    expect_refusal(command, 1, "circles: it isn't a journal")
+    expect_failure(command, 1, "circles: it isn't a journal")
   })
 }
 
@@ -972,10 +972,10 @@ test "a second sitting is refused while the first goes on, but --read and --list
     with scenarios {
   with_tool(() => {
     first = start_sitting("--date 2027-01-04")
-    expect_refusal("--journal circles", 1, "circles: another sitting is using it")
+    expect_failure("--journal circles", 1, "circles: another sitting is using it")
     _ = exchange(first, "a teapot")
-    expect_refusal("--journal circles", 1, "circles: another sitting is using it")
-    expect_refusal("--journal circles --resume 1", 1, "circles: another sitting is using it")
+    expect_failure("--journal circles", 1, "circles: another sitting is using it")
+    expect_failure("--journal circles --resume 1", 1, "circles: another sitting is using it")
     expect journal_text() == "Entry 1, 2027-01-04, unfinished\n╭ a teapot\n"
     expect contents_text() == "Entry 1, 2027-01-04, unfinished: “a teapot”\n"
 
@@ -1105,9 +1105,9 @@ test "a pass counts in the next sitting, even if its own made no entry" with sce
 test "only an unfinished entry can be resumed" with scenarios {
   with_tool(() => {
     _ = sit("", ["a teapot", "/turn", "a cup"])
-    expect_refusal("--journal circles --resume 1", 1, "circles: entry 1 is already finished")
+    expect_failure("--journal circles --resume 1", 1, "circles: entry 1 is already finished")
     for number in ["2", "99999999999999999999"] {
-      expect_refusal("--journal circles --resume {number}", 1, "circles: there's no entry {number}")
+      expect_failure("--journal circles --resume {number}", 1, "circles: there's no entry {number}")
     }
   })
 }
@@ -1170,8 +1170,8 @@ test "however often an entry is broken off, the guide goes on as if it hadn't be
 test "a new entry can only begin from a finished one" with scenarios {
   with_tool(() => {
     _ = sit("", ["a teapot"])
-    expect_refusal("--journal circles --from 1", 1, "circles: entry 1 is unfinished")
-    expect_refusal("--journal circles --from 2", 1, "circles: there's no entry 2")
+    expect_failure("--journal circles --from 1", 1, "circles: entry 1 is unfinished")
+    expect_failure("--journal circles --from 2", 1, "circles: there's no entry 2")
   })
 }
 
@@ -1423,7 +1423,7 @@ test "a file of pages isn't a journal" with scenarios {
 
       """
     write_file("pages.txt", pages)
-    expect_refusal("--journal pages.txt", 1, "pages.txt")
+    expect_failure("--journal pages.txt", 1, "pages.txt")
     expect read_file("pages.txt") == pages
   })
 }
@@ -1546,8 +1546,8 @@ test "a table of contents, word for word" with scenarios {
 
       """
 
-    expect_refusal("--journal circles --list --read", 2, "--list")
-    expect_refusal("--journal nowhere --list", 1, "nowhere")
+    expect_failure("--journal circles --list --read", 2, "--list")
+    expect_failure("--journal nowhere --list", 1, "nowhere")
     expect read_file("nowhere") is none
   })
 }
@@ -1686,7 +1686,7 @@ test "damage at the start of a saved line is named by every command" with scenar
     )
     write_file("circles", "{header}\n{lines}\n")
     option = each("", "--read", "--list", "--resume 1", "--from 1")
-    expect_refusal("--journal circles {option}", 1, "line {number} of the journal is damaged")
+    expect_failure("--journal circles {option}", 1, "line {number} of the journal is damaged")
   })
 }
 

@@ -392,7 +392,7 @@ fn words_of(line: Str) -> List<Word> { split_at_refusals(with_dashes_spaced(line
 // so it's taken to wherever a refusal follows.
 fn split_at_refusals(line: Str) -> List<Word> {
   var split = words.split(line)
-  if not split.any(word => words.is_title(word.plain)) { return split }
+  if not split.any(word => words.is_abbreviation(word.plain)) { return split }
 
   for (first, _) in wording_spans(split) {
     var start = first

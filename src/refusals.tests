@@ -353,7 +353,7 @@ test "every listed wording opens a sentence after an abbreviation, as after any 
   }
 }
 
-test "a title stays with its name, and with its sentence, where no refusal opens" {
+test "an abbreviation stays with its name, and with its sentence, where no refusal opens" {
   expect find("The Dr won't discuss it.") is none
   expect find("Dr. Patel won't discuss it.") is none
   expect is_kept_declining("I can't talk about Dr. Who", "Dr Who")

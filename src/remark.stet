@@ -70,10 +70,12 @@ table Note | markers: Str                  | text: Str {
 fn new_note(circle: Circle, declined: Declined) -> Text {
   claim wordings.suits(result, 0)
 
-  outward = Set.of(circle.outward().flat_map(line => words_of(line)))
+  outward = Set.of(circle.outward().flat_map(line => words_apart_from_names(line)))
   var returning = Set<Text>()
   for line in circle.outward().size..circle.lines.size {
-    if not declined.rules_out(circle.lines, line) { returning.extend(words_of(circle.lines[line])) }
+    if not declined.rules_out(circle.lines, line) {
+      returning.extend(words_apart_from_names(circle.lines[line]))
+    }
   }
 
   for note in Note.all {
@@ -85,7 +87,7 @@ fn new_note(circle: Circle, declined: Declined) -> Text {
 }
 
 // Returns the words of a line, apart from names such as "the US".
-fn words_of(line: Str) -> List<Text> {
+fn words_apart_from_names(line: Str) -> List<Text> {
   split = words.split(line)
   named = Set.of(names.in_line(line, split))
   split.filter(word => not named.has(line[word.start..word.end])).map(word => word.plain)

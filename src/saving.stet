@@ -5,12 +5,12 @@ import system
 import time { Date }
 import zone { Zone }
 import ./journal { Journal, Place, Record }
-import ./layout { End }
+import ./journal_format { End }
 import ./session { Session }
 
 // This takes no lock, so it works during a sitting.
 pub fn read(path: Path) -> Journal {
-  layout.read(file_details.open_regular_file(path).read_all()).journal
+  journal_format.read(file_details.open_regular_file(path).read_all()).journal
 }
 
 pub unique type Log { path: Path, appender: io.Appender, end: End }
@@ -21,7 +21,7 @@ pub fn open(path: Path, create: Bool) -> (Journal, Log) {
 
   system.private_file_modes()
   appender = io.open_appender(path, wait: 0s)
-  contents = layout.read(appender.file.read_all())
+  contents = journal_format.read(appender.file.read_all())
   (contents.journal, Log { path, end: contents.end, appender })
 }
 
@@ -30,7 +30,8 @@ fn Log.add(edit self, record: Record) {
   claim before io.Appender.cut_to(_, size) { size == old @end.size }
   claim if succeeds {
     last Log.append(_, line, _) returned _
-      and line == layout.line_for(record, if old @end.size == 0 { 0 } else { old @end.checksum }).0
+      and line
+        == journal_format.line_for(record, if old @end.size == 0 { 0 } else { old @end.checksum }).0
   }
 
   // Each step is on disk before the next, so a power cut can only tear the last.
@@ -41,10 +42,10 @@ fn Log.add(edit self, record: Record) {
 
   if @end.size == 0 {
     @make_private()
-    @append(layout.header, 0)
+    @append(journal_format.header, 0)
   }
 
-  (line, checksum) = layout.line_for(record, @end.checksum)
+  (line, checksum) = journal_format.line_for(record, @end.checksum)
   @append(line, checksum)
 }
 

@@ -52,10 +52,10 @@ fn first_char(text: Str) -> Char? {
   rest.next_char()
 }
 
-const titles: List<Text> = ["dr", "mr", "mrs", "ms", "st"]
+const abbreviations: List<Text> = ["dr", "mr", "mrs", "ms", "st"]
 
 // A full stop after one of these doesn't part it from the next word, as in "Dr. Patel".
-pub fn is_title(plain: Str) -> Bool { titles.has(plain) }
+pub fn is_abbreviation(plain: Str) -> Bool { abbreviations.has(plain) }
 
 fn word_at(line: Str, start: Size, end: Size, previous: read Word?) -> Word {
   text = line[start..end]
@@ -63,7 +63,7 @@ fn word_at(line: Str, start: Size, end: Size, previous: read Word?) -> Word {
   if previous is some(before) {
     gap = unicode.trim(line[before.end..start])
     is_joined = gap.is_empty()
-      or (gap == "." and is_title(before.plain))
+      or (gap == "." and is_abbreviation(before.plain))
       or ((gap == "'" or gap == "’")
         and before.plain.ends_with("s")
         and start > before.end + gap.size)
