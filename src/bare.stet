@@ -34,7 +34,7 @@ pub fn is_plain(char: Char) -> Bool {
 // Some of the empty words.
 pub type EmptyWords { all: Set<Text> } where every word in all { empty_words.has(word) }
 
-pub fn EmptyWords.of(list: Str) -> EmptyWords { EmptyWords { all: set_of(list) } }
+pub fn EmptyWords.of(take all: Set<Text>) -> EmptyWords { EmptyWords { all } }
 
 pub fn EmptyWords.has(self, word: Str) -> Bool {
   claim if result { empty_words.has(word) }

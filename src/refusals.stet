@@ -1,5 +1,6 @@
 // Recognizes a writer declining in their own words, as in "I'd rather not talk about my father".
-import ./bare { EmptyWords, Phrases, Refusals }
+import ./bare { Phrases, Refusals }
+import ./fillers
 import ./grammar { set_of }
 import ./names
 import ./words { Word }
@@ -7,20 +8,6 @@ import ./words { Word }
 pub type Refusal =
   | bare  // The line names nothing of its own, as in "I don't want to talk about it".
   | telling(subject: Text)  // The line says more, and this is all that it names.
-
-// Words that can lead up to a refusal, or stand beside one, without adding to it.
-const fillers = EmptyWords.of("""
-  i i'd id i'm im am would really just honestly actually please sorry thanks no oh and but so today
-  well
-  """)
-
-const emphasis = EmptyWords.of("really please")
-
-// These can stand just before a wording or inside it. They add to it, but they name nothing.
-const stress = set_of("still even ever definitely")
-
-// The fillers that can come between "I" and its verb.
-const adverbs = set_of("really just honestly actually well")
 
 const unwilling = [
   "don't want to", "do not want to", "don't wanna", "rather not", "prefer not to", "not ready to",
@@ -112,51 +99,10 @@ const short_wordings: List<Text> = [
   "ask me something else",
 ]
 
-const thanks_wordings: List<Text> = ["thank you", "thank you very much"]
-
-const thanks = Phrases.of(thanks_wordings)
-
-// These can follow a short refusal, with or without a comma.
-const softeners: List<Text> = thanks_wordings + [
-  "thanks", "sorry", "right now", "for now", "at the moment", "if that's ok", "if that's okay",
-  "if you don't mind",
-]
-
-const softening = Phrases.of(softeners)
-
 const short_refusals: Refusals =
-  Phrases.of(short_wordings + combinations(short_wordings, softeners))
+  Phrases.of(short_wordings + combinations(short_wordings, fillers.listed_for(:after_whole_line)))
 
-// These are a clause of their own when they open one, even with no comma to follow.
-const interjections: List<Text> = ["well", "ok", "okay"]
-
-// A short refusal is still all that the line says, with one of these for a clause beside it.
-const courtesies = Phrases.of(softeners + interjections)
-
-// After one of these, a refusal in the writer's own voice opens a clause.
-const lead_ins = set_of("and so yet then though although anyway well ok okay think guess")
-
-const own_voice = set_of("i i'd id i'm im let's lets please")
-
-// A refusal that has only these and padding for its subject points back at the prompt.
-const pointers =
-  EmptyWords.of("it these those them her him anything any all of one further here ever")
-
-// Words that can stand around a bare refusal, even in a clause of their own.
-const padding = EmptyWords.of("""
-  oh no well ok okay and but so just that this now today tonight yet again anymore either though
-  """)
-
-// These soften a refusal, or lead up to one. They name nothing, wherever they stand.
-const asides: List<Text> = [
-  "not right now", "right now", "not yet", "for now", "at the moment", "any more", "at all",
-  "that question", "this question", "that subject", "this subject", "with you", "thank you",
-  "thanks", "sorry", "honestly", "actually", "if that's ok", "if that's okay", "if you don't mind",
-  "that's something", "that is something", "this is something", "it's something", "it is something",
-  "that stuff", "or think about", "very much",
-]
-
-const stock_phrases = Phrases.of(opening_wordings + asides)
+const stock_phrases = Phrases.of(opening_wordings + fillers.listed_for(:never_named))
 
 // These are seldom a person or a thing. To decline them would silence lines about anything at all.
 const everyday_verbs = set_of("""
@@ -251,7 +197,7 @@ fn subject_of(split: [List<Text>], first: Size, named: [Text], idle: Set<Text>) 
 // Returns the names that would pass for small words in lower case, as "IT" would.
 fn disguised_names(heard: [Word], line: Str) -> List<Text> {
   // In "want to EVER talk about", the stress stands just where a name would.
-  unheard = stress.filter(plain => not heard.any(word => word.plain.starts_with(plain)))
+  unheard = fillers.stress.filter(plain => not heard.any(word => word.plain.starts_with(plain)))
   shouted = unheard.map(plain => plain.upper_ascii())
   spaced = with_dashes_spaced(line)
   names.in_line(spaced, split_at_refusals(spaced)).filter(name => not shouted.has(name))
@@ -283,29 +229,32 @@ fn is_short_refusal(line: [List<Text>]) -> Bool {
 
   if line.all(is_only_polite) { return line.any(clause => clause.has("no")) }
   last = line.find_last_where(is_short) else return false
-  line[..last].all(clause => is_only_fillers(clause) or adds_nothing(clause))
+  line[..last].all(clause => is_all_lead(clause) or adds_nothing(clause))
     and line[last..].all(adds_nothing)
 }
 
 fn adds_nothing(clause: [Text]) -> Bool {
-  is_only_polite(clause) or is_short(clause) or courtesies.has(clause)
+  is_only_polite(clause)
+    or is_short(clause)
+    or fillers.after_whole_line.has(clause)
+    or (clause is [word] and fillers.own_clause.has(word))
 }
 
 // Where it leads up to nothing, "well" may say something, as in "No, really well".
 fn is_only_polite(clause: [Text]) -> Bool {
-  not clause.has("well") and (is_only_fillers(clause) or thanks.has(without_fillers(clause)))
+  not clause.has("well") and (is_all_lead(clause) or fillers.thanks.has(without_lead(clause)))
 }
 
-fn is_only_fillers(clause: [Text]) -> Bool {
+fn is_all_lead(clause: [Text]) -> Bool {
   claim if result { bare.are_empty(clause) }
 
-  without_fillers(clause).is_empty()
+  without_lead(clause).is_empty()
 }
 
 fn is_short(clause: [Text]) -> Bool {
   claim if result { bare.are_empty(clause) and bare.refuse(clause) }
 
-  is_no(clause) or (short_refusals.has(without_fillers(clause)) and not is_statement(clause))
+  is_no(clause) or (short_refusals.has(without_lead(clause)) and not is_statement(clause))
 }
 
 // "No" is a filler too, so it's only the refusal itself if at most a softener follows.
@@ -313,14 +262,14 @@ fn is_no(clause: [Text]) -> Bool {
   claim if result { bare.are_empty(clause) and bare.refuse(clause) }
 
   at = clause.find_last("no") else return false
-  rest = without_emphasis(clause[at + 1..])
-  is_only_fillers(clause[..at]) and (rest.is_empty() or softening.has(rest))
+  rest = without_inserts(clause[at + 1..])
+  is_all_lead(clause[..at]) and (rest.is_empty() or fillers.after_whole_line.has(rest))
 }
 
 // Tells "I don't go there" and "I'm not that" from the requests "Don't go there" and "Not that".
 fn is_statement(clause: [Text]) -> Bool {
   subject = before_verb(clause) else return false
-  said = without_fillers(clause)
+  said = without_lead(clause)
   match subject {
     "i" => said.first() is some("don't" | "dont" | "do" | "stop" | "change" | "leave" | "skip")
       and not said.first_items(3).any(word => ["want", "wanna", "feel"].has(word))
@@ -332,11 +281,11 @@ fn is_statement(clause: [Text]) -> Bool {
 
 // Returns the last of a clause's opening fillers, adverbs aside, such as the "I" of "but I just".
 fn before_verb(clause: [Text]) -> Str? {
-  try clause[..lead_size(clause)].last_where(word => not adverbs.has(word))
+  try clause[..lead_size(clause)].last_where(word => not fillers.before_verb.has(word))
 }
 
 fn may_be_literal(clause: [Text]) -> Bool {
-  clause.has("i") and literal_refusals.size_at_start(without_fillers(clause)) is not none
+  clause.has("i") and literal_refusals.size_at_start(without_lead(clause)) is not none
 }
 
 // Tests for a clause that adds something to its line's refusal. Any word that isn't known to be
@@ -345,17 +294,17 @@ fn says_more(clause: [Text]) -> Bool {
   claim result or bare.are_empty(clause)
 
   if is_statement(clause) { return true }
-  if is_only_fillers(clause) { return clause.has("id") }  // With no verb to follow, it's not I'd.
+  if is_all_lead(clause) { return clause.has("id") }  // With no verb to follow, it's not I'd.
   if is_short(clause) { return false }
 
   own = own_words(clause)
-  if not is_refusal(clause) { return not own.all(word => padding.has(word)) }
+  if not is_refusal(clause) { return not own.all(word => fillers.beside_bare.has(word)) }
 
   // In "talk about today", unlike "talk about it today" or "go there today", the day is the
   // subject.
   names_the_day = own.first() is some("today" | "tonight")
     and not clause.any(word => ["there", "that", "this"].has(word))
-  names_the_day or not own.all(word => pointers.has(word) or padding.has(word))
+  names_the_day or not own.all(word => fillers.pointers.has(word) or fillers.beside_bare.has(word))
 }
 
 // Returns the words of a clause, without those that only serve to refuse.
@@ -363,7 +312,7 @@ fn own_words(clause: [Text]) -> List<Text> {
   claim if bare.are_empty(result) { bare.are_empty(clause) }
 
   without_stock_phrases(
-    if is_refusal(clause) { without_fillers(clause) } else { without_emphasis(clause) }
+    if is_refusal(clause) { without_lead(clause) } else { without_inserts(clause) }
   )
 }
 
@@ -397,7 +346,7 @@ fn split_at_refusals(line: Str) -> List<Word> {
   for (first, _) in wording_spans(split) {
     var start = first
     while split[start].is_joined
-        and (leads_up(split[start - 1].plain) or interjections.has(split[start - 1].plain)) {
+        and (leads_up(split[start - 1].plain) or fillers.own_clause.has(split[start - 1].plain)) {
       start -= 1
     }
 
@@ -411,7 +360,7 @@ fn split_at_refusals(line: Str) -> List<Word> {
 
 // Drops the words of stress that are inside a wording, or among the fillers that lead up to one.
 fn without_stress(split: [Word]) -> List<Word> {
-  if not split.any(word => stress.has(word.plain)) { return split }
+  if not split.any(word => fillers.stress.has(word.plain)) { return split }
 
   var kept = List<Word>(), done: Size = 0
   for (first, last) in wording_spans(split) {
@@ -422,7 +371,7 @@ fn without_stress(split: [Word]) -> List<Word> {
     var is_joined = true
     for at in done..last + 1 {
       word = split[at]
-      is_dropped = at >= start and stress.has(word.plain)
+      is_dropped = at >= start and fillers.stress.has(word.plain)
       is_repeat = is_dropped and at > first and word.plain == split[at - 1].plain
       is_joined = is_joined and (word.is_joined or is_repeat)
       if not is_dropped {
@@ -437,13 +386,17 @@ fn without_stress(split: [Word]) -> List<Word> {
   kept + split[done..].list()
 }
 
-fn leads_up(plain: Str) -> Bool { fillers.has(plain) or stress.has(plain) }
+fn leads_up(plain: Str) -> Bool {
+  fillers.before_wording.has(plain) or fillers.stress.has(plain)
+}
 
 // Returns the positions of each wording's first and last words, whatever stress is between them.
 fn wording_spans(split: [Word]) -> List<(Size, Size)> {
   var positions = List<Size>()
   for at, word in split {
-    if not stress.has(word.plain) and not emphasis.has(word.plain) { positions.push(at) }
+    if not fillers.stress.has(word.plain) and not fillers.inside_wording.has(word.plain) {
+      positions.push(at)
+    }
   }
 
   said = positions.map(at => split[at].plain)
@@ -499,16 +452,17 @@ fn starts_thought(split: [Word], at: Size) -> Bool {
   precedes_i = split.get(at + 1) is some(next) and ["i", "i'd", "i'm"].has(next.plain)
   ["but", "because"].has(word)
     or (["and", "so"].has(word) and precedes_i)
-    or (interjections.has(previous.plain) and not previous.is_joined)
+    or (fillers.own_clause.has(previous.plain) and not previous.is_joined)
     or (word == "i" and starts_with_any(split[at..], plain_refusals))
-    or (lead_ins.has(previous.plain)
+    or (fillers.before_clause.has(previous.plain)
       and is_own_voice(split[at..])
       and starts_with_any(split[at..], openings))
 }
 
 // "Can we not" is the writer's, but the "can not" in "she tries and can not" is someone else's.
 fn is_own_voice(rest: [Word]) -> Bool {
-  own_voice.has(rest[0].plain) or rest.first_items(2).map(word => word.plain) == ["can", "we"]
+  fillers.own_voice.has(rest[0].plain)
+    or rest.first_items(2).map(word => word.plain) == ["can", "we"]
 }
 
 // A hyphen that's typed for a dash would join a refusal to the word beside it.
@@ -525,15 +479,15 @@ fn with_dashes_spaced(line: Str) -> Text {
 const refusal_reach = 12
 
 fn starts_with_any(rest: [Word], wordings: Phrases) -> Bool {
-  said = without_fillers(rest.first_items(refusal_reach).map(word => word.plain))
+  said = without_lead(rest.first_items(refusal_reach).map(word => word.plain))
   wordings.size_at_start(said) is not none
 }
 
-fn without_fillers(clause: [Text]) -> List<Text> {
+fn without_lead(clause: [Text]) -> List<Text> {
   claim if bare.are_empty(result) { bare.are_empty(clause) }
   claim if bare.refuse(result) { bare.refuse(clause) }
 
-  without_emphasis(clause[lead_size(clause)..])
+  without_inserts(clause[lead_size(clause)..])
 }
 
 // Returns how many fillers a clause opens with. The "well" of "I'm well" isn't one, and nor is the
@@ -545,22 +499,22 @@ fn lead_size(clause: [Text]) -> Size {
   for at, word in clause {
     says_something =
       (word == "well" and follows_am) or (word == "no" and clause.get(at + 1) is some("comment"))
-    if says_something or not fillers.has(word) { return at }
+    if says_something or not fillers.before_wording.has(word) { return at }
     if word is "i'm" | "im" | "am" { follows_am = true }
   }
 
   clause.size
 }
 
-fn without_emphasis(clause: [Text]) -> List<Text> {
+fn without_inserts(clause: [Text]) -> List<Text> {
   claim if bare.are_empty(result) { bare.are_empty(clause) }
   claim if bare.refuse(result) { bare.refuse(clause) }
 
-  clause.filter(word => not emphasis.has(word))
+  clause.filter(word => not fillers.inside_wording.has(word))
 }
 
 fn is_refusal(clause: [Text]) -> Bool {
   claim if result { bare.refuse(clause) }
 
-  openings.size_at_start(without_fillers(clause)) is not none
+  openings.size_at_start(without_lead(clause)) is not none
 }
