@@ -1,108 +1,14 @@
 // Recognizes a writer declining in their own words, as in "I'd rather not talk about my father".
-import ./bare { Phrases, Refusals }
+import ./bare { Phrases }
 import ./fillers
 import ./grammar { set_of }
 import ./names
+import ./refusal_wordings
 import ./words { Word }
 
 pub type Refusal =
   | bare  // The line names nothing of its own, as in "I don't want to talk about it".
   | telling(subject: Text)  // The line says more, and this is all that it names.
-
-const unwilling = [
-  "don't want to", "do not want to", "don't wanna", "rather not", "prefer not to", "not ready to",
-  "not going to", "can't", "cannot", "won't", "let's not", "can we not", "don't", "do not", "stop",
-]
-
-const discussing = [
-  "talk about",
-  "talking about",
-  "write about",
-  "speak about",
-  "speak of",
-  "discuss",
-  "go into",
-  "get into",
-  "go there",
-  "answer that question",
-  "answer this question",
-  "answer that",
-  "answer this",
-  "ask about",
-  "ask me about",
-  "asking about",
-  "asking me about",
-  "mention",
-  "bring up",
-]
-
-const plain_wordings: List<Text> = in_each_spelling(
-  combinations(
-    ["don't", "do not"],
-    ["want to talk about", "want to think about", "feel like talking about"],
-  )
-)
-
-// After "I", these are refusals wherever they stand.
-const plain_refusals: Refusals = Phrases.of(plain_wordings)
-
-// After the others, as in "I can't think about anything else", thinking isn't being refused.
-const unwilling_to_think = ["rather not", "prefer not to", "not ready to", "let's not"]
-
-const opening_wordings: List<Text> = plain_wordings
-  + in_each_spelling(combinations(unwilling, discussing))
-  + in_each_spelling(combinations(unwilling_to_think, ["think about"]))
-
-// A clause that opens with one of these is a refusal.
-const openings: Refusals = Phrases.of(opening_wordings)
-
-fn combinations(starts: [Str], ends: [Str]) -> List<Text> {
-  starts.flat_map(start => ends.map(end => "{start} {end}"))
-}
-
-fn in_each_spelling(wordings: [Text]) -> List<Text> {
-  wordings.list()
-    + wordings.map(wording => wording.replace("'", ""))
-    + wordings.map(wording => wording.replace("cannot", "can not"))
-}
-
-const literal_wordings: List<Text> =
-  in_each_spelling(combinations(["can't", "cannot", "won't"], ["go there", "go into", "get into"]))
-
-// After "I", these may be about a real place or a book, and the words can't settle which.
-const literal_refusals = Phrases.of(literal_wordings)
-
-// These are refusals only when they're all that the line says.
-const short_wordings: List<Text> = [
-  "pass",
-  "skip",
-  "skip it",
-  "skip that",
-  "skip this",
-  "nope",
-  "not that",
-  "not now",
-  "not right now",
-  "not today",
-  "no comment",
-  "leave it",
-  "leave that",
-  "rather not",
-  "rather not say",
-  "rather not answer",
-  "prefer not to",
-  "prefer not to say",
-  "don't want to",
-  "don't want to say",
-  "don't want to answer",
-  "change the subject",
-  "ask me something else",
-]
-
-const short_refusals: Refusals =
-  Phrases.of(short_wordings + combinations(short_wordings, fillers.listed_for(:after_whole_line)))
-
-const stock_phrases = Phrases.of(opening_wordings + fillers.listed_for(:never_named))
 
 // These are seldom a person or a thing. To decline them would silence lines about anything at all.
 const everyday_verbs = set_of("""
@@ -165,7 +71,12 @@ fn find_in_clauses(split: [List<Text>], heard: [Word], line: Str) -> Refusal? {
       and every char in line.char_list() { bare.is_plain(char) }
   }
 
-  first = if is_short_refusal(split) { split.size } else { try split.find_where(is_refusal) }
+  first = if is_whole_line_refusal(split) {
+    split.size
+  } else {
+    try split.find_where(has_opening_wording)
+  }
+
   named = disguised_names(heard, line)
   if not split.any(says_more)
       and line.char_list().all(bare.is_plain)
@@ -219,23 +130,25 @@ fn mere_verbs(line: Str) -> Set<Text> {
 fn refuses_any(line: [List<Text>], named: [Text]) -> Bool {
   plain = Set.of(named.map(name => name.lower_ascii()))
   not plain.is_empty()
-    and line.any(clause => is_refusal(clause) and own_words(clause).any(word => plain.has(word)))
+    and line.any(
+      clause => has_opening_wording(clause) and own_words(clause).any(word => plain.has(word))
+    )
 }
 
-fn is_short_refusal(line: [List<Text>]) -> Bool {
+fn is_whole_line_refusal(line: [List<Text>]) -> Bool {
   claim if result {
     any clause in line { bare.refuse(clause) }
   }
 
   if line.all(is_only_polite) { return line.any(clause => clause.has("no")) }
-  last = line.find_last_where(is_short) else return false
+  last = line.find_last_where(has_whole_line_wording) else return false
   line[..last].all(clause => is_all_lead(clause) or adds_nothing(clause))
     and line[last..].all(adds_nothing)
 }
 
 fn adds_nothing(clause: [Text]) -> Bool {
   is_only_polite(clause)
-    or is_short(clause)
+    or has_whole_line_wording(clause)
     or fillers.after_whole_line.has(clause)
     or (clause is [word] and fillers.own_clause.has(word))
 }
@@ -251,10 +164,11 @@ fn is_all_lead(clause: [Text]) -> Bool {
   without_lead(clause).is_empty()
 }
 
-fn is_short(clause: [Text]) -> Bool {
+fn has_whole_line_wording(clause: [Text]) -> Bool {
   claim if result { bare.are_empty(clause) and bare.refuse(clause) }
 
-  is_no(clause) or (short_refusals.has(without_lead(clause)) and not is_statement(clause))
+  is_no(clause)
+    or (refusal_wordings.whole_line.has(without_lead(clause)) and not is_statement(clause))
 }
 
 // "No" is a filler too, so it's only the refusal itself if at most a softener follows.
@@ -273,7 +187,7 @@ fn is_statement(clause: [Text]) -> Bool {
   match subject {
     "i" => said.first() is some("don't" | "dont" | "do" | "stop" | "change" | "leave" | "skip")
       and not said.first_items(3).any(word => ["want", "wanna", "feel"].has(word))
-    "i'm" | "im" | "am" => said.is_empty() or short_refusals.has(said)
+    "i'm" | "im" | "am" => said.is_empty() or refusal_wordings.whole_line.has(said)
     "would" => said.is_empty()
     else => false
   }
@@ -285,7 +199,7 @@ fn before_verb(clause: [Text]) -> Str? {
 }
 
 fn may_be_literal(clause: [Text]) -> Bool {
-  clause.has("i") and literal_refusals.size_at_start(without_lead(clause)) is not none
+  clause.has("i") and refusal_wordings.literal.size_at_start(without_lead(clause)) is not none
 }
 
 // Tests for a clause that adds something to its line's refusal. Any word that isn't known to be
@@ -295,10 +209,10 @@ fn says_more(clause: [Text]) -> Bool {
 
   if is_statement(clause) { return true }
   if is_all_lead(clause) { return clause.has("id") }  // With no verb to follow, it's not I'd.
-  if is_short(clause) { return false }
+  if has_whole_line_wording(clause) { return false }
 
   own = own_words(clause)
-  if not is_refusal(clause) { return not own.all(word => fillers.beside_bare.has(word)) }
+  if not has_opening_wording(clause) { return not own.all(word => fillers.beside_bare.has(word)) }
 
   // In "talk about today", unlike "talk about it today" or "go there today", the day is the
   // subject.
@@ -312,7 +226,7 @@ fn own_words(clause: [Text]) -> List<Text> {
   claim if bare.are_empty(result) { bare.are_empty(clause) }
 
   without_stock_phrases(
-    if is_refusal(clause) { without_lead(clause) } else { without_inserts(clause) }
+    if has_opening_wording(clause) { without_lead(clause) } else { without_inserts(clause) }
   )
 }
 
@@ -324,7 +238,7 @@ fn without_stock_phrases(said: [Text]) -> List<Text> {
     // Only empty words have been skipped.
     invariant if bare.are_empty(own) { bare.are_empty(said[..at]) }
 
-    if stock_phrases.size_at_start(said[at..]) is some(size) {
+    if refusal_wordings.stock_phrases.size_at_start(said[at..]) is some(size) {
       at += size
     } else {
       own.push(said[at])
@@ -402,7 +316,7 @@ fn wording_spans(split: [Word]) -> List<(Size, Size)> {
   said = positions.map(at => split[at].plain)
   var spans = List<(Size, Size)>(), next: Size = 0
   while next < said.size {
-    if openings.size_at_start(said[next..]) is some(size) {
+    if refusal_wordings.opening.size_at_start(said[next..]) is some(size) {
       spans.push((positions[next], positions[next + size - 1]))
       next += size
     } else {
@@ -435,7 +349,7 @@ fn without_pauses(split: [List<Text>]) -> List<List<Text>> {
   var joined = List<List<Text>>(), awaits_verb = false
   for clause in split {
     if awaits_verb { joined[joined.size - 1].extend(clause) } else { joined.push(clause) }
-    if is_refusal(clause) or is_short(clause) {
+    if has_opening_wording(clause) or has_whole_line_wording(clause) {
       awaits_verb = false
     } else if before_verb(clause) is some("i") {
       awaits_verb = true
@@ -453,10 +367,10 @@ fn starts_thought(split: [Word], at: Size) -> Bool {
   ["but", "because"].has(word)
     or (["and", "so"].has(word) and precedes_i)
     or (fillers.own_clause.has(previous.plain) and not previous.is_joined)
-    or (word == "i" and starts_with_any(split[at..], plain_refusals))
+    or (word == "i" and starts_with_any(split[at..], refusal_wordings.anywhere))
     or (fillers.before_clause.has(previous.plain)
       and is_own_voice(split[at..])
-      and starts_with_any(split[at..], openings))
+      and starts_with_any(split[at..], refusal_wordings.opening))
 }
 
 // "Can we not" is the writer's, but the "can not" in "she tries and can not" is someone else's.
@@ -513,8 +427,8 @@ fn without_inserts(clause: [Text]) -> List<Text> {
   clause.filter(word => not fillers.inside_wording.has(word))
 }
 
-fn is_refusal(clause: [Text]) -> Bool {
+fn has_opening_wording(clause: [Text]) -> Bool {
   claim if result { bare.refuse(clause) }
 
-  openings.size_at_start(without_lead(clause)) is not none
+  refusal_wordings.opening.size_at_start(without_lead(clause)) is not none
 }

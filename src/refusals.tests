@@ -123,8 +123,9 @@ test "other people's refusals, and the writer's past ones, are just writing" {
 test "a sentence that tells what the writer does is never bare" {
   subject = each("I", "But I just", "No, I really")
   object = each("it", "her anymore")
-  for deed in combinations(["don't", "do not", "stop"], discussing) {
-    expect find("{subject} {deed} {object}.") is some(:telling(_))
+  unwilling = each("don't", "do not", "stop")
+  for deed in refusal_wordings.discussing {
+    expect find("{subject} {unwilling} {deed} {object}.") is some(:telling(_))
   }
 }
 
@@ -169,7 +170,7 @@ test "every listed wording is heard where a clause opens without a comma" {
     each("I'd rather not", "I’m not ready to", "I really can't", "let's not", "please don't")
   if lead == "Dad-" and not unwilling_writer.starts_with("I") { return }
 
-  for wording in discussing {
+  for wording in refusal_wordings.discussing {
     expect find("{lead}{unwilling_writer} {wording} Mum") is some(:telling(subject))
       and subject.contains("mum")
   }
