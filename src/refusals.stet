@@ -1,7 +1,12 @@
 // Recognizes a writer declining in their own words, as in "I'd rather not talk about my father".
 import ./bare { Phrases }
+import ./clauses {
+  Clause, adds_nothing, has_opening_wording, has_whole_line_wording, is_statement, may_be_literal,
+  own_words, says_more,
+}
 import ./fillers
 import ./grammar { set_of }
+import ./leads
 import ./names
 import ./refusal_wordings
 import ./words { Word }
@@ -52,7 +57,7 @@ fn find_among(heard: [Word], line: Str) -> Refusal? {
     every char in line.char_list() { bare.is_plain(char) }
   }
 
-  split = clauses(heard)
+  split = clauses_of(heard)
   found = find_in_clauses(split, heard, line)
   if found is not some(:bare) { return found }
 
@@ -64,7 +69,7 @@ fn find_among(heard: [Word], line: Str) -> Refusal? {
 }
 
 // `split` is the words that were heard, in clauses.
-fn find_in_clauses(split: [List<Text>], heard: [Word], line: Str) -> Refusal? {
+fn find_in_clauses(split: [Clause], heard: [Word], line: Str) -> Refusal? {
   claim if result is some(:bare) {
     (any clause in split { bare.refuse(clause) })
       and (every clause in split { bare.are_empty(clause) })
@@ -91,13 +96,13 @@ fn find_in_clauses(split: [List<Text>], heard: [Word], line: Str) -> Refusal? {
 // Nearly any line of a journal could say "today", so that isn't one of them.
 pub fn named_in(line: Str) -> Text {
   written = words_of(line)
-  split = clauses(written)
+  split = clauses_of(written)
   idle = mere_verbs(line).union(set_of("today today's todays"))
   subject_of(split, split.size, disguised_names(written, line), idle)
 }
 
 // `first` is the position of the first clause that refuses. Before it, `idle` words name nothing.
-fn subject_of(split: [List<Text>], first: Size, named: [Text], idle: Set<Text>) -> Text {
+fn subject_of(split: [Clause], first: Size, named: [Text], idle: Set<Text>) -> Text {
   // There's no knowing what "it" means, so the subject is all that the line names. This doesn't go
   // by grammar.roles, which can take "Emily" for an adverb, or "drinking" for a verb.
   before = split[..first].filter(says_more)
@@ -127,7 +132,7 @@ fn mere_verbs(line: Str) -> Set<Text> {
 }
 
 // Tests for a refusal that has one of these names for its subject.
-fn refuses_any(line: [List<Text>], named: [Text]) -> Bool {
+fn refuses_any(line: [Clause], named: [Text]) -> Bool {
   plain = Set.of(named.map(name => name.lower_ascii()))
   not plain.is_empty()
     and line.any(
@@ -135,121 +140,18 @@ fn refuses_any(line: [List<Text>], named: [Text]) -> Bool {
     )
 }
 
-fn is_whole_line_refusal(line: [List<Text>]) -> Bool {
-  claim if result {
-    any clause in line { bare.refuse(clause) }
-  }
-
-  if line.all(is_only_polite) { return line.any(clause => clause.has("no")) }
-  last = line.find_last_where(has_whole_line_wording) else return false
-  line[..last].all(clause => is_all_lead(clause) or adds_nothing(clause))
-    and line[last..].all(adds_nothing)
-}
-
-fn adds_nothing(clause: [Text]) -> Bool {
-  is_only_polite(clause)
-    or has_whole_line_wording(clause)
-    or fillers.after_whole_line.has(clause)
-    or (clause is [word] and fillers.own_clause.has(word))
-}
-
-// Where it leads up to nothing, "well" may say something, as in "No, really well".
-fn is_only_polite(clause: [Text]) -> Bool {
-  not clause.has("well") and (is_all_lead(clause) or fillers.thanks.has(without_lead(clause)))
-}
-
-fn is_all_lead(clause: [Text]) -> Bool {
-  claim if result { bare.are_empty(clause) }
-
-  without_lead(clause).is_empty()
-}
-
-fn has_whole_line_wording(clause: [Text]) -> Bool {
-  claim if result { bare.are_empty(clause) and bare.refuse(clause) }
-
-  is_no(clause)
-    or (refusal_wordings.whole_line.has(without_lead(clause)) and not is_statement(clause))
-}
-
-// "No" is a filler too, so it's only the refusal itself if at most a softener follows.
-fn is_no(clause: [Text]) -> Bool {
-  claim if result { bare.are_empty(clause) and bare.refuse(clause) }
-
-  at = clause.find_last("no") else return false
-  rest = without_inserts(clause[at + 1..])
-  is_all_lead(clause[..at]) and (rest.is_empty() or fillers.after_whole_line.has(rest))
-}
-
-// Tells "I don't go there" and "I'm not that" from the requests "Don't go there" and "Not that".
-fn is_statement(clause: [Text]) -> Bool {
-  subject = before_verb(clause) else return false
-  said = without_lead(clause)
-  match subject {
-    "i" => said.first() is some("don't" | "dont" | "do" | "stop" | "change" | "leave" | "skip")
-      and not said.first_items(3).any(word => ["want", "wanna", "feel"].has(word))
-    "i'm" | "im" | "am" => said.is_empty() or refusal_wordings.whole_line.has(said)
-    "would" => said.is_empty()
-    else => false
-  }
-}
-
-// Returns the last of a clause's opening fillers, adverbs aside, such as the "I" of "but I just".
-fn before_verb(clause: [Text]) -> Str? {
-  try clause[..lead_size(clause)].last_where(word => not fillers.before_verb.has(word))
-}
-
-fn may_be_literal(clause: [Text]) -> Bool {
-  clause.has("i") and refusal_wordings.literal.size_at_start(without_lead(clause)) is not none
-}
-
-// Tests for a clause that adds something to its line's refusal. Any word that isn't known to be
-// empty counts, since it's far worse to lose a sentence than to keep a refusal.
-fn says_more(clause: [Text]) -> Bool {
-  claim result or bare.are_empty(clause)
-
-  if is_statement(clause) { return true }
-  if is_all_lead(clause) { return clause.has("id") }  // With no verb to follow, it's not I'd.
-  if has_whole_line_wording(clause) { return false }
-
-  own = own_words(clause)
-  if not has_opening_wording(clause) { return not own.all(word => fillers.beside_bare.has(word)) }
-
-  // In "talk about today", unlike "talk about it today" or "go there today", the day is the
-  // subject.
-  names_the_day = own.first() is some("today" | "tonight")
-    and not clause.any(word => ["there", "that", "this"].has(word))
-  names_the_day or not own.all(word => fillers.pointers.has(word) or fillers.beside_bare.has(word))
-}
-
-// Returns the words of a clause, without those that only serve to refuse.
-fn own_words(clause: [Text]) -> List<Text> {
-  claim if bare.are_empty(result) { bare.are_empty(clause) }
-
-  without_stock_phrases(
-    if has_opening_wording(clause) { without_lead(clause) } else { without_inserts(clause) }
-  )
-}
-
-fn without_stock_phrases(said: [Text]) -> List<Text> {
-  claim if bare.are_empty(result) { bare.are_empty(said) }
-
-  var own = List<Text>(), at: Size = 0
-  while at < said.size {
-    // Only empty words have been skipped.
-    invariant if bare.are_empty(own) { bare.are_empty(said[..at]) }
-
-    if refusal_wordings.stock_phrases.size_at_start(said[at..]) is some(size) {
-      at += size
-    } else {
-      own.push(said[at])
-      at += 1
-    }
-  }
-
-  own
-}
-
 fn words_of(line: Str) -> List<Word> { split_at_refusals(with_dashes_spaced(line.lower_ascii())) }
+
+fn is_whole_line_refusal(clauses: [Clause]) -> Bool {
+  claim if result {
+    any clause in clauses { bare.refuse(clause) }
+  }
+
+  if leads.is_polite_no(clauses) { return true }
+  last = clauses.find_last_where(has_whole_line_wording) else return false
+  clauses[..last].all(clause => leads.is_all_lead(clause) or adds_nothing(clause))
+    and clauses[last..].all(adds_nothing)
+}
 
 // Splits a line into words. Nothing shows whether the stop in "MS." or "Dr." also ends a sentence,
 // so it's taken to wherever a refusal follows.
@@ -329,11 +231,11 @@ fn wording_spans(split: [Word]) -> List<(Size, Size)> {
 
 // Splits a line at its punctuation, and where a new thought starts, as at "but", "and I" or a plain
 // refusal.
-fn clauses(split: [Word]) -> List<List<Text>> {
+fn clauses_of(split: [Word]) -> List<Clause> {
   // No word is lost, and none is added.
   claim result.flat_map(clause => clause) == split.map(word => word.plain)
 
-  var found = List<List<Text>>()
+  var found = List<Clause>()
   for at, word in split {
     invariant found.flat_map(clause => clause) == split[..at].map(done => done.plain)
 
@@ -345,13 +247,13 @@ fn clauses(split: [Word]) -> List<List<Text>> {
 }
 
 // Joins a clause that breaks off after "I" to those that follow, as far as the one that refuses.
-fn without_pauses(split: [List<Text>]) -> List<List<Text>> {
-  var joined = List<List<Text>>(), awaits_verb = false
+fn without_pauses(split: [Clause]) -> List<Clause> {
+  var joined = List<Clause>(), awaits_verb = false
   for clause in split {
     if awaits_verb { joined[joined.size - 1].extend(clause) } else { joined.push(clause) }
     if has_opening_wording(clause) or has_whole_line_wording(clause) {
       awaits_verb = false
-    } else if before_verb(clause) is some("i") {
+    } else if leads.speaker(clause) is some("i") {
       awaits_verb = true
     }
   }
@@ -393,42 +295,6 @@ fn with_dashes_spaced(line: Str) -> Text {
 const refusal_reach = 12
 
 fn starts_with_any(rest: [Word], wordings: Phrases) -> Bool {
-  said = without_lead(rest.first_items(refusal_reach).map(word => word.plain))
+  said = leads.without_lead(rest.first_items(refusal_reach).map(word => word.plain))
   wordings.size_at_start(said) is not none
-}
-
-fn without_lead(clause: [Text]) -> List<Text> {
-  claim if bare.are_empty(result) { bare.are_empty(clause) }
-  claim if bare.refuse(result) { bare.refuse(clause) }
-
-  without_inserts(clause[lead_size(clause)..])
-}
-
-// Returns how many fillers a clause opens with. The "well" of "I'm well" isn't one, and nor is the
-// "no" of "no comment".
-fn lead_size(clause: [Text]) -> Size {
-  claim result <= clause.size and bare.are_empty(clause[..result])
-
-  var follows_am = false
-  for at, word in clause {
-    says_something =
-      (word == "well" and follows_am) or (word == "no" and clause.get(at + 1) is some("comment"))
-    if says_something or not fillers.before_wording.has(word) { return at }
-    if word is "i'm" | "im" | "am" { follows_am = true }
-  }
-
-  clause.size
-}
-
-fn without_inserts(clause: [Text]) -> List<Text> {
-  claim if bare.are_empty(result) { bare.are_empty(clause) }
-  claim if bare.refuse(result) { bare.refuse(clause) }
-
-  clause.filter(word => not fillers.inside_wording.has(word))
-}
-
-fn has_opening_wording(clause: [Text]) -> Bool {
-  claim if result { bare.refuse(clause) }
-
-  refusal_wordings.opening.size_at_start(without_lead(clause)) is not none
 }
