@@ -1,4 +1,5 @@
 import ./phrases
+import ./refusal_wordings
 
 test "a short refusal names no subject" {
   line =
@@ -13,7 +14,7 @@ test "a refusal can name its subject" {
     "Please stop asking about my father!",
     "No. I'm not ready to discuss my father",
   )
-  expect find(line) == :telling("my father")
+  expect find(line) == :kept("my father")
 }
 
 test "a subject that looks like padding, or isn't a word, still says more" {
@@ -26,7 +27,7 @@ test "a subject that looks like padding, or isn't a word, still says more" {
     "I don't want to talk about £££",
     "No, ½",
   )
-  expect find(line) is some(:telling(_))
+  expect find(line) is some(:kept(_))
 }
 
 // The proof can't speak for these, since each of their words is in bare.stet.
@@ -43,12 +44,12 @@ test "a word that can serve a refusal says more when it's the subject" {
     "leave",
     "going there",
   )
-  expect find("I don't want to talk about {subject}") == :telling(subject)
+  expect find("I don't want to talk about {subject}") == :kept(subject)
 }
 
 test "a name that's spelled like a pronoun says more" {
   expect find("I don't want to talk about {each("IT", "It", "Her", "any of IT", "OK")}.")
-    is some(:telling(_))
+    is some(:kept(_))
 }
 
 test "capitals that only shout or stress leave a refusal bare" {
@@ -76,7 +77,7 @@ test "a refusal of the question itself is bare" {
 
 test "a refusal can be a part of a longer line" {
   expect find("The garden was wet but I don't want to talk about work, money or Sam")
-    == :telling("the garden was wet, work, money or sam")
+    == :kept("the garden was wet, work, money or sam")
 }
 
 fn each_plain_refusal() -> Str {
@@ -90,7 +91,7 @@ fn each_plain_refusal() -> Str {
 test "a plain refusal counts wherever it stands" (before: Text, after: Text) {
   gap = each(" ", "-", "—", " “", "...")
   expect find("{before} divorce{gap}{each_plain_refusal()}{gap}biopsy {after}")
-      is some(:telling(subject))
+      is some(:kept(subject))
     and subject.contains("divorce")
     and subject.contains("biopsy")
 }
@@ -101,7 +102,7 @@ test "a plain refusal that names nothing is bare, wherever it stands" {
   expect find("{before} {each_plain_refusal()} {after}.") == :bare
 }
 
-expect find("Sam is someone I just really do not want to think about") is some(:telling(_))
+expect find("Sam is someone I just really do not want to think about") is some(:kept(_))
 
 test "other people's refusals, and the writer's past ones, are just writing" {
   line = each(
@@ -125,7 +126,7 @@ test "a sentence that tells what the writer does is never bare" {
   object = each("it", "her anymore")
   unwilling = each("don't", "do not", "stop")
   for deed in refusal_wordings.discussing {
-    expect find("{subject} {unwilling} {deed} {object}.") is some(:telling(_))
+    expect find("{subject} {unwilling} {deed} {object}.") is some(:kept(_))
   }
 }
 
@@ -171,7 +172,7 @@ test "every listed wording is heard where a clause opens without a comma" {
   if lead == "Dad-" and not unwilling_writer.starts_with("I") { return }
 
   for wording in refusal_wordings.discussing {
-    expect find("{lead}{unwilling_writer} {wording} Mum") is some(:telling(subject))
+    expect find("{lead}{unwilling_writer} {wording} Mum") is some(:kept(subject))
       and subject.contains("mum")
   }
 }
@@ -243,7 +244,7 @@ fn stressed(wording: Str, stress: Str) -> List<Text> {
 
 // Tests for a refusal that's kept in the entry, and declines `named` and nothing else.
 fn is_kept_declining(line: Str, named: Str) -> Bool {
-  find(line) is some(:telling(subject))
+  find(line) is some(:kept(subject))
     and Set.of(phrases.subjects_in(subject)) == Set.of(phrases.subjects_in(named))
 }
 
@@ -336,8 +337,8 @@ test "a refusal opens after a full stop, whatever word it follows" {
   for middle in letters + [""] {
     for end in letters + [""] {
       sentence = "We saw {start.upper_ascii()}{middle}{end}"
-      expect find("{sentence}. Don't ask about it.") is some(:telling(subject))
-        and find("{sentence}! Don't ask about it.") == :telling(subject)
+      expect find("{sentence}. Don't ask about it.") is some(:kept(subject))
+        and find("{sentence}! Don't ask about it.") == :kept(subject)
     }
   }
 }
@@ -349,8 +350,8 @@ test "every listed wording opens a sentence after an abbreviation, as after any 
   for wording in listed_openings() {
     said = "{lead}{wording} my father."
     refusal = said[..1].upper_ascii() + said[1..]
-    expect find("{sentence}. {refusal}") is some(:telling(subject))
-      and find("{sentence}! {refusal}") == :telling(subject)
+    expect find("{sentence}. {refusal}") is some(:kept(subject))
+      and find("{sentence}! {refusal}") == :kept(subject)
   }
 }
 

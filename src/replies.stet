@@ -69,7 +69,7 @@ pub fn read(typed: [u8]) -> Reply {
       match refusals.find(line) {
         none => result.declined() is none
         some(:bare) => result.declined() == ""
-        some(:telling(subject)) => result.declined() == subject
+        some(:kept(subject)) => result.declined() == subject
       }
     }
   }
@@ -100,7 +100,7 @@ fn read_sentence(text: Str) -> Reply {
   match refusals.find(text) {
     none => :line(text)
     some(:bare) => :pass("")
-    some(:telling(subject)) => :line_and_pass(text, subject)
+    some(:kept(subject)) => :line_and_pass(text, subject)
   }
 }
 
