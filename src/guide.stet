@@ -2,7 +2,7 @@
 import unicode
 import ./circle { Circle }
 import ./quotes { Quote }
-import ./subjects { Declined }
+import ./declined { Declined }
 import ./wordings { Reach }
 
 // Something that the guide says: a prompt, or a part of its remark.

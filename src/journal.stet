@@ -7,7 +7,7 @@ import ./page
 import ./quotes { Quote }
 import ./remark
 import ./session { Origin, Session }
-import ./subjects { Declined }
+import ./declined { Declined }
 
 // What one reply did. It's saved whole or not at all.
 pub data Record { place: Place, changes: List<Change> }

@@ -7,7 +7,7 @@ import ./guide { Saying, may_say }
 import ./names
 import ./phrases
 import ./quotes { Quote }
-import ./subjects { Declined }
+import ./declined { Declined }
 import ./wordings
 import ./words
 

@@ -4,7 +4,7 @@ import ./circle { Circle }
 import ./guide { Saying }
 import ./quotes { Quote }
 import ./replies { Reply }
-import ./subjects { Declined }
+import ./declined { Declined }
 import ./turning
 import ./wordings
 
