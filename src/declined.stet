@@ -1,8 +1,7 @@
-// What the writer has declined. It only ever grows.
+// What the writer has declined. It only ever grows. Each subject is as subjects.stet finds it.
 import ./changes { Pass, PassedQuote }
-import ./phrases
 import ./quotes { Quote }
-import ./refusals
+import ./subjects
 
 pub type Declined {
   pub readonly lines: Set<Int> = Set(),  // The positions of lines that mustn't be quoted.
@@ -13,13 +12,13 @@ pub type Declined {
 pub fn Declined.new() -> Declined { Declined {} }
 
 pub fn Declined.is_named_in(self, text: Str) -> Bool {
-  phrases.mentions_in(text).any(stem => @stems.has(stem))
+  subjects.mentions_in(text).any(stem => @stems.has(stem))
 }
 
 // The rest of a line is usually about the same subject, so one declined word rules out all of it.
 pub fn Declined.rules_out(self, lines: [Text], line: Size) -> Bool {
   claim result
-    == (@lines.has(line) or any stem in phrases.mentions_in(lines[line]) { @stems.has(stem) })
+    == (@lines.has(line) or any stem in subjects.mentions_in(lines[line]) { @stems.has(stem) })
 
   @lines.has(line) or @is_named_in(lines[line])
 }
@@ -42,15 +41,15 @@ pub spec fn Declined.includes(self, earlier: Declined) -> Bool {
 }
 
 pub spec fn Declined.has_subject(self, subject: Str) -> Bool {
-  every stem in phrases.subjects_in(subject) { @stems.has(stem) }
+  every stem in subjects.stems_to_decline(subject) { @stems.has(stem) }
 }
 
-pub spec fn Declined.has_all_in(self, line: Str) -> Bool { @has_subject(refusals.named_in(line)) }
+pub spec fn Declined.has_all_in(self, line: Str) -> Bool { @has_subject(subjects.named_in(line)) }
 
 pub fn Declined.add_subject(edit self, subject: Str) {
   claim @includes(old self) and @has_subject(subject)
 
-  @stems.extend(phrases.subjects_in(subject))
+  @stems.extend(subjects.stems_to_decline(subject))
 }
 
 pub spec fn Declined.has_pass(self, pass: Pass) -> Bool {
@@ -84,10 +83,10 @@ fn Declined.add_quote(edit self, quote: PassedQuote) {
   claim @includes(old self) and @has_quote(quote)
 
   @add_subject(quote.text)
-  @add_subject(refusals.named_in(quote.source))
+  @add_subject(subjects.named_in(quote.source))
 
   // A capital can make a person of a word that would otherwise be idle, as in "Skip, come here".
-  @add_subject(phrases.people_in(quote.source).join(", "))
+  @add_subject(subjects.people_in(quote.source).join(", "))
   if quote.line is some(line) { @lines.add(line) }
 }
 
@@ -96,7 +95,9 @@ pub spec fn Declined.has_lasting_part(self, pass: Pass) -> Bool {
 }
 
 pub spec fn Declined.has_all_but_days(self, subject: Str) -> Bool {
-  every stem in phrases.subjects_in(subject) { @stems.has(stem) or phrases.is_day_stem(stem) }
+  every stem in subjects.stems_to_decline(subject) {
+    @stems.has(stem) or subjects.is_day_stem(stem)
+  }
 }
 
 // Adds what outlasts the pass's entry: what was quoted, and what the writer named.
@@ -112,7 +113,7 @@ pub fn Declined.add_lasting_part(edit self, pass: Pass) {
 fn Declined.add_all_but_days(edit self, subject: Str) {
   claim @includes(old self) and @has_all_but_days(subject)
 
-  @stems.extend(phrases.subjects_in(subject).filter(stem => not phrases.is_day_stem(stem)))
+  @stems.extend(subjects.stems_to_decline(subject).filter(stem => not subjects.is_day_stem(stem)))
 }
 
 pub fn Declined.add_stems_of(edit self, other: Declined) {

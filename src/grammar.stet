@@ -162,3 +162,6 @@ fn role_of(word: Word, before: Role?, previous: Str, precedes_noun: Bool) -> Rol
   // In "of burnt toast", "burnt" describes the toast.
   if before is some(:preposition) and precedes_noun { :naming } else { :verb }
 }
+
+// Tests for a word that could name a subject where it stands, which "the" and its like can't.
+pub fn is_meaningful(plain: Str, role: Role) -> Bool { role is :naming or not is_small(plain) }

@@ -1,8 +1,8 @@
 // Chooses what to ask next.
 import unicode
 import ./circle { Circle }
-import ./quotes { Quote }
 import ./declined { Declined }
+import ./quotes { Quote }
 import ./wordings { Reach }
 
 // Something that the guide says: a prompt, or a part of its remark.

@@ -2,12 +2,12 @@
 import json { Json }
 import time { Date }
 import ./changes { Change }
+import ./declined { Declined }
 import ./guide
 import ./page
 import ./quotes { Quote }
 import ./remark
 import ./session { Origin, Session }
-import ./declined { Declined }
 
 // What one reply did. It's saved whole or not at all.
 pub data Record { place: Place, changes: List<Change> }

@@ -1,7 +1,6 @@
 // Finds the phrases of a line that could be asked about, and picks the most distinctive.
 import ./gaps { Gap }
 import ./grammar { Role }
-import ./names
 import ./terms { Term }
 import ./vocabulary { Kind }
 import ./words { Word }
@@ -26,74 +25,16 @@ fn meaningful_words(text: Str) -> List<Text> {
   var meaningful = List<Text>()
   for at, role in grammar.roles(split) {
     plain = split[at].plain[..]
-    if is_meaningful(plain, role) { meaningful.push(plain) }
+    if grammar.is_meaningful(plain, role) { meaningful.push(plain) }
   }
 
   meaningful
 }
 
-fn is_meaningful(plain: Str, role: Role) -> Bool { role is :naming or not grammar.is_small(plain) }
-
 pub fn words_in(text: Str) -> Set<Text> { Set.of(meaningful_words(text)) }
 
 pub fn stems_in(text: Str) -> List<Text> {
   meaningful_words(text).flat_map(plain => words.stems(plain))
-}
-
-// Returns the stems to decline for a subject. A name that's spelled like a small word has its
-// spellings for stems too, so that "An" is known at the start of a sentence.
-pub fn subjects_in(subject: Str) -> List<Text> {
-  split = words.split(subject)
-  loose_stems(split) + names.in_subject(subject, split)
-    .flat_map(name => words.stems(name.lower_ascii()) + [name, name.upper_ascii()])
-}
-
-const day_stems: List<Text> = grammar.days.flat_map(day => words.stems(day))
-
-// Tests for what `subjects_in` returns for today, tonight, tomorrow or yesterday.
-pub fn is_day_stem(stem: Str) -> Bool { day_stems.has(stem) or grammar.is_day(stem.lower_ascii()) }
-
-// Returns the stems of all that a line might be about, to compare with those that were declined.
-pub fn mentions_in(line: Str) -> List<Text> {
-  split = words.split(line)
-  loose_stems(split)
-    + names.in_line(line, split).flat_map(name => words.stems(name.lower_ascii()))
-    + names.lookalikes_in(line, split)
-    + split.filter(word => grammar.is_day(word.plain)).flat_map(word => words.stems(word.plain))
-}
-
-// Unlike stems_in, this takes "back" for a noun in "my bad back", at the price of doing so in
-// "I put the kettle back".
-fn loose_stems(split: [Word]) -> List<Text> {
-  roles = grammar.roles(split)
-  var stems = List<Text>()
-  for at, word in split {
-    may_be_noun =
-      word.is_joined and roles[at - 1] is :naming and grammar.is_sometimes_noun(word.plain)
-    if may_be_noun or is_meaningful(word.plain, roles[at]) { stems.append(words.stems(word.plain)) }
-  }
-
-  stems
-}
-
-// Returns the words of a line that may stand for people: "boss", a noun with a capital, or "IT".
-pub fn people_in(line: Str) -> List<Text> {
-  split = words.split(line)
-  var people = List<Text>()
-  for at, role in grammar.roles(split) {
-    word = split[at]
-    is_person = vocabulary.may_be_person(word.plain)
-
-    // This doesn't go by the role, since "Emily" and "Will" aren't nouns when they open a sentence.
-    may_be_name = word.is_capitalized
-      and not grammar.is_small(word.plain)
-      and not grammar.is_known_verb(word.plain)
-    if may_be_name or (role is :naming and (is_person or word.is_capitalized)) {
-      people.push(word.plain)
-    }
-  }
-
-  people + names.in_line(line, split) + names.in_capitals(line, split)
 }
 
 // Returns the best phrase of a line. Words whose stems are `familiar` count for little, so that the

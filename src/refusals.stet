@@ -1,15 +1,14 @@
-// Recognizes a writer declining in their own words, as in "I'd rather not talk about my father".
+// Recognizes a writer declining in their own words, as in "I'd rather not talk about my father",
+// and tells a bare refusal from one that's kept in the entry.
 import ./bare
 import ./clauses {
   Clause, adds_nothing, has_opening_wording, has_whole_line_wording, is_statement, may_be_literal,
   own_words, says_more,
 }
-import ./fillers
-import ./grammar { set_of }
 import ./leads
 import ./names
 import ./readings { Reading }
-import ./words
+import ./subjects
 
 pub type Refusal =
   | bare                 // The line says nothing of its own, as in "I don't want to talk about it".
@@ -18,13 +17,6 @@ pub type Refusal =
 // A line can say something and yet name nothing, as "I still can't talk about her" and "I can't go
 // there" do. It goes in the entry, and declines only what any pass would.
 const kept_with_no_subject = Refusal.kept("")
-
-// These are seldom a person or a thing. To decline them would silence lines about anything at all.
-const everyday_verbs = set_of("""
-  came come comes coming go goes went get gets got give gave make made take took say says said tell
-  told asked sat stood put keep keeps kept found rang heard brought bought happened want wanted feel
-  felt think know knew
-  """)
 
 pub fn find(line: Str) -> Refusal? {
   // The harm to rule out: losing a sentence that says something. A line is only bare if it has a
@@ -83,53 +75,14 @@ fn judge(reading: Reading) -> Refusal? {
     try clauses.find_where(has_opening_wording)
   }
 
-  named = disguised_names(reading)
+  disguised = subjects.disguised_names(reading)
   if not clauses.any(says_more)
       and line.char_list().all(bare.is_plain)
-      and (names.is_shouted(line) or not refuses_any(clauses, named)) {
+      and (names.is_shouted(line) or not refuses_any(clauses, disguised)) {
     return if clauses.any(may_be_literal) { kept_with_no_subject } else { :bare }
   }
 
-  :kept(subject_of(clauses, first, named, mere_verbs(line)))
-}
-
-// Returns every person and thing in a line that's been passed, as if a refusal had followed it.
-// Nearly any line of a journal could say "today", so that isn't one of them.
-pub fn named_in(line: Str) -> Text {
-  written = readings.as_written(line)
-  idle = mere_verbs(line).union(set_of("today today's todays"))
-  subject_of(written.clauses, written.clauses.size, disguised_names(written), idle)
-}
-
-// `first` is the position of the first clause that refuses. Before it, `idle` words name nothing.
-fn subject_of(clauses: [Clause], first: Size, named: [Text], idle: Set<Text>) -> Text {
-  // There's no knowing what "it" means, so the subject is all that the line names. This doesn't go
-  // by grammar.roles, which can take "Emily" for an adverb, or "drinking" for a verb.
-  before = clauses[..first].filter(says_more)
-    .map(clause => own_words(clause).filter(word => not idle.has(word)).join(" "))
-  (before + clauses[first..].map(clause => own_words(clause).join(" ")) + named.list()).join(", ")
-}
-
-// Returns the names that would pass for small words in lower case, as "IT" would.
-fn disguised_names(reading: Reading) -> List<Text> {
-  // In "want to EVER talk about", the stress stands just where a name would.
-  unheard =
-    fillers.stress.filter(plain => not reading.words.any(word => word.plain.starts_with(plain)))
-  shouted = unheard.map(plain => plain.upper_ascii())
-  spaced = readings.with_dashes_spaced(reading.line)
-  names.in_line(spaced, readings.split_at_refusals(spaced)).filter(name => not shouted.has(name))
-}
-
-// Returns the everyday verbs, less any that this line has for a name or a noun, as in "I met Said",
-// "SAT" and "the felt".
-fn mere_verbs(line: Str) -> Set<Text> {
-  split = words.split(line)
-  var nouns = Set.of(names.in_capitals(line, split))
-  for at, word in split {
-    if grammar.is_name(word) or names.follows_article(split, at) { nouns.add(word.plain) }
-  }
-
-  everyday_verbs.difference(nouns)
+  :kept(subjects.named_by_refusal(reading, first, disguised))
 }
 
 // Tests for a refusal that has one of these names for its subject.

@@ -1,5 +1,5 @@
-import ./phrases
 import ./refusal_wordings
+import ./subjects
 
 test "a short refusal names no subject" {
   line =
@@ -245,7 +245,7 @@ fn stressed(wording: Str, stress: Str) -> List<Text> {
 // Tests for a refusal that's kept in the entry, and declines `named` and nothing else.
 fn is_kept_declining(line: Str, named: Str) -> Bool {
   find(line) is some(:kept(subject))
-    and Set.of(phrases.subjects_in(subject)) == Set.of(phrases.subjects_in(named))
+    and Set.of(subjects.stems_to_decline(subject)) == Set.of(subjects.stems_to_decline(named))
 }
 
 test "every listed wording is heard in every spelling, and means the same in each" {

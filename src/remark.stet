@@ -2,12 +2,12 @@
 // what can be seen in the words, and has no opinion of the writer.
 import unicode
 import ./circle { Circle }
+import ./declined { Declined }
 import ./grammar { set_of }
 import ./guide { Saying, may_say }
 import ./names
 import ./phrases
 import ./quotes { Quote }
-import ./declined { Declined }
 import ./wordings
 import ./words
 

@@ -1,10 +1,10 @@
 // One sitting: what the guide asks next, and what each reply does.
 import ./changes { Change, Line, Pass, PassedQuote }
 import ./circle { Circle }
+import ./declined { Declined }
 import ./guide { Saying }
 import ./quotes { Quote }
 import ./replies { Reply }
-import ./declined { Declined }
 import ./turning
 import ./wordings
 
