@@ -94,10 +94,6 @@ pub fn is_sometimes_noun(plain: Str) -> Bool {
   ["back", "past", "will", "can", "well", "inside"].has(plain)
 }
 
-const negatives = set_of("""
-  not no never cannot hardly barely without nothing nobody none neither nor dont didnt cant wasnt
-  """)
-
 const links = set_of("""
   am is are was were been i'm it's he's she's we're they're feel feels felt seem seems seemed look
   looks looked
@@ -105,8 +101,6 @@ const links = set_of("""
 
 // Tests for a verb that joins a subject to its description, as in "work was slow".
 pub fn is_link(plain: Str) -> Bool { links.has(plain) }
-
-pub fn is_negative(plain: Str) -> Bool { plain.ends_with("n't") or negatives.has(plain) }
 
 pub fn is_name(word: Word) -> Bool { word.is_capitalized and word.is_joined }
 

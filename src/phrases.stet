@@ -1,5 +1,5 @@
 // Finds the phrases of a line that could be asked about, and picks the most distinctive.
-import ./gaps { Gap }
+import ./denials
 import ./grammar { Role }
 import ./terms { Term }
 import ./vocabulary { Kind }
@@ -10,14 +10,11 @@ pub data Phrase {
   end: Size,
   kind: Kind,
   score: Int,
-  position: Size,  // Its start, less any denial that it took in from across a sign or a list.
+  lateness: Size,  // How far along the line it counts as being, to settle a tie in score.
 }
 
 // The most nouns and adjectives in a row that are quoted. A longer run is cut from the front.
 const longest_run = 4
-
-// How many words back a "not" is taken to reach.
-const negation_reach = 4
 
 // Returns the words of a text that could name a subject, which leaves out "the" and its like.
 fn meaningful_words(text: Str) -> List<Text> {
@@ -40,20 +37,20 @@ pub fn stems_in(text: Str) -> List<Text> {
 // Returns the best phrase of a line. Words whose stems are `familiar` count for little, so that the
 // guide follows what's new. Of two equal phrases, the later wins, as a sentence leans on its end.
 pub fn most_distinctive(line: Str, familiar: Set<Text>) -> Phrase? {
-  candidates(line, familiar).max_by(phrase => (phrase.score, phrase.position))
+  candidates(line, familiar).max_by(phrase => (phrase.score, phrase.lateness))
 }
 
-type Sentence { words: List<Word>, roles: List<Role>, terms: List<Term>, gaps: List<Gap> }
+type Sentence { words: [Word], roles: [Role], terms: [Term], denials: denials.Finder }
 
 fn candidates(line: Str, familiar: Set<Text>) -> List<Phrase> {
   split = words.split(line)
   roles = grammar.roles(split)
   around = terms.around(line, split)
   sentence = Sentence {
-    gaps: gaps.before_each(line, split, roles, around),
+    words: split,
     roles,
     terms: around,
-    words: split,
+    denials: denials.Finder.new(line, split, roles, around),
   }
 
   var found = List<Phrase>()
@@ -65,7 +62,7 @@ fn candidates(line: Str, familiar: Set<Text>) -> List<Phrase> {
     }
   }
 
-  // Reaching back to a "not" can take in a bracket or a quotation mark, which wouldn't be closed.
+  // Reaching back to a denial can take in a bracket or a quotation mark, which wouldn't be closed.
   found.filter(
     phrase => not paired_marks.any(mark => line[phrase.start..phrase.end].contains(mark))
   )
@@ -146,57 +143,22 @@ fn Sentence.action(self, verb: Int) -> Phrase {
   @phrase(@with_subject(first), verb, :action, score)
 }
 
+// Returns the phrase of these words, with the whole of their terms and any denial that reaches
+// them.
 fn Sentence.phrase(self, first: Int, last: Int, kind: Kind, score: Int) -> Phrase {
-  // To quote "happy" from "I was not happy" would be exact, and untrue.
-  term_start = @terms.partition_point(term => term.start < @terms[first].start)
-  negation = @negation_before(first) else @negation_before(term_start)
-  start = @terms[negation else first].start
-  has_crossed = negation is some(at)
-    and @runs_on(at, first)
-    and not @words[at + 1..first + 1].all(word => word.is_joined)
+  (start, end) = (@terms[first].start, @terms[last].end)
+  denial = @denials.denial_of(first) else return Phrase { start, end, kind, score, lateness: start }
+
+  denied_start = @terms[denial.at].start
   Phrase {
-    start,
-    end: @terms[last].end,
-    kind: if negation is none or kind is :feeling { kind } else { :action },
+    start: denied_start,
+    end,
+    kind: if kind is :feeling { kind } else { :action },
     score,
-    position: if has_crossed { @terms[first].start } else { start },
+
+    // Both phrases of "never ferns, or gulls" start at the denial. If they were equally late, the
+    // first would win, and the quote would stop partway through the list. So one that reaches back
+    // across a sign or a list is as late as its own words.
+    lateness: if denial.crosses_sign_or_list { start } else { denied_start },
   }
-}
-
-fn Sentence.negation_before(self, first: Int) -> Int? {
-  var nor: Int? = none
-  for at in reverse max(first - negation_reach, 0)..first {
-    plain = @words[at].plain[..]
-    if @gaps[at + 1] is :stop or ["and", "but", "because"].has(plain) { break }
-    if not grammar.is_negative(plain) { continue }
-
-    // After the commas of a list, "nor" only carries on the denial that began it.
-    if nor is not none and not @gaps[at + 1..first + 1].has(:list_comma) { break }
-    if not @denies(at, first) { break }
-    if plain != "nor" { return at }
-    nor = at
-  }
-
-  nor
-}
-
-// Tests for nothing between a denial and a word but signs, and the commas of a list that it begins.
-fn Sentence.runs_on(self, negation: Int, first: Int) -> Bool {
-  @gaps[negation + 1] is :open
-    and @gaps[negation + 2..first + 1].all(gap => gap is :open | :list_comma)
-}
-
-// A "not" reaches past other marks too, as in "not, in truth, happy", unless it has already found
-// something to deny, as in "not warm, the heron".
-fn Sentence.denies(self, negation: Int, first: Int) -> Bool {
-  if @runs_on(negation, first) { return true }
-
-  // What's joined to the phrase by a sign is a part of it, as in "not really, 100% happy".
-  var start = first
-  while not @words[start].is_joined and @gaps[start] is :open { start -= 1 }
-
-  plain = @words[negation].plain[..]
-  is_spent = @words[negation + 1].is_joined
-    and @roles[negation + 1..start].any(role => role is :naming | :verb)
-  (plain is "not" | "never" or plain.ends_with("n't")) and not is_spent
 }

@@ -1,6 +1,12 @@
-fn best(line: Str, earlier: Str = "") -> Text? {
+pub fn best(line: Str, earlier: Str = "") -> Text? {
   phrase = try most_distinctive(line, Set.of(stems_in(earlier)))
   line[phrase.start..phrase.end]
+}
+
+pub fn all_in(line: Str) -> List<Phrase> { candidates(line, Set()) }
+
+pub fn quotes_of(line: Str) -> List<Text> {
+  all_in(line).map(phrase => "{line[phrase.start..phrase.end]}")
 }
 
 fn kind(line: Str) -> Kind? { most_distinctive(line, Set())?.kind }
@@ -18,12 +24,9 @@ test "a new image wins over one that has been seen" {
   expect best(line, earlier: "I polished copper kettles") == "a fern"
 }
 
-test "a phrase keeps the word that denies it" {
-  expect best("I was not very happy") == "I was not very happy"
-  expect best("I didn't call my sister.") == "didn't call my sister"
-  expect best("Nothing much happened today.") == "Nothing much happened"
-  expect best("I have no regrets") == "no regrets"
-  expect best("I did not, but the heron did") == "the heron"
+test "of two equal phrases the later wins, even if both reach back across a list to one denial" {
+  expect best("ferns or gulls") == "gulls"
+  expect best("never ferns, or gulls") == "never ferns, or gulls"
 }
 
 test "a bare description is quoted with its statement" {
@@ -53,9 +56,17 @@ expect stems_in("It was Dad's, and the lilies were too") == ["father", "lil"]
 test "every phrase is a part of its line" (pieces: List<Text>, picks: List<u8>) {
   stock = ["the", "of", "not", "kettle", "I", "ran", "never", "Dr.", ",", "was", "one", "it"]
   line = (picks.map(pick => "{stock[Int(pick) % stock.size]}") + pieces).join(" ")
-  for phrase in candidates(line, Set()) {
+  for phrase in all_in(line) {
     expect line.slice(phrase.start, phrase.end) is some(text) and not text.is_empty()
   }
+}
+
+test "any signs, marks and lists leave every phrase a part of its line" (picks: List<u8>) {
+  stock = [
+    "not ", "nor ", " or ", "sad", "5", ", ", "%", "/", "-", ".", " ", "£", "\"", "(", "ran ",
+  ]
+  line = picks.map(pick => stock[Int(pick) % stock.size]).join("")
+  expect quotes_of(line).all(quote => not quote.is_empty())
 }
 
 expect best("I ate an M&S sandwich.") == "M&S sandwich"
@@ -81,7 +92,7 @@ test "a term with a sign in it is quoted whole or not at all" {
     "{each("", "The ", "I saw ", "It was (")}{term}{each("", ".", " cake", ", sadly", ") again")}"
   start = line.find_bytes(term) else panic("the term is in the line")
   end = start + term.size
-  for phrase in candidates(line, Set()) {
+  for phrase in all_in(line) {
     expect not (start < phrase.start < end) and not (start < phrase.end < end)
   }
 }
@@ -90,125 +101,4 @@ test "a mark between phrases isn't quoted" {
   expect best(
     "So{each("...", "--", " - ", "—", ". ", ".", ": ")}Priya{each(".", "...", "--", "-", "!", ".I did")}"
   ) == "Priya"
-}
-
-expect best("I was not, honestly, happy.") == "not, honestly, happy"
-expect best("I am not “happy”.") is none
-
-test "no mark inside a clause lets a word be quoted without its denial" {
-  denial = each("was not", "wasn't", "was never")
-  rest = each(
-    ", honestly, happy",
-    ", in truth, happy",
-    " very, very happy",
-    "... happy",
-    "—happy",
-    " - happy",
-    " (yet) happy",
-    " \"happy\"",
-    " exactly “happy”",
-    " 'happy'",
-    " *happy*",
-  )
-  line = "I {denial}{rest}."
-  for phrase in candidates(line, Set()) {
-    quote = line[phrase.start..phrase.end]
-    expect not quote.contains("happy") or quote.contains(denial.trim_prefix("was "))
-    expect not quote.char_list().any(char => char is '"' | '“' | '”' | '(' | ')' | '*')
-  }
-}
-
-test "a denial doesn't reach into the next thought" {
-  expect best(
-    "{each("No,", "I did not.", "Never!", "It was not warm,", "I can't sleep;")} the heronry"
-  ) == "the heronry"
-}
-
-fn quotes_of(line: Str) -> List<Text> {
-  candidates(line, Set()).map(phrase => "{line[phrase.start..phrase.end]}")
-}
-
-fn each_denial() -> Str {
-  each("not", "never", "wasn't", "no", "hardly", "without", "neither")
-}
-
-// Tests that each phrase which has a word from just after the denial has a denial too.
-fn keeps_denial(denial: Str, denied: Str) -> Bool {
-  near = words.split(denied).first_items(4).map(word => word.plain)
-  quotes_of("It was {denial} {denied}.").all(quote => {
-    quoted = words.split(quote).map(word => word.plain)
-    quoted.has(denial) or not near.has(quoted[quoted.size - 1])
-  })
-}
-
-test "a denial reaches across any sign" {
-  sign = each("%", "/", "&", "+", "=", "°", "£", "#", "@", "~", "×", "‰", "℃", "½%", "★", "*", "\"")
-  gap = each("{sign}", "{sign} ", " {sign}", " {sign} ")
-  denied =
-    each("100{gap}happy", "sad{gap}lonely", "very sad{gap}cold{gap}lonely", "sad -5{gap}warm")
-  expect keeps_denial(each_denial(), denied)
-}
-
-test "a term is quoted with its denial, however many words it has" {
-  expect best("I'm not sad/cold/wet/ill/lonely.") == "not sad/cold/wet/ill/lonely"
-  expect best("I'm not really, 100% happy.") == "not really, 100% happy"
-}
-
-const list_items = [
-  "sad",
-  "lonely",
-  "a frightened heron",
-  "very cold",
-  "at school",
-  "sleep",
-  "play the piano",
-  "fish and chips",
-  "100% happy",
-  "Mum's cold cuts",
-  "you",
-  "feel guilty",
-  "coffee without milk",
-]
-
-test "a denial reaches across the commas of any list that has or or nor" (
-  picks: [u8; 4],
-  length: u8,
-) {
-  start =
-    picks[..1 + Int(length) % 4].map(pick => list_items[Int(pick) % list_items.size]).join(", ")
-  line = "It was {each("not", "never", "hardly")} {start}{each(" or", ", or", ", nor")} ferns."
-  split = words.split(line)
-  denial = split[2]
-
-  // "And" ends a denial, and "without" begins another.
-  reach = split.find_where(word => word.plain is "and" | "without") else split.size
-  for phrase in candidates(line, Set()) {
-    for word in split[3..min(min(7, reach), split.size)] {
-      if phrase.end == word.end { expect phrase.start <= denial.start }
-    }
-  }
-}
-
-test "a denial stops at any other comma, and after four words" {
-  line = each(
-    "I'm not sad, {each("", "just ", "only ")}lonely.",
-    "I'm not sad, just lonely or cold.",
-    "I'm not sad or cold, lonely.",
-    "I'm not 100%, lonely.",
-    "I'm not sad, lonely{each(".", ";", " -", ", but", " because")} tea or jam.",
-    "I'm not sad, lonely, I want tea or jam.",
-    "I'm not sad, lonely herons stand in the weir or the mill.",
-    "I'm not sad, lonely herons flew or swam.",
-    "No, lonely or cold.",
-    "I'm not sad, cold, wet or lonely.",
-  )
-  expect quotes_of(line).any(quote => quote.trim_prefix("only ").starts_with("lonely"))
-}
-
-test "any signs, marks and lists leave every phrase a part of its line" (picks: List<u8>) {
-  stock = [
-    "not ", "nor ", " or ", "sad", "5", ", ", "%", "/", "-", ".", " ", "£", "\"", "(", "ran ",
-  ]
-  line = picks.map(pick => stock[Int(pick) % stock.size]).join("")
-  expect quotes_of(line).all(quote => not quote.is_empty())
 }
