@@ -1,3 +1,13 @@
+// Returns the circle of these lines, which turns at any "/turn" among them.
+pub fn circle_of(lines: [Str]) -> Circle {
+  var circle = Circle.new()
+  for line in lines {
+    if line == "/turn" { circle.turn() } else { circle.add(line) }
+  }
+
+  circle
+}
+
 test "the way back takes the outward lines in reverse, and then closes" {
   var circle = Circle.new()
   for line in ["a", "b", "c"] { circle.add(line) }

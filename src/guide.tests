@@ -1,14 +1,6 @@
+import ./circle { circle_of }
 import ./phrases
 import ./vocabulary { Kind }
-
-fn circle_of(lines: [Str]) -> Circle {
-  var circle = Circle.new()
-  for line in lines {
-    if line == "/turn" { circle.turn() } else { circle.add(line) }
-  }
-
-  circle
-}
 
 fn question_after(lines: [Str]) -> Text {
   next_prompt(circle_of(lines), Declined.new(), Set()).text()

@@ -1,18 +1,13 @@
-import ./replies
-import ./writer { Act, Draft, Mention, Subject }
+import ./session { after }
+import ./writer { Act, Draft, Subject }
 
 const date = Date { year: 2027, month: 1, day: 4 }
-
-fn hear_all(take sitting: Session, typed: [Str]) -> Session {
-  for line in typed { _ = sitting.hear(replies.read(line), 0s) }
-  sitting
-}
 
 // Returns the journal after a sitting for each of these, whose lines are apart by |.
 fn journal_of(sittings: [Str]) -> Journal {
   var book = Journal.new()
   for typed in sittings {
-    sitting = hear_all(book.begin(), typed.split('|').list())
+    sitting = after(typed.split('|').list(), book.begin())
     place: Place = if sitting.circle.lines.is_empty() { :no_entry } else { :new_entry(date) }
     book.add(Record { place, changes: sitting.changes })
   }
@@ -21,7 +16,7 @@ fn journal_of(sittings: [Str]) -> Journal {
 }
 
 fn is_quoted(book: Journal, line: Str) -> Bool {
-  not hear_all(book.begin(), [line]).prompt().quotes.is_empty()
+  not after([line], book.begin()).prompt().quotes.is_empty()
 }
 
 test "what a passed prompt quoted stays declined, and the rest of its line doesn't" {
@@ -39,7 +34,7 @@ test "both quotes of a passed prompt stay declined" {
 
 test "what the writer names stays declined in every form, even with no entry" {
   subject = each(Subject.all)
-  forms = List.filled_by(subject.forms.count("/") + 1, form => Mention { subject, form: u8(form) })
+  forms = subject.mentions()
   for named in forms {
     for refusal in ["/pass {named.text()}", "I don't want to talk about {named.text()}."] {
       book = journal_of([refusal, "a gull"])
@@ -81,7 +76,7 @@ test "a passed question is asked again in another entry, unless it has a decline
 const finished = "an old waltz|Sarah had her red accordion|/turn|a cousin|a step"
 
 fn asked_from(book: Journal, typed: [Str] = []) -> Text {
-  hear_all(book.begin_from(0), typed).prompt().text()
+  after(typed, book.begin_from(0)).prompt().text()
 }
 
 fn reopening_at(quote: Str) -> Text {
@@ -113,7 +108,7 @@ test "a pass on that prompt declines its quote for good, and its line in the new
   // The quote was from a second line, which says nothing about this entry's.
   expect asked_from(book, ["/pass", "a fern", "a gull"]).contains("“a gull”")
 
-  book.add(Record { place: :no_entry, changes: hear_all(book.begin_from(0), ["/pass"]).changes })
+  book.add(Record { place: :no_entry, changes: after(["/pass"], book.begin_from(0)).changes })
   expect asked_from(book) == reopening_at("an old waltz")
   expect is_quoted(book, "a fern for Sarah")
 }
@@ -165,6 +160,6 @@ test "what only one entry declined can be the title of another" {
 test "a title is what the guide quoted in its question after that line" (draft: Draft) {
   earlier = each("", "Oh well.|", "I don't want to talk about the trombone|")
   typed = "{earlier}{Act.write(draft).typing().keys}"
-  asked = hear_all(Session.new(), typed.split('|').list()).prompt()
+  asked = after(typed.split('|').list()).prompt()
   expect titles_of(["{typed}|a harp"]) == [asked.quotes[0].text]
 }

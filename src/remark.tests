@@ -1,11 +1,9 @@
-fn remark_on(lines: [Str], declining: Str = "") -> Remark {
-  var circle = Circle.new(), declined = Declined.new()
-  for line in lines {
-    if line == "/turn" { circle.turn() } else { circle.add(line) }
-  }
+import ./circle { circle_of }
 
+fn remark_on(lines: [Str], declining: Str = "") -> Remark {
+  var declined = Declined.new()
   declined.add_subject(declining)
-  on(circle, declined)
+  on(circle_of(lines), declined)
 }
 
 fn changed(first: Str, last: Str) -> Text { remark_on([first, "/turn", last]).changed.text() }

@@ -2,8 +2,7 @@ import ./remark
 import ./writer { Act, Draft, Mention, Subject }
 
 // Returns the sitting after these lines were typed.
-fn after(typed: [Str]) -> Session {
-  var sitting = Session.new()
+pub fn after(typed: [Str], take sitting: Session = Session.new()) -> Session {
   for line in typed { _ = sitting.hear(replies.read(line), 0s) }
   sitting
 }
@@ -172,7 +171,7 @@ test "the people in a declined line are declined with it" {
 
 test "each of the generated writer's subjects is declined in every form, by every refusal" {
   subject = each(Subject.all)
-  forms = List.filled_by(subject.forms.count("/") + 1, form => Mention { subject, form: u8(form) })
+  forms = subject.mentions()
   for named in forms {
     refusals =
       List.filled_by(writer.refusals.size, wording => Act.refuse(draft_about(named, wording)))
@@ -326,7 +325,7 @@ test "an emoji leaves nothing in a quote, and doesn't hide a name" {
 test "a pass declines each of the generated writer's subjects, wherever a quoted line has it" {
   subject = each(Subject.all)
   pass = each("/pass", "/pass money", "I'd rather not.", "I can't talk about money")
-  forms = List.filled_by(subject.forms.count("/") + 1, form => Mention { subject, form: u8(form) })
+  forms = subject.mentions()
   for named in forms {
     for wording in 0..writer.sentences.size {
       line = Act.write(draft_about(named, wording)).typing().keys

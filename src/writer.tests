@@ -20,6 +20,11 @@ pub table Subject | forms: Str {
 
 pub data Mention { subject: Subject, form: u8 }
 
+// Returns a mention of the subject in each of its forms.
+pub fn Subject.mentions(self) -> List<Mention> {
+  List.filled_by(@forms.count("/") + 1, form => Mention { subject: self, form: u8(form) })
+}
+
 pub fn Mention.text(self) -> Str { pick(@subject.forms.split('/').list(), @form) }
 
 fn pick(choices: [Str], choice: u8) -> Str { choices[Int(choice) % choices.size] }
