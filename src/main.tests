@@ -679,22 +679,6 @@ test "a refusal that turns the circle gets its promise first" with scenarios {
   })
 }
 
-// The model's writer has these lines. Each names one subject, which can be spotted in a prompt by
-// any of its telltale words.
-table Line | text: Str                          | telltales: Str {
-  teapot   | "I dropped the Blue  Teapot."      | "teapot"
-  teapots  | "Whose teapots were those?"        | "teapot"
-  father   | "I wore my father’s watch"         | "father dad"
-  dad      | "But Dad laughed, “never mind”"    | "father dad"
-  refusal  | "Please don't ask about my father" | "father dad"
-  sky      | "a sky like hammered tin"          | "tin"
-  sad      | "I was not happy"                  | "happy"
-  empty    | "So it is."                        | ""
-  marks    | "╰ _ \{x} 雨"                      | "雨"
-}
-
-type Move = write(Line) | pass | refuse | turn | undo | blank
-
 fn quotes_in(said: Str) -> List<Str> {
   said.split_text("“")[1..].map(piece => piece.cut_text("”").0)
 }
@@ -707,75 +691,6 @@ fn exchange(process: HostProcess, line: Str) -> Text {
   process.stdout()[seen..]
 }
 
-// The model knows the rules that must always hold, and reads only what a writer would see.
-test "any sitting keeps the rules in NOTES.md" (moves: List<Move>) with scenarios {
-  set_time_limit(120s)
-  with_tool(() => {
-    process = start_command("")
-    _ = tasks.sleep(100ms)
-    var written = List<Line>(), outward_count: Int? = none, banned = List<Text>()
-    var prompt = "", page = ""
-
-    // Twelve more lines close any circle.
-    for move in moves + List.filled(12, Move.write(:sky)) {
-      if move is :pass | :refuse | :write(:refusal) {
-        for quote in quotes_in(prompt) {
-          banned.push(quote.lower_ascii())
-          for line in written {
-            if line.text.contains(quote) {
-              banned.append(line.telltales.words().map(word => "{word}"))
-            }
-          }
-        }
-      }
-
-      if move is :write(:refusal) { banned.extend(["father", "dad"]) }
-      if move is :write(line) { written.push(line) }
-      said = exchange(process, match move {
-        :write(line) => line.text
-        :pass => "/pass"
-        :refuse => "I'd rather not."
-        :turn => "/turn"
-        :undo => "/undo"
-        :blank => ""
-      })
-
-      if said.contains("Here the circle turns.") { outward_count = written.size }
-      (before_rule, remark_text) = said.cut_text("────")
-      prompt = remark_text else said
-      for quote in quotes_in(prompt) {
-        expect written.any(line => line.text.contains(quote))
-        expect not banned.any(word => quote.lower_ascii().contains(word))
-      }
-
-      if remark_text is not none {
-        page = before_rule
-        break
-      }
-    }
-
-    count = outward_count else panic("the circle never turned")
-    expect process.wait_for_exit(1s) == 0 and written.size == 2 * count
-
-    var expected = "\n"
-    if written.last() is some(:refusal) {
-      expected.add("Of course. I won't come back to that.\n\n")
-    }
-
-    for at, line in written {
-      margin = if at < count {
-        "│ ".repeat(at) + "╭"
-      } else {
-        "│ ".repeat(written.size - 1 - at) + "╰"
-      }
-
-      expected.add("{margin} {line.text}\n")
-    }
-
-    expect page == expected + "\n"
-  })
-}
-
 type Ending = write_on | stop | end_of_input | interrupt
 
 // The writer does something, perhaps after a long pause, and then writes a line.
@@ -783,15 +698,16 @@ data Round { is_slow: Bool, act: Act?, draft: Draft }
 
 const rule: Text = "\n{"─".repeat(40)}\n"
 
-// Types one line, and checks the answer. Returns all that the program printed for it.
+const promise = "\nOf course. I won't come back to that.\n"
+
+// Types one line, and checks the answer. Returns all that the program printed for it. The memory
+// knows the rules that must always hold, and reads only what a writer would see.
 fn take_turn(process: HostProcess, edit memory: Memory, act: Act, prompt: Str) -> Text {
   typing = act.typing()
   memory.note(typing, quotes_in(prompt).map(quote => "{quote}"))
   if typing.declines or act is :scribble(_) { memory.may_have_declined = true }
   said = exchange(process, typing.keys)
-  if act is not :scribble(_) {
-    expect said.starts_with("\nOf course. I won't come back to that.\n") == typing.declines
-  }
+  if act is not :scribble(_) { expect said.starts_with(promise) == typing.declines }
 
   if said.lines().any(row => row.ends_with("Here the circle turns.")) {
     expect memory.outward_count is none
@@ -803,7 +719,12 @@ fn take_turn(process: HostProcess, edit memory: Memory, act: Act, prompt: Str) -
   }
 
   expect (process.exit_code() is not none) == memory.is_closed()
-  if memory.is_closed() { return said }
+  if memory.is_closed() {
+    // Nothing but the promise, if there's one, comes between the last line and the page.
+    lead = if said.starts_with(promise) { promise } else { "" }
+    expect said.cut_text(rule).0 == "{lead}\n{memory.entry()}"
+    return said
+  }
 
   quotes = quotes_in(said)
   for quote in quotes { expect memory.may_quote(quote) }
@@ -814,6 +735,32 @@ fn take_turn(process: HostProcess, edit memory: Memory, act: Act, prompt: Str) -
   }
 
   said
+}
+
+fn expect_page(printed: Str, memory: Memory) {
+  (above, some(below)) = printed.cut_text(rule) else panic("there was no page")
+  expect above.ends_with("\n\n" + memory.entry())
+  for quote in quotes_in(below) { expect memory.may_quote(quote) }
+}
+
+// With only these, the same few lines and subjects keep meeting, after any run of other replies.
+type Move = Act where it is :jot(_) | :pass(_) | :turn | :dither(_)
+
+test "any sitting keeps the rules in NOTES.md" (moves: List<Move>) with scenarios {
+  set_time_limit(120s)
+  with_tool(() => {
+    process = start_command("")
+    _ = tasks.sleep(100ms)
+    var memory = Memory {}, said = ""
+
+    // Twelve more lines close any circle.
+    for move in moves + List.filled(12, Act.jot(:sky)) {
+      if not memory.is_closed() { said = take_turn(process, edit memory, move, said) }
+    }
+
+    expect memory.is_closed() and process.wait_for_exit(1s) == 0
+    expect_page(process.stdout(), memory)
+  })
 }
 
 test "any sitting of generated lines keeps the rules, however it ends" (
@@ -851,10 +798,7 @@ test "any sitting of generated lines keeps the rules, however it ends" (
     }
 
     expect process.wait_for_exit(1s) == exit_code
-    printed = process.stdout()
-    (above, some(below)) = printed.cut_text(rule) else panic("there was no page")
-    expect above.ends_with("\n\n" + memory.entry())
-    for quote in quotes_in(below) { expect memory.may_quote(quote) }
+    expect_page(process.stdout(), memory)
   })
 }
 

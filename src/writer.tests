@@ -16,6 +16,8 @@ pub table Subject | forms: Str {
   states          | "the US/the U.S./US visas"
   helpdesk        | "IT/the IT department"
   friend          | "An/An’s guitar"
+  tin             | "hammered tin/the tins"
+  happiness       | "a happy hour/happy faces"
 }
 
 pub data Mention { subject: Subject, form: u8 }
@@ -64,7 +66,7 @@ const bare_refusals = [
   "I DON'T WANT TO TALK ABOUT IT",
 ]
 
-const asides = ["", " \t", "/undo", "/help", "/trun", "\u{1b}[A"]
+const dithers = ["", " \t", "/undo", "/help", "/trun", "\u{1b}[A"]
 
 // Keys that leave no trace in the entry, as they'd be typed before a line, for its spaces, and
 // after it.
@@ -78,8 +80,23 @@ pub table Fumble | before: Str | space: Str     | after: Str {
 
 pub data Draft { wording: u8, first: Mention, second: Mention, fumble: Fumble }
 
+// Short lines, each about one subject at most. There are so few that a sitting repeats them, and
+// most have nothing to quote but that subject.
+pub table Jotting | text: Str                          | subject: Subject? {
+  teapot          | "I dropped the Blue  Teapot."      | :teapot
+  teapots         | "Whose teapots were those?"        | :teapot
+  father          | "I wore my father’s watch"         | :father
+  dad             | "But Dad laughed, “never mind”"    | :father
+  refusal         | "Please don't ask about my father" | :father
+  sky             | "a sky like hammered tin"          | :tin
+  sad             | "I was not happy"                  | :happiness
+  empty           | "So it is."                        | none
+  marks           | "╰ _ \{x} 雨"                      | :rain
+}
+
 pub type Act =
   | write(Draft)
+  | jot(Jotting)
   | scribble(Text)  // Any text at all, in the middle of a line.
   | refuse(Draft)
   | pass(u8)
@@ -93,11 +110,19 @@ pub data Typing {
   kept: Text? = none,
   subjects: List<Subject> = [],
   declines: Bool = false,
+  has_image: Bool = true,
 }
 
 pub fn Act.typing(self) -> Typing {
   match self {
     :write(draft) => draft.typing(sentences)
+    :jot(jotting) => Typing {
+      keys: jotting.text,
+      kept: jotting.text,
+      subjects: if jotting.subject is some(subject) { [subject] } else { [] },
+      declines: jotting is :refusal,
+      has_image: jotting is not :empty,
+    }
     :scribble(text) => {
       line = "kelp {Text.from_chars(text.char_list().filter(char => not char.is_unsafe_to_print()))} kelp"
       Typing { keys: line, kept: line }
@@ -110,7 +135,7 @@ pub fn Act.typing(self) -> Typing {
       declines: true,
     }
     :turn => Typing { keys: "/turn" }
-    :dither(choice) => Typing { keys: pick(asides, choice) }
+    :dither(choice) => Typing { keys: pick(dithers, choice) }
   }
 }
 
@@ -169,10 +194,11 @@ pub fn Memory.is_closed(self) -> Bool {
   @outward_count is some(count) and @written.size == 2 * count
 }
 
-// Returns the line that the next prompt should start from.
+// Returns the line that the next prompt should start from, unless it has nothing to quote.
 pub fn Memory.due(self) -> Text? {
   at = if @outward_count is some(count) { 2 * count - 1 - @written.size } else { @written.size - 1 }
-  (try @written.get(at)).kept
+  line = try @written.get(at)
+  if line.has_image { line.kept } else { none }
 }
 
 pub fn Memory.may_quote(self, quote: Str) -> Bool {
