@@ -1,31 +1,17 @@
 // These tests run the real main on a simulated machine.
 import file_details
-import sim
 import tasks
 import server/scenarios {
   CommandResult, HostProcess, becomes_true, main_host, read_file, run_command, set_disk_fault,
   start_command, write_file,
 }
 import ./writer { Act, Draft, Memory }
-
-fn with_tool(scene: fn()) { scenarios.run(main, autostart: false, scene) }
-
-// Returns all that the program prints for these lines.
-fn transcript(lines: [Str]) -> Text {
-  result = run_command("", input: lines.join("\n"))
-  expect result.exit_code == 0 and result.stderr == ""
-  result.stdout
+import ./end_to_end/helpers {
+  after_opening, contents_text, entry_in, exchange, expect_failure, greeting, journal_text,
+  lines_in, quotes_in, rule, sit, start_sitting, transcript,
 }
 
-// Returns all that the program prints after its first prompt.
-fn after_opening(lines: [Str]) -> Text {
-  printed = transcript(lines)
-  printed.cut_text("Write one sentence about your day.\n\n").1 else panic("there was no opening")
-}
-
-fn entry_in(printed: Str) -> List<Str> {
-  printed.lines().filter(row => ["╭", "│", "╰"].any(mark => row.starts_with(mark)))
-}
+pub fn with_tool(scene: fn()) { scenarios.run(main, autostart: false, scene) }
 
 test "the entry is printed when the circle closes, without commands or blanks" with scenarios {
   with_tool(() => {
@@ -679,24 +665,10 @@ test "a refusal that turns the circle gets its promise first" with scenarios {
   })
 }
 
-fn quotes_in(said: Str) -> List<Str> {
-  said.split_text("“")[1..].map(piece => piece.cut_text("”").0)
-}
-
-// Types a line, and returns all that the program prints in answer.
-fn exchange(process: HostProcess, line: Str) -> Text {
-  seen = process.stdout().size
-  process.type_text("{line}\n")
-  _ = tasks.sleep(100ms)
-  process.stdout()[seen..]
-}
-
 type Ending = write_on | stop | end_of_input | interrupt
 
 // The writer does something, perhaps after a long pause, and then writes a line.
 data Round { is_slow: Bool, act: Act?, draft: Draft }
-
-const rule: Text = "\n{"─".repeat(40)}\n"
 
 const promise = "\nOf course. I won't come back to that.\n"
 
@@ -800,32 +772,6 @@ test "any sitting of generated lines keeps the rules, however it ends" (
     expect process.wait_for_exit(1s) == exit_code
     expect_page(process.stdout(), memory)
   })
-}
-
-// Holds a sitting with the journal, and returns all that the program prints.
-fn sit(options: Str, lines: [Str]) -> Text {
-  result = run_command("--journal circles {options}", input: lines.join("\n"))
-  expect result.exit_code == 0 and result.stderr == ""
-  result.stdout
-}
-
-fn journal_text() -> Text { sit("--read", []) }
-
-fn contents_text() -> Text { sit("--list", []) }
-
-// Starts a sitting with the journal, and waits for its first prompt.
-fn start_sitting(options: Str) -> HostProcess {
-  process = start_command("--journal circles {options}")
-  _ = tasks.sleep(100ms)
-  process
-}
-
-// The command prints only a message that has these words, and leaves the journal as it was.
-fn expect_failure(arguments: Str, exit_code: Int, words: Str) {
-  before = read_file("circles")
-  result = run_command(arguments, input: "a gull\n")
-  expect result.exit_code == exit_code and result.stdout == "" and result.stderr.contains(words)
-  expect read_file("circles") == before
 }
 
 test "a sitting with a journal is like one without, and its entry can be read" with scenarios {
@@ -944,14 +890,6 @@ test "if a save fails, the guide says so and prints the page" with scenarios {
     set_disk_fault(:ok)
     _ = sit("", ["a gull"])
     expect entry_in(journal_text()) == ["╭ a teapot", "╭ a gull"]
-  })
-}
-
-fn lines_in(printed: Str) -> List<Text> {
-  entry_in(printed).map(row => {
-    var rest = row
-    while rest.strip_prefix("│ ") is some(inner) { rest = inner }
-    "{rest["╭ ".size..]}"
   })
 }
 
@@ -1118,18 +1056,6 @@ test "a new entry can only begin from a finished one" with scenarios {
     expect_failure("--journal circles --from 2", 1, "circles: there's no entry 2")
   })
 }
-
-const greeting = """
-  Writing in a Circle
-
-  Ten quiet minutes, and nothing can be erased.
-  Answer each question in one line.
-    /pass  leaves a subject alone for good, as does /pass SUBJECT
-    /turn  starts the way back now
-    /stop  ends early, and prints what you have
-
-
-  """
 
 fn write_a_whole_entry() {
   printed = sit("--date 2027-01-04", [
