@@ -1,7 +1,9 @@
 // What a pass declines, and for how long.
 import server/scenarios
 import ../main { with_tool }
-import ./helpers { after_opening, contents_text, journal_text, quotes_in, sit }
+import ./helpers {
+  after_opening, contents_text, greeting, journal_text, quotes_in, sit, transcript,
+}
 
 test "a refusal that names someone is kept, and declines them" with scenarios {
   with_tool(() => {
@@ -180,6 +182,51 @@ test "a pass on the way back declines what both quoted lines name" with scenario
         You wrote 3 lines on the way back, and only you can say.
       Where the circle remains open
         At “a warm mushroom risotto”, which you didn't name again. Another circle could start there.
+
+      """
+  })
+}
+
+test "a name that's spelled like a small word is declined, and that word isn't" with scenarios {
+  with_tool(() => {
+    printed = transcript([
+      "/pass IT",
+      "The IT department lost my laptop.",
+      "It was warm by the radiator.",
+      "/pass An",
+      "An apple fell.",
+      "I spent an hour in the greenhouse.",
+      "/stop",
+    ])
+    expect printed == greeting + """
+      Write one sentence about your day.
+
+      Of course. I won't come back to that.
+
+      Look up. What's the first thing your eye rests on?
+
+      What's the sky doing?
+
+      Who comes to mind with “the radiator”, and what are they doing?
+
+      Of course. I won't come back to that.
+
+      What's one sound that you heard today?
+
+      Name a place you passed today. What was going on there?
+
+      What will have become of “the greenhouse” in twenty years?
+
+      ╭ The IT department lost my laptop.
+      │ ╭ It was warm by the radiator.
+      │ │ ╭ An apple fell.
+      │ │ │ ╭ I spent an hour in the greenhouse.
+
+      ────────────────────────────────────────
+      What changed
+        It's too soon to tell.
+      Where the circle remains open
+        This entry is unfinished, with 4 lines still to come back to.
 
       """
   })

@@ -1,7 +1,7 @@
 // Hearing a refusal in the writer's own words, and keeping it in the entry or leaving it out.
 import server/scenarios
 import ../main { with_tool }
-import ./helpers { after_opening }
+import ./helpers { after_opening, greeting, transcript }
 
 test "bare refusals and /pass stay out of the entry" with scenarios {
   with_tool(() => {
@@ -453,6 +453,50 @@ test "a statement with a pause after I is kept, and is still a pass" with scenar
         It's too soon to tell.
       Where the circle remains open
         This entry is unfinished, with 3 lines still to come back to.
+
+      """
+  })
+}
+
+test "well, a pause and an abbreviation each decide whether a line refuses" with scenarios {
+  with_tool(() => {
+    printed = transcript([
+      "No, really well.",
+      "Oh well, pass",
+      "I, for now, don't go there.",
+      "The Dr. won't discuss it.",
+      "I... change the subject.",
+      "/stop",
+    ])
+    expect printed == greeting + """
+      Write one sentence about your day.
+
+      What have your hands held since you woke?
+
+      Of course. I won't come back to that.
+
+      What's the sky doing?
+
+      Of course. I won't come back to that.
+
+      What's one sound that you heard today?
+
+      Of course. I won't come back to that.
+
+      Look up. What's the first thing your eye rests on?
+
+      Who else, a long way from you, knows about “the subject”?
+
+      ╭ No, really well.
+      │ ╭ I, for now, don't go there.
+      │ │ ╭ The Dr. won't discuss it.
+      │ │ │ ╭ I... change the subject.
+
+      ────────────────────────────────────────
+      What changed
+        It's too soon to tell.
+      Where the circle remains open
+        This entry is unfinished, with 4 lines still to come back to.
 
       """
   })
