@@ -69,9 +69,9 @@ pub fn says_more(clause: [Text]) -> Bool {
 pub fn own_words(clause: [Text]) -> List<Text> {
   claim if bare.are_empty(result) { bare.are_empty(clause) }
 
-  without_stock_phrases(
-    if has_opening_wording(clause) { without_lead(clause) } else { without_inserts(clause) }
-  )
+  said = without_lead(clause)
+  is_refusal = refusal_wordings.opening.size_at_start(said) is not none
+  without_stock_phrases(if is_refusal { said } else { without_inserts(clause) })
 }
 
 fn without_stock_phrases(said: [Text]) -> List<Text> {

@@ -43,7 +43,7 @@ pub fn without_inserts(clause: [Text]) -> List<Text> {
 pub fn is_all_lead(clause: [Text]) -> Bool {
   claim if result { bare.are_empty(clause) }
 
-  without_lead(clause).is_empty()
+  clause[lead_size(clause)..].all(word => fillers.inside_wording.has(word))
 }
 
 // Returns the last word of the lead, adverbs aside, such as the "I" of "but I just".

@@ -6,8 +6,7 @@ import ./leads
 import ./refusal_wordings
 import ./words { Word }
 
-// One way to read a line. The clauses have the same words as `words`, which may leave out some of
-// the line's.
+// One way to read a line: the words that count, in lower case, and those words in clauses.
 pub data Reading { line: Str, words: List<Word>, clauses: List<Clause> }
 
 // Returns the line as it was written, with every word and every pause.

@@ -86,8 +86,8 @@ fn judge(reading: Reading) -> Refusal? {
 }
 
 // Tests for a refusal that has one of these names for its subject.
-fn refuses_any(clauses: [Clause], named: [Text]) -> Bool {
-  plain = Set.of(named.map(name => name.lower_ascii()))
+fn refuses_any(clauses: [Clause], disguised: [Text]) -> Bool {
+  plain = Set.of(disguised.map(name => name.lower_ascii()))
   not plain.is_empty()
     and clauses.any(
       clause => has_opening_wording(clause) and own_words(clause).any(word => plain.has(word))
