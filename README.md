@@ -1,19 +1,15 @@
 # Writing in a Circle
 
-A journaling guide for ten quiet minutes. You type one sentence about your day. The guide picks its
-most distinctive phrase and asks a question that leads outward, line after line, until a turning
-point. Then it takes you back through your own images in reverse, and prints the entry as nested
-pairs, with a remark on what changed and where the circle remains open. Nothing can be erased.
+This is a journaling guide for ten quiet minutes at a terminal. You type one sentence about your
+day, and the guide asks about its most distinctive phrase. Its questions lead outward until a
+turning point, and then back through your own images in reverse. At the end it prints your entry as
+nested pairs of lines, with a remark on what changed and where the circle remains open. Nothing can
+be erased. It uses no network, and saves nothing unless you give it a journal.
 
-    stet build                 # writes tmp/main
-    tmp/main
-    tmp/main >> pages.txt      # the prompts stay on the terminal, and the page goes in the file
-    tmp/main --journal circles # saves the sitting, and remembers what you decline
+## Holding a sitting
 
-It saves nothing without `--journal`, and uses no network. It knows English only, from word lists,
-so it will sometimes pick a dull phrase.
-
-## A sitting
+Build the program with `stet build`, and run `tmp/main`. After its greeting, answer each question in
+one line. If you type these six answers, you'll get this very sitting.
 
     Write one sentence about your day.
     I burned the toast again while the radio played an old waltz.
@@ -48,23 +44,24 @@ so it will sometimes pick a dull phrase.
     Where the circle remains open
       At “never asked about her wedding”, which you didn't name again. Another circle could start there.
 
+You can also type a command in place of an answer.
+
 | Type | To |
 |-|-|
-| `/pass`, or words such as `I'd rather not` | leave the question's subject alone for good |
+| `/pass` | leave the question's subject alone for good |
 | `/pass my father` | do that, and decline a subject by name, without putting it in the entry |
 | `/turn` | start the way back now |
 | `/stop`, Ctrl-D or Ctrl-C | end early, and print what you have |
 | `/help` | list the commands |
 
-A quote takes in a denial such as "not" from up to four words before it. Within those, the denial
-reaches across a sign, as in “not 100% happy”, and across the commas of a list that has "or" or
-"nor", as in “not sad, lonely or frightened”. A comma alone can't show whether a denial goes on, so
-any other ends one that has found something to deny. `I'm not sad, just tired.` gives “tired”, and
-so does `I'm not sad, tired.`
+If you run `tmp/main >> pages.txt`, the questions stay on the terminal and the page goes in the
+file.
 
-## Declining in your own words
+## Declining a subject
 
-`/pass` always works. The guide also takes these wordings as a pass, and any other as just a line.
+A pass declines what the question quoted, and every person and thing in the lines that it quoted
+from. `/pass` always works. The guide also takes these refusals as a pass, and any other wording as
+just a line.
 
 | Where | Wording |
 |-|-|
@@ -73,160 +70,129 @@ so does `I'm not sad, tired.`
 | As the whole line | *No, nope, pass, skip (it, that, this), not that, not (right) now, not today, no comment, leave it, leave that, rather not (say, answer), prefer not to (say), don't want to (say, answer), change the subject, ask me something else* |
 
 Words such as "I", "I'd", "well", "sorry", "really" and "please" may lead up to any of them, and
-"thank you" or "right now" may follow a whole-line one.
+"thank you" or "right now" may follow a whole-line one. A wording in the first two rows also counts
+without its apostrophe, with "can not" for "cannot", and with "still", "even", "ever" or
+"definitely" just before it or inside it.
 
-A wording in the first two rows also counts without its apostrophe, and with "can not" for "cannot".
-It counts with "still", "even", "ever" or "definitely" just before it or inside it, as in `I still
-can't talk about her.` Such a word keeps the line in the entry, and isn't itself declined. That's
-the whole list.
-
-The guide can't tell whether the full stop of "MS.", "Dr." or "St." ends a sentence, so a refusal
-can always open after it. `I have MS. I'd rather not talk about it.` is a pass, and so is `The Dr.
-won't discuss it.`
-
-A bare refusal, which names nothing of its own, stays out of the entry: `No`, `I'd rather not,
-thanks.`, `I don't want to think about that right now.` Any other is kept whole as your next line,
-such as `I don't want to talk about my father` or `I can't talk about Mum without crying.` It still
-counts as a pass, and declines every person and thing that it names.
-
-A pronoun names nothing, so `I can't talk about her` is bare. But "I can't", "I cannot" or "I
-won't", followed by "go there", "go into" or "get into", never is, since you may mean a place or a
-book. `I'd rather not go into it.` and `Don't go there.` are bare.
-
-A statement of what you do is never bare, with or without a pause after "I". `I just... don't talk
-about her.` is kept, and is a pass. `I leave it.` and `I... change the subject.` are just lines.
-
-Any pass declines what the prompt quoted, and every person and thing in each line that it quoted
-from. Everyday verbs such as "brought", and "today", are declined only if they were in the quote.
+A *bare* refusal, such as `I'd rather not, thanks.`, says nothing of its own and stays out of your
+entry. Any other, such as `I can't talk about Mum without crying.`, is *kept* as your next line, and
+also declines every person and thing that it names.
 
 ## Keeping a journal
 
-`--journal FILE` saves each line, pass and turn before the guide responds to it. The file is created
-if need be, and only you can read it. Entries are numbered from 1 as they begin. A sitting with no
-lines makes no entry, but its passes count.
+Run `tmp/main --journal circles` to save your sitting in the file `circles`. The guide creates the
+file if need be, and only you can read it. Each line, pass and turn is saved before the guide
+responds to it, and your first line begins a new entry. These options go with `--journal`.
 
 | Add | To |
 |-|-|
 | `--date YYYY-MM-DD` | give a new entry that date, in place of the local one |
 | `--read` | print every entry |
-| `--list` | print a row for each entry, with its number, date and title |
-| `--resume N` | go on with unfinished entry N, with a fresh five minutes before the turn |
-| `--from N` | begin a new entry where finished entry N remains open, or as usual if there's nothing to quote |
+| `--list` | print each entry's number, date and title, which is a phrase from the entry |
+| `--resume N` | go on with unfinished entry N |
+| `--from N` | begin a new entry where finished entry N remains open |
 
-A title is the phrase that the guide picks from the entry's first line. If it has nothing to quote
-there, or you've declined what that line is about, it tries the second, and so on. If no line will
-do, the heading stands alone.
+If you hold the sitting above with `--journal circles --date 2027-02-01`, you can then list it.
 
-    Entry 1, 2027-02-01: “Porthcurno”
-    Entry 2, 2027-02-03, unfinished: “the weir”
-    Entry 3, 2027-01-30, unfinished
+    $ tmp/main --journal circles --list
+    Entry 1, 2027-02-01: “an old waltz”
 
-**Two things stay declined throughout the journal:** what a passed prompt quoted, and what you name
-yourself, after `/pass` or in a refusal that's kept.
+What a passed question quoted, and what you name yourself, stay declined throughout the journal. The
+rest of the quoted line is declined only in that entry, and so is a day such as "today". Say that
+you write "After the funeral we ate cold egg sandwiches", and pass on “cold egg sandwiches”. The
+guide never asks about sandwiches again, but another entry may get a question about the funeral,
+until you type `/pass the funeral`.
 
-**Three things stay declined only within their own entry,** or the guide would soon have little to
-ask about: the rest of a quoted line, a passed question, and the days today, tonight, tomorrow and
-yesterday. Say that you write "After the funeral we ate cold egg sandwiches", and pass on “cold egg
-sandwiches”. The guide never asks about sandwiches again, but another entry may get a question about
-the funeral. `/pass the funeral` declines that for good.
+Don't edit the file. Its lines have checksums, and the guide won't open a journal that's damaged.
+[NOTES.md](NOTES.md) has the finer rules of sittings and journals.
 
-Only one sitting can use a journal at a time, though `--read` and `--list` work meanwhile. If a save
-fails, the guide says so, prints the page and exits 1. A save that's cut short loses only that
-reply. A wrong option exits 2, and a file or an entry that can't be used exits 1. Neither changes
-the file.
+## Limits
 
-The file is text, and isn't encrypted. It holds the subjects that you decline, though `--read`
-doesn't show them. Don't edit it, as its lines have checksums. src/journal_format.stet describes it.
+The guide knows only English, and only from word lists, so it will sometimes pick a dull phrase.
 
-If a saved line is damaged, every command names the first such line, exits 1 and leaves the file
-alone. A journal still opens if its last save was cut short, or if the guide's own output was sent
-onto its end. Losing the end of the file, even just its last newline, looks like a save that was cut
-short or never made, so you aren't told of that.
+**A declined subject can come back.**
+- The guide knows a few synonyms, such as "Dad" for "father", but can't tell that "the old man" is
+  the same person.
+- A declined word can return as an irregular plural ("grandchildren"), as "Ph.D." for "PhD", or as
+  "Søren" for "Soren". So can a subject that's spelled like small words ("her past", "the mine",
+  "being alone").
+- A name that's spelled like a small word is known by its capitals or its article, as "IT" and "the
+  US" are. The guide misses the one in "So rang, but I don't want to talk about her", until you type
+  `/pass So`. It always misses a name that's spelled "I", "a", "the", "my", "our", "your", "his",
+  "their", "this", "that" or "and", though it still promises not to come back to it.
+
+**A refusal can do more than you meant.**
+- A kept refusal declines its line's everyday words, such as "home", throughout the journal.
+- A refusal in reported speech counts as your own. So does one after "MS.", "Dr." or "St.", as in
+  "The Dr. won't discuss it", since that full stop may end a sentence.
+- A sentence that has only a refusal's words, such as "I won't ask about him again", can be taken
+  for a bare refusal and left out.
+
+**A quote or a remark can mislead.**
+- A quote can lose a denial that has no apostrophe ("havent", "wont") or a wish ("I wish I was
+  happy"). It also loses a denial that's more than four words back, or that a comma seems to end, as
+  when "I'm not sad, tired" gives “tired”.
+- A quote cuts some terms, such as "3–1", "1 1/2", "2½", "CO₂" and "P!nk".
+- The remark's "didn't name again" looks only at the way back.
+
+**Some typing is dropped without notice.**
+- Words after `/turn` or `/stop` are dropped.
+- The terminal limits a line, to about 4,000 bytes on Linux, and drops the rest.
+
+**A journal is a plain file.**
+- It isn't encrypted, and it holds the subjects that you decline, though `--read` doesn't show them.
+- If it loses its end, even just its last newline, that looks like a save that was cut short, so you
+  aren't told. Output that's sent into it straight after such a save can count as damage.
+- `--resume` through a dangling link leaves an empty file.
 
 ## What's proved
 
-The proofs run from a line as it's read to the call that prints, in runs that don't crash. They show
-that the guide respects what it *finds* in your words. Finding a refusal, a subject or a phrase to
-quote is only tested. So they don't rule out missing a refusal, or staying silent about more than
-you declined.
+The proofs follow a line from when it's read to the call that prints, in every run that doesn't
+crash. They show that the guide respects what it *finds* in your words. The finding itself is only
+tested, so they don't rule out missing a refusal, or staying silent about more than you declined.
 
-**What you type is what's kept.**
-- Each line that you type goes on the end of the entry, once, unless it's blank, a command, not
-  UTF-8, or a bare refusal. It loses only its control keys and the spaces at its ends, and a tab
-  becomes a space.
-- No reply adds anything else, or changes an earlier line, or moves the turning point.
-- A line only counts as a bare refusal if it has a word that refuses, such as "no" or "can't", all
-  its words are among the hundred or so in src/bare.stet, and it has nothing else but spaces
-  and punctuation. Splitting it into words is only tested. A sentence that says something in just
-  those words can still be left out, as "I won't ask about him again" is.
-
-**A sitting ends** only at `/stop` (or `/quit`), at the line that closes the circle, when a save
-fails, or when the input ends or can't be read, as after Ctrl-C. The clock never ends it.
-
-**The page** is then printed, if you wrote anything.
-- Above its dividing line are your own lines, each behind bracket marks, and nothing else.
-- A finished entry has as many returning lines as outward ones, and partners are at the same depth,
-  in reverse order.
-
-**Prompts and the remark.**
-- The guide chooses its prompt from your latest line on the way out, and from the latest outward
-  line without a partner on the way back, unless that line is declined or has no phrase to quote.
-- Whatever stands between “ and ” is an exact piece of one of your lines. That line is in the same
-  entry, except for the first prompt of `--from`. That the piece keeps your meaning is only tested.
-
-**After a pass,** and for the rest of the entry,
-- The guide doesn't quote a line that the passed prompt quoted, or a refusal that's kept as a line.
-- Nor does it quote any line in which it finds a declined word. Those are the words that it finds in
-  the passed quotes, and the people and things that it finds in their lines or in your reply.
-- It doesn't ask the passed question again, or one in which it finds a declined word, apart from
-  three last resorts such as "What else is there?".
-- Nothing that's declined is taken back.
-
-Each reply that's taken as a pass gets an answer that opens "Of course. I won't come back to that.",
-unless the pass can't be saved. No other reply gets that answer.
-
-**With a journal,**
-- The guide doesn't respond to a reply until its save has succeeded, and a save has only succeeded
-  once what it wrote is synced to disk. That it writes just the new replies, under the right entry,
-  is only tested.
-- As the journal is read, no saved reply renumbers or redates an entry, or changes an earlier line.
-- Each pass that's read back declines the words that the guide finds in what it quoted and in what
-  you named, apart from today, tonight, tomorrow and yesterday. A new or resumed entry starts with
-  all of those declined.
-- It isn't proved that every saved line and pass is read back, or that you're told if one is lost.
-
-**`--list`**
-- It never creates or changes a file.
-- It prints one row for each entry that it read, in order. A row is the heading, and then any title,
-  unchanged between quotation marks.
-- A title is an exact piece of a line of that entry. That line isn't declined, and the guide finds
-  no word in it that's declined in the entry or throughout the journal.
-- It's the guide's phrase from the earliest such line that has one. An entry has no title only if
-  there's no such line.
+- **What you type is what's kept.** Each line goes on the end of the entry, once, unless it's blank,
+  a command, not UTF-8 or a bare refusal. It loses only its control keys and the spaces at its ends,
+  and a tab becomes a space. No reply adds anything else, changes an earlier line or moves the turn.
+- **A bare refusal says very little.** It has a word that refuses, no word but the hundred or so in
+  src/bare.stet, and otherwise only spaces and punctuation.
+- **The clock never ends a sitting.** Only `/stop` (or `/quit`), the closing line, a failed save, or
+  input that ends or can't be read does. The page is then printed, if you wrote anything.
+- **The entry is only your lines,** each behind its bracket marks. In a finished one, each outward
+  line has one partner at the same depth, in reverse order.
+- **Questions follow your lines.** Each starts from your latest line on the way out, and from the
+  latest without a partner on the way back, unless that's declined or has nothing to quote.
+- **Quotes are exact.** Whatever a question or the remark quotes is a piece of one of your lines,
+  from the same entry except in the first question of `--from`.
+- **A pass lasts for the rest of its entry.** The guide doesn't quote a line that the passed
+  question quoted, a kept refusal, or a line in which it finds a declined word. Those are the words
+  that it finds in the passed quotes, and the people and things that it finds in their lines or in
+  your reply. It doesn't ask that question again, or one with a declined word, apart from three last
+  resorts such as "What else is there?".
+- **Every pass gets the promise** "Of course. I won't come back to that.", unless it can't be saved,
+  and no other reply does.
+- **With a journal, the guide doesn't respond until its save is synced to disk.** As a journal is
+  read, no saved reply renumbers or redates an entry, or changes an earlier line. Each pass that's
+  read back declines, in every later sitting, the words that the guide finds in what it quoted and
+  in what you named, apart from today, tonight, tomorrow and yesterday.
+- **`--list` changes no file,** and prints one row for each entry that it read, in order. A title is
+  the guide's exact quote from the entry's earliest line that has one, and in which it finds nothing
+  that's declined in that entry or throughout the journal.
 
 ## What's only tested
 
-- Recognizing a refusal, and finding the people and things that it, a quoted line or a later line
-  names. That includes a word's other forms, and names that are spelled like small words.
-- Choosing phrases, so that a quote keeps its "not" and doesn't start in the middle of "M&S".
-- Spotting a turning point in your words, and saying why the circle turns.
-- What the remark says outside its quotes, and that this leaves declined lines alone.
-- That Ctrl-C leads to the page, that prompts stay on the terminal, and that no typing crashes the
-  guide.
-- That a journal reads back as it was saved, after a kill, a power cut or a failing disk, and that
-  damage is noticed. The same goes for its lock, its mode, its dates and the options.
-- That a resumed entry goes on as if you'd never stopped, that `--from` picks the remark's quote, and
-  that the rest of a quoted line, a passed question and the days are free again in another entry.
-- What an entry's heading says, in `--read` and `--list`.
+- Splitting a line into words, hearing a refusal, and finding the people and things that a line
+  names are only tested.
+- So are choosing a phrase that keeps your meaning, spotting the turning point, and what the remark
+  and an entry's heading say outside their quotes.
+- Only tests show that a save holds the right replies under the right entry, that a journal reads
+  back whole after a kill, a power cut or a failing disk, and that damage is noticed. The same goes
+  for its lock, its privacy, its dates and the options.
+- Only tests show that a resumed entry goes on as if you'd never stopped, that `--from` picks the
+  remark's quote, and that what one entry alone declined is free in another.
+- Only tests show that Ctrl-C leads to the page, that questions stay on the terminal, and that no
+  typing crashes the guide.
 
-Generated sittings are run through the whole program, and what it prints is compared with a model of
-the rules in NOTES.md. Their lines are put together from subjects, sentences, refusals, control keys
-and random text, and they pause and end in every way. Others are broken off and resumed, and
-compared with a sitting that never stopped.
-
-The guide knows a subject by its words, their forms and a few synonyms, such as "Dad" for "father".
-It can't tell that "the old man" is the same person. It knows "the US", "IT" and "my friend An" for
-names by their capitals or their article, so it misses one that has no such sign, as in "So rang,
-but I don't want to talk about her". `/pass So` declines her. A name that's spelled "I", "a",
-"the", "my", "our", "your", "his", "their", "this", "that" or "and" is always missed, though
-`/pass My` still gets its promise.
+The tests include generated sittings, which run through the whole program and are compared with a
+model of its rules. To check everything, run `stet prove --thorough` and then
+`stet test --thorough --scripts`.
